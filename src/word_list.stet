@@ -1,0 +1,45 @@
+// The word list has a word on each line, as "barnabók<TAB>barna+bók" or just "barna+bók".
+import unicode
+import ./rows { BadRow }
+import ./words { Part, Word }
+
+// A word that's listed again with the same cuts is kept once.
+pub fn parse(contents: [u8]) -> List<Word> {
+  var list = List<Word>(), seen = Set<Text>()
+  rows.each_row(contents, cells => {
+    word = parse_row(cells)
+    if seen.add(word.cut()) { list.push(word) }
+  })
+
+  list
+}
+
+fn parse_row(cells: [Str]) -> Word {
+  match cells {
+    [cut] => {
+      parts = parse_cut(cut)
+      checked_word(words.spell(parts), parts)
+    }
+    [spelling, cut] => checked_word(spelling, parse_cut(cut))
+    else => fail BadRow { reason: "expected a word, a tab, and its parts joined by +" }
+  }
+}
+
+fn parse_cut(cut: Str) -> List<Part> {
+  cut.split('+').map(text => words.parse_part(text) else fail BadRow {
+    reason: "a part is empty, or has a space, a bracket or a control character",
+  })
+}
+
+// Fails unless the parts spell the word exactly.
+pub fn checked_word(spelling: Str, parts: [Part]) -> Word {
+  if Word.new(spelling, parts) is some(word) { return word }
+  spelled = words.spell(parts)
+
+  // These two look the same on the screen, so the usual message would be baffling.
+  if unicode.nfc(spelled) == unicode.nfc(spelling) {
+    fail BadRow { reason: "{spelling} and its parts encode an accent in different ways" }
+  }
+
+  fail BadRow { reason: "the parts spell {spelled}, not {spelling}" }
+}

@@ -1,0 +1,45 @@
+// Words that are already cut into parts.
+import unicode
+
+// The characters that are put around and between parts when a word is written with its brackets.
+pub fn is_mark(byte: u8) -> Bool { byte is '[' | ']' | ' ' }
+
+// A part holds no mark, so the marks can always be told from the word's own letters.
+pub type Part = Text where not it.is_empty() and it.bytes.all(byte => not is_mark(byte))
+
+// What the parts spell when they're read from left to right.
+pub spec fn letters(parts: [Part]) -> [u8] { parts.flat_map(part => part.bytes) }
+
+pub type Word { pub readonly spelling: Text, pub readonly parts: List<Part> }
+  claim @parts.size >= 1
+  claim letters(@parts) == @spelling.bytes
+
+// Returns none unless the parts spell the word, byte for byte.
+pub fn Word.new(spelling: Str, parts: [Part]) -> Word? {
+  claim (result is not none) == (parts.size >= 1 and letters(parts) == spelling.bytes)
+  claim if result is some(word) { word.spelling == spelling and word.parts == parts }
+
+  if parts.is_empty() or spell(parts) != spelling { return none }
+  Word { spelling, parts }
+}
+
+pub fn spell(parts: [Part]) -> Text {
+  claim result.bytes == letters(parts)
+
+  var spelling = ""
+  for part in parts { spelling.add(part) }
+  spelling
+}
+
+// Returns none if the text is empty, or has a character that the files use to set parts apart.
+pub fn parse_part(text: Str) -> Part? {
+  for char in text.chars {
+    if char is '+' | '\u{feff}' or char.is_unsafe_to_print() { return none }
+  }
+
+  if unicode.trim(text) != text { return none }
+  Part.of(text)
+}
+
+// The parts as a word list has them, such as "barna+bók".
+pub fn Word.cut(self) -> Text { @parts.join("+") }
