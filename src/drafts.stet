@@ -1,0 +1,79 @@
+// A grouping that's being made by hand: a row of trees, whose neighbors can be joined.
+import ./trees { Tree, leaves }
+import ./words { Part }
+
+pub type Draft { pub readonly groups: List<Tree> }
+
+pub spec fn all_leaves(groups: [Tree]) -> [Part] { groups.flat_map(group => leaves(group)) }
+
+pub fn Draft.flat(parts: [Part]) -> Draft {
+  claim all_leaves(result.groups) == parts
+
+  var groups = List<Tree>()
+  for part in parts { groups.push(:part(part)) }
+  Draft { groups }
+}
+
+pub fn Draft.of(take tree: Tree) -> Draft { Draft { groups: [tree] } }
+
+// Returns the grouping once every part is in it.
+pub fn Draft.finished(self) -> Tree? {
+  claim if result is some(tree) { leaves(tree) == all_leaves(@groups) }
+
+  [tree] = @groups else return none
+  tree
+}
+
+pub fn Draft.bracketed(self) -> Text { @groups.map(group => group.bracketed()).join(" ") }
+
+// Joins the groups on either side of the gap before part number `gap`. If they're joined already,
+// it takes that pair apart instead, along with the pairs around it.
+pub fn Draft.toggle(edit self, gap: Size) {
+  claim all_leaves(@groups) == all_leaves(old @groups)
+
+  if @group_before(gap) is some(at) { return @join(at) }
+  while @group_around(gap) is some(at) {
+    invariant all_leaves(@groups) == all_leaves(old @groups)
+
+    @take_apart(at)
+  }
+}
+
+// Finds the group that ends at the gap and has another after it.
+fn Draft.group_before(self, gap: Size) -> Size? {
+  var end = 0
+  for at in 1..@groups.size {
+    end += @groups[at - 1].parts().size
+    if end == gap { return at - 1 }
+  }
+
+  none
+}
+
+// Finds the group that has parts on both sides of the gap.
+fn Draft.group_around(self, gap: Size) -> Size? {
+  var start = 0
+  for at, group in @groups {
+    end = start + group.parts().size
+    if start < gap < end { return at }
+    start = end
+  }
+
+  none
+}
+
+fn Draft.join(edit self, at: Size) {
+  require at + 1 < @groups.size
+  claim all_leaves(@groups) == all_leaves(old @groups)
+
+  pair: Tree = :pair(@groups[at], @groups[at + 1])
+  @groups = @groups[..at] + [pair] + @groups[at + 2..]
+}
+
+fn Draft.take_apart(edit self, at: Size) {
+  require at < @groups.size
+  claim all_leaves(@groups) == all_leaves(old @groups)
+
+  :pair(left, right) = @groups[at] else panic("a single part has no gap in it")
+  @groups = @groups[..at] + [copy left, copy right] + @groups[at + 1..]
+}

@@ -1,0 +1,80 @@
+// A grouping of a word's parts into nested pairs, and its bracketed text.
+import ./words { Part, is_mark, letters }
+
+pub type Tree = part(Part) | pair(Tree, Tree)
+
+// The parts from left to right.
+pub spec fn leaves(tree: Tree) -> [Part] {
+  claim result.size >= 1
+
+  match tree {
+    :part(part) => [part]
+    :pair(left, right) => leaves(left) + leaves(right)
+  }
+}
+
+pub fn Tree.parts(self) -> List<Part> {
+  claim result == leaves(self)
+
+  match self {
+    :part(part) => [part]
+    :pair(left, right) => left.parts() + right.parts()
+  }
+}
+
+// What's left of a bracketed text when its brackets and spaces are taken out.
+pub spec fn unmarked(text: [u8]) -> [u8] { text.filter(byte => not is_mark(byte)) }
+
+// Writes the tree as in "[[barna bóka] safn]".
+pub fn Tree.bracketed(self) -> Text {
+  claim unmarked(result.bytes) == letters(leaves(self))
+
+  match self {
+    :part(part) => part
+    :pair(left, right) => "[{left.bracketed()} {right.bracketed()}]"
+  }
+}
+
+// A pair's place in its word. It covers the parts `start..end`, and its right half begins at
+// `split`.
+pub data Pair { start: Size, split: Size, end: Size } where start < split < end
+
+// Lists each pair after the pairs that are inside it.
+pub fn Tree.pairs(self) -> List<Pair> {
+  var pairs = List<Pair>()
+  _ = @add_pairs(0, edit pairs)
+  pairs
+}
+
+// Returns the position after the tree's last part.
+fn Tree.add_pairs(self, start: Size, edit pairs: List<Pair>) -> Size {
+  :pair(left, right) = self else return start + 1
+  split = left.add_pairs(start, edit pairs)
+  end = right.add_pairs(split, edit pairs)
+  pairs.push(Pair { start, split, end })
+  end
+}
+
+// Reads what `bracketed` writes. Returns none unless each bracket holds exactly two things.
+pub fn parse(text: Str) -> Tree? {
+  // The trees that have been read in each bracket that's still open, and outside them all.
+  var levels: List<List<Tree>> = [[]]
+  for token in text.replace("[", " [ ").replace("]", " ] ").words() {
+    if token == "[" {
+      levels.push([])
+      continue
+    }
+
+    tree: Tree = if token == "]" {
+      [left, right] = try levels.pop() else return none
+      :pair(left, right)
+    } else {
+      :part(try words.parse_part(token))
+    }
+
+    (try levels.last()).push(tree)
+  }
+
+  [[tree]] = levels else return none
+  tree
+}
