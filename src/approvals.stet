@@ -1,0 +1,55 @@
+// The file of approved analyses, which has a line such as "barnabók<TAB>[barna bók]" for each.
+import file_changes { Snapshot }
+import ./lexicon { Approval, Entry }
+import ./rows { BadRow }
+import ./trees
+import ./word_list
+
+// `seen` is what this session last read from the file or wrote to it.
+pub type ApprovalsFile { pub readonly path: Path, seen: Snapshot }
+
+// A missing file is created, so that a folder that can't be written shows before any work is done.
+pub fn open(path: Path) -> (ApprovalsFile, List<Entry>) {
+  var file = ApprovalsFile { path, seen: file_changes.snapshot(path) }
+  if file.seen.bytes is none { file.save([]) }
+  entries = parse(file.seen.bytes else [])
+  (file, entries)
+}
+
+// Fails with `changed` if someone else has written the file, whose work would otherwise be lost.
+pub fn ApprovalsFile.save(edit self, entries: [Entry]) {
+  contents = format(entries).into_bytes()
+  @seen.replace_if_unchanged(@path, contents)
+  @seen = Snapshot { bytes: contents }
+}
+
+fn format(entries: [Entry]) -> Text {
+  var text = ""
+  for entry in entries {
+    if entry.bracketed() is some(bracketed) { text.add("{entry.word.spelling}\t{bracketed}\n") }
+  }
+
+  text
+}
+
+fn parse(contents: [u8]) -> List<Entry> {
+  var entries = List<Entry>(), seen = Set<Text>()
+  rows.each_row(contents, cells => {
+    entry = parse_row(cells)
+    if not seen.add(entry.word.cut()) {
+      fail BadRow { reason: "{entry.word.cut()} is approved on an earlier line too" }
+    }
+
+    entries.push(entry)
+  })
+
+  entries
+}
+
+fn parse_row(cells: [Str]) -> Entry {
+  [spelling, bracketed] = cells
+    else fail BadRow { reason: "expected a word, a tab, and its bracketed parts" }
+  tree = trees.parse(bracketed)
+    else fail BadRow { reason: "expected nested pairs, such as [[barna bóka] safn]" }
+  Entry.new(word_list.checked_word(spelling, tree.parts()), Approval { tree })
+}

@@ -1,0 +1,37 @@
+import io
+import system { FakeDisk }
+import ./rows { BadLine }
+import ./samples { word_of }
+
+with Fs, Disk, FileInfo, FileControl = FakeDisk.new()
+
+const two_lines = "barnabókasafn\t[[barna bóka] safn]\nhús\thús\n"
+
+test "approved entries are saved and read back, and open ones are left out" {
+  var (file, _) = open("approved.tsv")
+  file.save([Entry.new(word_of("a+b"), none)] + parse(two_lines))
+  expect io.read_text("approved.tsv") == two_lines
+  expect open("approved.tsv").1 == parse(two_lines)
+}
+
+test "a session can't save over what another has saved" {
+  var (first, _) = open("approved.tsv")
+  var (second, _) = open("approved.tsv")
+  first.save(parse(two_lines))
+  expect second.save([]) fails io.Error { reason: :changed, .. }
+  expect io.read_text("approved.tsv") == two_lines
+}
+
+test "a damaged file is refused and left alone" {
+  line = each(
+    "ab",
+    "ab\t[a b",
+    "áb\t[a b]",
+    "ba\t[a b]",
+    "ab\t[a b]\tx",
+    "barnabókasafn\t[barna [bóka safn]]",
+  )
+  io.save("approved.tsv", two_lines + line)
+  expect open("approved.tsv") fails BadLine { number: 3, .. }
+  expect io.read_text("approved.tsv") == two_lines + line
+}

@@ -1,0 +1,68 @@
+// The words and what the editor has approved for them. Only this module can change an approval.
+import ./trees { Tree, leaves, unmarked }
+import ./words { Word }
+
+pub data Approval { tree: Tree }
+
+pub type Entry { pub readonly word: Word, pub readonly approval: Approval? }
+  // An approved analysis has the word's own parts, in their order.
+  claim if @approval is some(approval) { leaves(approval.tree) == @word.parts }
+
+pub fn Entry.new(take word: Word, take approval: Approval?) -> Entry {
+  require if approval is some(given) { given.tree.parts() == word.parts }
+  claim result.word == word and result.approval == approval
+
+  Entry { word, approval }
+}
+
+// The approved analysis, as it's shown, saved and exported.
+pub fn Entry.bracketed(self) -> Text? {
+  claim (result is none) == (@approval is none)
+  claim if result is some(text) { unmarked(text.bytes) == @word.spelling.bytes }
+
+  (try @approval).tree.bracketed()
+}
+
+// `listed` has the position in `entries` of each word of the word list, in that list's order.
+pub type Lexicon { pub readonly entries: List<Entry>, pub readonly listed: List<Size> }
+
+// A saved entry is kept even if its word has left the list, or is now cut in another way.
+pub fn Lexicon.new(list: [Word], saved: [Entry]) -> Lexicon {
+  claim result.entries.starts_with(saved)
+  claim every at in saved.size..result.entries.size { result.entries[at].approval is none }
+
+  var positions = Map<Text, Size>()
+  for at, entry in saved { positions[entry.word.cut()] = at }
+
+  var added = List<Entry>(), listed = List<Size>()
+  for word in list {
+    if positions.get(word.cut()) is some(at) {
+      listed.push(at)
+    } else {
+      listed.push(saved.size + added.size)
+      added.push(Entry { word, approval: none })
+    }
+  }
+
+  Lexicon { entries: saved + added, listed }
+}
+
+// The editor's decision about the entry at one position. None withdraws its approval.
+pub data Decision { at: Size, approval: Approval? }
+
+// Returns the decision that undoes this one.
+pub fn Lexicon.apply(edit self, decision: Decision) -> Decision {
+  require decision.at < @entries.size
+  claim @entries.size == (old @entries).size and @listed == old @listed
+  claim @entries[decision.at].approval == decision.approval
+  claim @entries[decision.at].word == (old @entries)[decision.at].word
+  claim every other in 0..@entries.size {
+    other == decision.at or @entries[other] == (old @entries)[other]
+  }
+
+  claim result == Decision { at: decision.at, approval: (old @entries)[decision.at].approval }
+
+  edit entry = @entries[decision.at]
+  before = replace(edit entry, Entry.new(entry.word, decision.approval))
+  Decision { at: decision.at, approval: before.approval }
+}
