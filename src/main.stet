@@ -1,4 +1,4 @@
-// brackets WORDS
+// brackets WORDS [--approved FILE]
 //
 // An editor for nesting the parts of compound words.
 import cli
@@ -8,13 +8,16 @@ import system
 import terminal
 import extra/term_ui as ui
 import ./app { App }
+import ./approvals
+import ./lexicon { Lexicon }
 import ./rows { BadLine }
 import ./view
 import ./word_list
 
 // Nests the parts of compound words.
 data Options {
-  words: cli.File,  // the words, one on each line, such as barna+bóka+safn
+  words: cli.File,      // the words, one on each line, such as barna+bóka+safn
+  approved: cli.File?,  // where approvals are kept (default: approved.tsv)
 }
 
 Options is cli.Cli { words as "WORDS" }
@@ -29,9 +32,15 @@ fn bad_file(path: Path, problem: BadLine) -> Failure {
 }
 
 fn load(options: Options) -> App {
-  path = options.words.path()
-  contents = io.read(path)
-  App.new(word_list.parse(contents) catch e { fail bad_file(path, e) })
+  words_path = options.words.path()
+  approved_path: Path = if options.approved is some(file) { file.path() } else { "approved.tsv" }
+  if io.is_same_file(approved_path, words_path) {
+    fail Failure { message: "the approvals need a file of their own" }
+  }
+
+  list = word_list.parse(io.read(words_path)) catch BadLine(e) { fail bad_file(words_path, e) }
+  (file, saved) = approvals.open(approved_path) catch BadLine(e) { fail bad_file(approved_path, e) }
+  App.new(Lexicon.new(list, saved), file)
 }
 
 // Takes over the terminal, runs the view until it ends, and then puts the terminal back. `ui.run`

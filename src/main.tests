@@ -1,7 +1,7 @@
 // These tests run the real main on a simulated machine.
 import extra/tui
 import server/scenarios { CommandResult, HostProcess, becomes_true, run_command, start_command }
-import server/scenarios { write_file }
+import server/scenarios { read_file, write_file }
 
 const list = "barna+bók\nbarna+bóka+safn\n"
 const arguments = "words.tsv"
@@ -52,5 +52,34 @@ test "it says so if there's no terminal" with scenarios {
   with_files(() => {
     outcome = run_command(arguments)
     expect outcome.exit_code == 1 and outcome.stderr.contains("can't use the terminal")
+  })
+}
+
+test "an approval outlasts a kill" with scenarios {
+  with_files(() => {
+    editor = start_editor()
+    press(editor, "\x1b[B\r12\r", "Approved")
+    editor.signal(:kill)
+    expect screen(start_editor()).contains("[[barna bóka] safn]")
+  })
+}
+
+test "of two editors that approve at once, one is saved and the other is told" with scenarios {
+  with_files(() => {
+    first = start_editor()
+    second = start_editor()
+    first.type_text("\x1b[B\r12\r")
+    second.type_text("\x1b[B\r21\r")
+    expect becomes_true(5s, () => [first, second].any(one => screen(one).contains("has changed")))
+    expect becomes_true(5s, () => [first, second].any(one => screen(one).contains("Approved [")))
+    is_first = screen(first).contains("Approved [")
+    winner = if is_first { "[[barna bóka] safn]" } else { "[barna [bóka safn]]" }
+    expect read_file("approved.tsv") == "barnabókasafn\t{winner}\n"
+  })
+}
+
+test "approvals aren't saved over an input" with scenarios {
+  with_files(() => {
+    expect run_command("{arguments} --approved ./words.tsv").stderr.contains("a file of their own")
   })
 }

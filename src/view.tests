@@ -1,9 +1,65 @@
-// A Session runs the view with no terminal.
+// A Session runs the view with no terminal, and the files are on a fake disk.
+import io
+import system { FakeDisk }
+import ./approvals
+import ./lexicon { Lexicon }
 import ./word_list
 
-test "the words are listed, and the arrows move through them" {
-  var app = App.new(word_list.parse("barna+bók\nbóka+safn")), session = ui.Session.new((80, 24))
-  session.send_keys("\x1b[B")
-  frame = session.render((edit provider) => with ui.View = edit provider { show(edit app) })
-  expect frame.text().contains("barna+bók") and ui.highlighted_text(frame).contains("bóka+safn")
+with Fs, Disk, FileInfo, FileControl = FakeDisk.new()
+
+const enter = "\r"
+const escape = "\x1b"
+const down = "\x1b[B"
+const right = "\x1b[C"
+const left = "\x1b[D"
+
+type Desk { app: App, session: ui.Session }
+
+fn Desk.new(list: Str, approved: Str = "") -> Desk {
+  io.save("approved.tsv", approved)
+  (file, entries) = approvals.open("approved.tsv")
+  app = App.new(Lexicon.new(word_list.parse(list), entries), file)
+  Desk { app, session: ui.Session.new((80, 24)) }
+}
+
+// Types the keys, and returns the text on the screen.
+fn Desk.press(edit self, keys: Str) -> Text {
+  @session.send_keys(keys)
+  @session.render((edit provider) => with ui.View = edit provider { show(edit @app) }).text()
+}
+
+fn saved() -> Text { io.read_text("approved.tsv") }
+
+test "a word is nested with the arrows and Space, and saved when it's approved" {
+  var desk = Desk("aðal+bóka+safn\nbarna+bóka+safn")
+  expect desk.press("{enter}{right}{right} ").contains("aðal [bóka safn]") and saved() == ""
+  expect desk.press("{left}{left} {enter}").contains("Approved [aðal [bóka safn]].")
+  expect saved() == "aðalbókasafn\t[aðal [bóka safn]]\n"
+}
+
+test "a digit joins the parts at its gap" {
+  var desk = Desk("hús\nbarna+bóka+safn")
+  _ = desk.press("{down}{enter}192{enter}")
+  expect saved() == "barnabókasafn\t[[barna bóka] safn]\n"
+}
+
+test "a draft that isn't finished can't be approved" {
+  var desk = Desk("a+b+c")
+  expect desk.press("{enter}1{enter}").contains("Join all of the parts first.") and saved() == ""
+  expect not desk.press(right).contains("Join all")
+}
+
+test "Esc leaves an approved analysis as it was" {
+  var desk = Desk("a+b+c", approved: "abc\t[[a b] c]\n")
+  expect desk.press("{enter}121").contains("[a [b c]]")
+  expect desk.press(escape).contains("[[a b] c]") and saved() == "abc\t[[a b] c]\n"
+}
+
+test "an approval that can't be saved is taken back, and can be tried again" {
+  var desk = Desk("a+b+c")
+  Fs.free_bytes = 0
+  expect desk.press("{enter}12{enter}").contains("Not saved")
+  expect desk.app.lexicon.entries[0].approval is none
+  Fs.free_bytes = 1 << 20
+  expect desk.press(enter).contains("Approved") and saved() == "abc\t[[a b] c]\n"
 }
