@@ -1,6 +1,6 @@
 // The words and what the editor has approved for them. Only this module can change an approval.
 import ./trees { Tree, leaves, unmarked }
-import ./words { Word }
+import ./words { Part, Word }
 
 pub data Approval { tree: Tree }
 
@@ -66,3 +66,6 @@ pub fn Lexicon.apply(edit self, decision: Decision) -> Decision {
   before = replace(edit entry, Entry.new(entry.word, decision.approval))
   Decision { at: decision.at, approval: before.approval }
 }
+
+// Every part of every word, with repeats.
+pub fn Lexicon.all_parts(self) -> List<Part> { @entries.flat_map(entry => entry.word.parts) }

@@ -1,0 +1,66 @@
+// The lexicon, with all that follows from its approvals kept up to date.
+import ./evidence { Evidence }
+import ./forms { Forms }
+import ./lexicon { Decision, Lexicon }
+import ./phrases { PhraseId, Phrases }
+import ./ranking { Proposal }
+
+// Where a word stands.
+pub type Standing =
+  | open      // no evidence favors any of its groupings
+  | tied      // its best groupings have equal support
+  | proposed  // one grouping leads
+  | approved
+
+pub type Dictionary {
+  pub readonly lexicon: Lexicon,
+  pub readonly known_forms: Forms,
+  pub readonly evidence: Evidence,
+  pub readonly standings: List<Standing> = [],  // one for each entry
+}
+
+pub fn Dictionary.new(take lexicon: Lexicon, take known_forms: Forms) -> Dictionary {
+  claim result.lexicon == lexicon
+
+  count = lexicon.entries.size
+  var evidence = Evidence(Phrases(lexicon.entries, known_forms), count)
+  for at, entry in lexicon.entries { _ = evidence.record(at, entry.approval) }
+  var dictionary = Dictionary { lexicon, known_forms, evidence }
+  dictionary.standings = List.filled_by(count, at => dictionary.work_out_standing(at))
+  dictionary
+}
+
+// Returns the decisions that undo these.
+pub fn Dictionary.apply(edit self, decisions: [Decision]) -> List<Decision> {
+  // However the evidence shifts, only the entries that were decided on change.
+  claim @lexicon.entries.size == (old @lexicon).entries.size
+  claim every at in 0..@lexicon.entries.size {
+    decisions.any(decision => decision.at == at)
+      or @lexicon.entries[at] == (old @lexicon).entries[at]
+  }
+
+  var undoing = List<Decision>(), changed = Set<PhraseId>()
+  for decision in decisions {
+    undoing.push(@lexicon.apply(decision))
+    changed.extend(@evidence.record(decision.at, decision.approval))
+  }
+
+  var affected = @evidence.entries_with(changed)
+  for decision in decisions { affected.add(decision.at) }
+  for at in affected { @standings[at] = @work_out_standing(at) }
+  undoing.reversed()
+}
+
+// The best `limit` groupings of an entry's word, by the other entries' votes.
+pub fn Dictionary.proposals(self, at: Size, limit: Size) -> List<Proposal> {
+  ranking.rank(@lexicon.entries[at].word.parts, limit, pair => @evidence.votes(at, pair))
+}
+
+pub fn Dictionary.leader(self, at: Size) -> Proposal? { ranking.leader(@proposals(at, 2)) }
+
+fn Dictionary.work_out_standing(self, at: Size) -> Standing {
+  if @lexicon.entries[at].approval is not none { return :approved }
+  best = @proposals(at, 2)
+  if ranking.leader(best) is not none { return :proposed }
+  if best[0].support.is_empty() { :open } else { :tied }
+}

@@ -1,0 +1,47 @@
+import ./lexicon { Approval }
+import ./samples { tree_of }
+import ./trees { Pair }
+import ./word_list
+
+const links = "barna\tbarn\nbóka\tbók\nsafns\tsafn\n"
+
+// Lists the word first, and then approves the analyses.
+fn dictionary_for(cut: Str, analyses: [Str]) -> Dictionary {
+  cuts = analyses.map(analysis => tree_of(analysis).parts().join("+"))
+  listed = Lexicon.new(word_list.parse("{cut}\n{cuts.join("\n")}"), [])
+  var dictionary = Dictionary(listed, forms.parse(links, listed.all_parts()))
+  for at, analysis in analyses {
+    _ = dictionary.apply([Decision { at: at + 1, approval: Approval { tree: tree_of(analysis) } }])
+  }
+
+  dictionary
+}
+
+fn proposed(cut: Str, analyses: [Str]) -> Text? {
+  dictionary_for(cut, analyses).leader(0)?.tree.bracketed()
+}
+
+test "an approved word is evidence for a longer one that has it in another form" {
+  expect proposed("barna+bóka+safn", ["[barna bók]"]) == "[[barna bóka] safn]"
+  expect proposed("barna+bóka+safn", ["[bóka safn]"]) == "[barna [bóka safn]]"
+}
+
+test "a group inside an approved word is evidence too" {
+  expect proposed("barna+bóka+safn", ["[[bóka safns] vörður]"]) == "[barna [bóka safn]]"
+}
+
+test "equal evidence on both sides is a tie, and no evidence leaves a word open" {
+  expect dictionary_for("barna+bóka+safn", ["[barna bók]", "[bóka safn]"]).standings[0] == :tied
+  expect dictionary_for("barna+bóka+safn", ["[barna skóli]"]).standings[0] == :open
+}
+
+test "a settled analysis isn't outvoted by a common pair that cuts across it" {
+  analyses = ["[barna [bóka safn]]", "[barna bók]", "[[barna bóka] hilla]", "[ung [barna bók]]"]
+  expect proposed("barna+bóka+safns+vörður", analyses) == "[[barna [bóka safns]] vörður]"
+}
+
+test "a word isn't evidence for itself" {
+  dictionary = dictionary_for("barna+bók", ["[barna [bóka safn]]"])
+  expect dictionary.leader(1) is none
+  expect dictionary.evidence.witnesses(1, Pair { start: 1, split: 2, end: 3 }).agreeing.is_empty()
+}

@@ -1,0 +1,76 @@
+// The votes that approved analyses cast. Each of their pairs is a vote for dividing its phrase
+// there.
+import ./lexicon { Approval }
+import ./phrases { PhraseId, Phrases }
+import ./trees { Pair }
+
+// `start` is the phrase's place in the voter's word, and `left_size` is the parts in its left half.
+data Vote { phrase: PhraseId, start: Size, left_size: Size }
+
+pub type Evidence {
+  index: Phrases,
+  ballots: List<List<Vote>>,  // each entry's votes
+  totals: List<List<Size>>,   // the votes for each phrase, by `left_size`
+}
+
+// The entries that divide a pair's parts where it does, and those that divide them elsewhere.
+pub data Witnesses { agreeing: List<Size> = [], differing: List<Size> = [] }
+
+pub fn Evidence.new(take index: Phrases, entry_count: Size) -> Evidence {
+  totals = index.all.map(phrase => List.filled(phrase.size, Size(0)))
+  Evidence { index, ballots: List.filled(entry_count, []), totals }
+}
+
+// Replaces an entry's votes. Returns the phrases whose votes may have changed.
+pub fn Evidence.record(edit self, at: Size, approval: Approval?) -> List<PhraseId> {
+  pairs = if approval is some(given) { given.tree.pairs() } else { [] }
+  ballot = pairs.map(pair => @vote_for(at, pair))
+  withdrawn = replace(edit @ballots[at], ballot)
+  for vote in withdrawn { @totals[vote.phrase][vote.left_size] -= 1 }
+  for vote in ballot { @totals[vote.phrase][vote.left_size] += 1 }
+  (withdrawn + ballot).map(vote => vote.phrase)
+}
+
+fn Evidence.vote_for(self, at: Size, pair: Pair) -> Vote {
+  phrase = @index.id(at, pair.start, pair.end)
+  Vote { phrase, start: pair.start, left_size: pair.split - pair.start }
+}
+
+// The entries that hold a match for any of these phrases.
+pub fn Evidence.entries_with(self, changed: Set<PhraseId>) -> Set<Size> {
+  var entries = Set<Size>()
+  for phrase in changed {
+    for place in @index.matching_places(phrase) { entries.add(place.at) }
+  }
+
+  entries
+}
+
+// The votes for a pair in one entry's word. An entry isn't evidence for itself.
+pub fn Evidence.votes(self, at: Size, pair: Pair) -> Int {
+  wanted = @vote_for(at, pair)
+  matches = @index.all[wanted.phrase].matches
+  own = @ballots[at].count(vote => vote.left_size == wanted.left_size and matches.has(vote.phrase))
+  matches.sum(phrase => @totals[phrase][wanted.left_size]) - own
+}
+
+// The other entries that have a vote on this pair's parts, in the lexicon's order.
+pub fn Evidence.witnesses(self, at: Size, pair: Pair) -> Witnesses {
+  wanted = @vote_for(at, pair)
+  var agreeing = Set<Size>(), differing = Set<Size>()
+  for phrase in @index.all[wanted.phrase].matches {
+    for place in @index.all[phrase].places {
+      if place.at == at { continue }
+      for vote in @ballots[place.at] {
+        if vote.phrase != phrase or vote.start != place.start { continue }
+        if vote.left_size == wanted.left_size {
+          agreeing.add(place.at)
+        } else {
+          differing.add(place.at)
+        }
+      }
+    }
+  }
+
+  Witnesses { agreeing: agreeing.keys().sorted(), differing: differing.keys().sorted() }
+}
