@@ -1,5 +1,5 @@
 // A grouping that's being made by hand: a row of trees, whose neighbors can be joined.
-import ./trees { Tree, leaves }
+import ./trees { Pair, Tree, leaves }
 import ./words { Part }
 
 pub type Draft { pub readonly groups: List<Tree> }
@@ -25,6 +25,12 @@ pub fn Draft.finished(self) -> Tree? {
 }
 
 pub fn Draft.bracketed(self) -> Text { @groups.map(group => group.bracketed()).join(" ") }
+
+pub fn Draft.pairs(self) -> List<Pair> {
+  var pairs = List<Pair>(), start = 0
+  for group in @groups { start = group.add_pairs(start, edit pairs) }
+  pairs
+}
 
 // Joins the groups on either side of the gap before part number `gap`. If they're joined already,
 // it takes that pair apart instead, along with the pairs around it.

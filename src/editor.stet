@@ -1,30 +1,63 @@
-// The word that's open for editing. Nothing here is kept unless it's approved.
+// The grouping of one word, as it's being chosen or made. Nothing here is kept unless it's
+// approved.
+import ./dictionary { Dictionary }
 import ./drafts { Draft }
-import ./lexicon { Entry }
+import ./ranking { Proposal }
+
+// A long word has too many groupings to list at once, so they're worked out in batches, as the
+// selection nears the last.
+const batch_size = 32
 
 pub type Editor {
   pub readonly at: Size,  // the entry's position in the lexicon
-  pub readonly draft: Draft,
-  pub readonly gap: Size,  // the cursor, which is before the part with this index
+  pub readonly proposals: List<Proposal>,
+  limit: Size = batch_size,
+
+  // Row 0 is the draft made by hand, and the proposals follow it.
+  pub readonly row: Size,
+  pub readonly by_hand: Draft,
+  pub readonly gap: Size = 1,  // the cursor, which is before the part with this index
   last_gap: Size,
 }
 
-pub fn Editor.new(at: Size, entry: Entry) -> Editor {
-  draft = if entry.approval is some(approval) {
+// Starts from the approved analysis, or else from the leader. In a tie it starts from loose parts.
+pub fn Editor.new(dictionary: Dictionary, at: Size) -> Editor {
+  entry = dictionary.lexicon.entries[at]
+  proposals = dictionary.proposals(at, batch_size)
+  by_hand = if entry.approval is some(approval) {
     Draft.of(approval.tree)
   } else {
     Draft.flat(entry.word.parts)
   }
 
-  Editor { at, draft, gap: 1, last_gap: entry.word.parts.size - 1 }
+  row = if entry.approval is none and ranking.leader(proposals) is not none { 1 } else { 0 }
+  Editor { at, proposals, row, by_hand, last_gap: entry.word.parts.size - 1 }
+}
+
+// The grouping in the selected row.
+pub fn Editor.draft(self) -> Draft {
+  if @row == 0 { @by_hand } else { Draft.of(@proposals[@row - 1].tree) }
+}
+
+pub fn Editor.may_have_more(self) -> Bool { @proposals.size == @limit }
+
+pub fn Editor.select(edit self, row: Size, dictionary: Dictionary) {
+  @row = row
+  if @may_have_more() and row > @limit - batch_size / 2 {
+    @limit += batch_size
+    @proposals = dictionary.proposals(@at, @limit)
+  }
 }
 
 pub fn Editor.move_cursor(edit self, by: Int) {
   if 1 <= @gap + by <= @last_gap { @gap += by }
 }
 
+// Changing a proposal makes it the draft by hand.
 pub fn Editor.toggle(edit self, gap: Size) {
   if not (1 <= gap <= @last_gap) { return }
+  @by_hand = @draft()
+  @by_hand.toggle(gap)
+  @row = 0
   @gap = gap
-  @draft.toggle(gap)
 }

@@ -1,4 +1,4 @@
-// brackets WORDS [--approved FILE]
+// brackets WORDS FORMS [--approved FILE]
 //
 // An editor for nesting the parts of compound words.
 import cli
@@ -9,6 +9,8 @@ import terminal
 import extra/term_ui as ui
 import ./app { App }
 import ./approvals
+import ./dictionary { Dictionary }
+import ./forms
 import ./lexicon { Lexicon }
 import ./rows { BadLine }
 import ./view
@@ -17,10 +19,11 @@ import ./word_list
 // Nests the parts of compound words.
 data Options {
   words: cli.File,      // the words, one on each line, such as barna+bóka+safn
+  forms: cli.File,      // on each line an inflected form, a tab and its base word
   approved: cli.File?,  // where approvals are kept (default: approved.tsv)
 }
 
-Options is cli.Cli { words as "WORDS" }
+Options is cli.Cli { words as "WORDS", forms as "FORMS" }
 
 // How long the program has to finish after a signal such as SIGTERM.
 const time_to_stop = 5s
@@ -33,14 +36,20 @@ fn bad_file(path: Path, problem: BadLine) -> Failure {
 
 fn load(options: Options) -> App {
   words_path = options.words.path()
+  forms_path = options.forms.path()
   approved_path: Path = if options.approved is some(file) { file.path() } else { "approved.tsv" }
-  if io.is_same_file(approved_path, words_path) {
+  if io.is_same_file(approved_path, words_path) or io.is_same_file(approved_path, forms_path) {
     fail Failure { message: "the approvals need a file of their own" }
   }
 
   list = word_list.parse(io.read(words_path)) catch BadLine(e) { fail bad_file(words_path, e) }
   (file, saved) = approvals.open(approved_path) catch BadLine(e) { fail bad_file(approved_path, e) }
-  App.new(Lexicon.new(list, saved), file)
+  lexicon = Lexicon(list, saved)
+  known_forms = forms.parse(io.read(forms_path), lexicon.all_parts()) catch BadLine(e) {
+    fail bad_file(forms_path, e)
+  }
+
+  App(Dictionary(lexicon, known_forms), file)
 }
 
 // Takes over the terminal, runs the view until it ends, and then puts the terminal back. `ui.run`

@@ -4,10 +4,15 @@ import server/scenarios { CommandResult, HostProcess, becomes_true, run_command,
 import server/scenarios { read_file, write_file }
 
 const list = "barna+bók\nbarna+bóka+safn\n"
-const arguments = "words.tsv"
+const arguments = "words.tsv forms.tsv"
 
 fn with_files(scene: fn()) {
-  scenarios.run(main, autostart: false, files: [("words.tsv", list)], scene)
+  scenarios.run(
+    main,
+    autostart: false,
+    files: [("words.tsv", list), ("forms.tsv", "bóka\tbók\n")],
+    scene,
+  )
 }
 
 fn screen(editor: HostProcess) -> Text {

@@ -46,8 +46,8 @@ pub fn Tree.pairs(self) -> List<Pair> {
   pairs
 }
 
-// Returns the position after the tree's last part.
-fn Tree.add_pairs(self, start: Size, edit pairs: List<Pair>) -> Size {
+// Adds the pairs of a tree that begins at part `start`. Returns the position after its last part.
+pub fn Tree.add_pairs(self, start: Size, edit pairs: List<Pair>) -> Size {
   :pair(left, right) = self else return start + 1
   split = left.add_pairs(start, edit pairs)
   end = right.add_pairs(split, edit pairs)

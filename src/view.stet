@@ -3,10 +3,16 @@
 import extra/term_ui as ui
 import extra/tui { Style }
 import ./app { App }
+import ./details { muted }
 import ./diagram
+import ./dictionary { Dictionary }
 import ./editor { Editor }
 
-const muted = Style { dim: true }
+// How many proposals are shown below the list of words.
+const previewed_proposals = 3
+
+// A deeper diagram is cut off, to leave room for the proposals, which show the whole grouping.
+const max_diagram_rows = 7
 
 pub fn show(edit app: App) {
   // A notice lasts until the next key.
@@ -15,40 +21,87 @@ pub fn show(edit app: App) {
     false
   })
 
-  if app.editor is none { browse_screen(edit app) } else { edit_screen(edit app) }
+  if app.is_editing { edit_screen(edit app) } else { browse_screen(edit app) }
   if ui.is_pressed(:char('q')) { ui.quit() }
 }
 
 fn browse_screen(edit app: App) {
-  ui.panel("Words", () => {
-    app.select(ui.list("words", app.lexicon.entries.size, app.selected, row => {
-      entry = app.lexicon.entries[row]
-      ui.label(entry.bracketed() else entry.word.cut())
-    }))
-  })
-
+  count = app.dictionary.standings.size
+  app.select(ui.list("words", count, app.selected, row => word_row(app.dictionary, row)))
+  if app.editor is some(open) { preview(app.dictionary, open) }
   if ui.is_pressed(:enter) { app.open_editor() }
-  footer(app, "↑↓ word  Enter edit  q quit")
+  if ui.is_pressed(:char('a')) { app.approve_leader() }
+  footer(app, "↑↓ word  Enter edit  a approve  q quit")
+}
+
+fn word_row(dictionary: Dictionary, at: Size) {
+  entry = dictionary.lexicon.entries[at]
+  standing = dictionary.standings[at]
+  ui.row(gap: 1, padding: (1, 0), () => {
+    ui.label(standing.name, style: details.standing_style(standing), width: :fixed(9))
+    ui.label(entry.bracketed() else entry.word.cut(), width: :fill)
+  })
+}
+
+fn preview(dictionary: Dictionary, open: Editor) {
+  entry = dictionary.lexicon.entries[open.at]
+  ui.panel(entry.word.spelling, height: :percent(50), padding: (1, 0), () => {
+    details.base_words(dictionary, open.at)
+    if entry.bracketed() is some(bracketed) {
+      details.ranked_row("✓", bracketed, "approved")
+    } else {
+      shown = min(open.proposals.size, previewed_proposals)
+      for index in 0..shown { details.proposal_row(open.proposals, index) }
+      if shown < open.proposals.size { details.ranked_row("…", "Enter lists the rest.", "") }
+    }
+
+    if open.draft().finished() is none {
+      ui.label(
+        "The best groupings have equal support, so none is chosen.",
+        style: details.standing_style(:tied),
+      )
+    } else {
+      details.evidence_rows(dictionary, open.at, open.draft())
+    }
+  })
 }
 
 fn edit_screen(edit app: App) {
-  if edit app.editor is some(open) {
-    word = app.lexicon.entries[open.at].word
-    ui.panel(word.spelling, padding: (1, 0), () => {
-      ui.canvas(height: :at_most(word.parts.size), (edit frame) => {
-        diagram.draw(edit frame, open.draft, open.gap)
-      })
+  edit open = app.editor else panic("only a selected word can be edited")
+  draft_panel(app.dictionary, open)
+  proposal_list(app.dictionary, edit open)
+  ui.panel("Evidence", height: :percent(30), padding: (1, 0), () => {
+    details.evidence_rows(app.dictionary, open.at, open.draft())
+  })
 
-      ui.text(open.draft.bracketed())
+  draft_keys(edit open)
+  if ui.is_pressed(:enter) { app.approve_draft() }
+  if ui.is_pressed(:escape) { app.close_editor() }
+  footer(app, "←→ gap  Space or 1-9 join/part  ↑↓ proposal  Enter approve  Esc back")
+}
+
+fn draft_panel(dictionary: Dictionary, open: Editor) {
+  word = dictionary.lexicon.entries[open.at].word
+  ui.panel(word.spelling, padding: (1, 0), () => {
+    ui.canvas(height: :fixed(min(word.parts.size, max_diagram_rows)), (edit frame) => {
+      diagram.draw(edit frame, open.draft(), open.gap)
+    })
+  })
+}
+
+fn proposal_list(dictionary: Dictionary, edit open: Editor) {
+  title = if open.may_have_more() { "Proposals" } else { "Proposals ({open.proposals.size})" }
+  ui.panel(title, () => {
+    row = ui.list("proposals", open.proposals.size + 1, open.row, row => {
+      if row == 0 {
+        details.ranked_row("", open.by_hand.bracketed(), "by hand")
+      } else {
+        details.proposal_row(open.proposals, row - 1)
+      }
     })
 
-    ui.spacer()
-    draft_keys(edit open)
-  }
-
-  if ui.is_pressed(:enter) { app.approve_draft() }
-  if ui.is_pressed(:escape) { app.editor = none }
-  footer(app, "←→ gap  Space/1-9 join or part  Enter approve  Esc back")
+    open.select(row, dictionary)
+  })
 }
 
 fn draft_keys(edit open: Editor) {

@@ -2,6 +2,7 @@
 import io
 import system { FakeDisk }
 import ./approvals
+import ./forms
 import ./lexicon { Lexicon }
 import ./word_list
 
@@ -18,7 +19,8 @@ type Desk { app: App, session: ui.Session }
 fn Desk.new(list: Str, approved: Str = "") -> Desk {
   io.save("approved.tsv", approved)
   (file, entries) = approvals.open("approved.tsv")
-  app = App.new(Lexicon.new(word_list.parse(list), entries), file)
+  lexicon = Lexicon(word_list.parse(list), entries)
+  app = App(Dictionary(lexicon, forms.parse("bóka\tbók", lexicon.all_parts())), file)
   Desk { app, session: ui.Session.new((80, 24)) }
 }
 
@@ -45,7 +47,7 @@ test "a digit joins the parts at its gap" {
 
 test "a draft that isn't finished can't be approved" {
   var desk = Desk("a+b+c")
-  expect desk.press("{enter}1{enter}").contains("Join all of the parts first.") and saved() == ""
+  expect desk.press("{enter}1{enter}").contains("Join all of the parts") and saved() == ""
   expect not desk.press(right).contains("Join all")
 }
 
@@ -59,7 +61,44 @@ test "an approval that can't be saved is taken back, and can be tried again" {
   var desk = Desk("a+b+c")
   Fs.free_bytes = 0
   expect desk.press("{enter}12{enter}").contains("Not saved")
-  expect desk.app.lexicon.entries[0].approval is none
+  expect desk.app.dictionary.lexicon.entries[0].approval is none
   Fs.free_bytes = 1 << 20
   expect desk.press(enter).contains("Approved") and saved() == "abc\t[[a b] c]\n"
+}
+
+const two_ways = "barnabók\t[barna bók]\nbókasafn\t[bóka safn]\n"
+
+test "a leader is shown with its evidence, and one key approves it" {
+  var desk = Desk("barna+bóka+safn", approved: "barnabók\t[barna bók]\n")
+  screen = desk.press(down)
+  expect screen.contains("Base words: barna + bók + safn")
+  expect screen.contains(" 1 [[barna bóka] safn]  1 vote for 2 parts")
+  expect screen.contains(" 2 [barna [bóka safn]]  no votes")
+  expect screen.contains("barna|bóka as in [barna bók]")
+  _ = desk.press("a")
+  expect saved().ends_with("barnabókasafn\t[[barna bóka] safn]\n")
+}
+
+test "a tie shows both groupings, and only a choice approves one" {
+  var desk = Desk("barna+bóka+safn", approved: two_ways)
+  for keys in [down + down, "a", enter, enter] {
+    screen = desk.press(keys)
+    expect screen.contains("=1 [[barna bóka] safn]") and screen.contains("=1 [barna [bóka safn]]")
+    expect saved() == two_ways
+  }
+
+  _ = desk.press("{down}{down}{enter}")
+  expect saved() == two_ways + "barnabókasafn\t[barna [bóka safn]]\n"
+}
+
+test "every one of 132 tied groupings can be reached" {
+  var desk = Desk("a+b+c+d+e+f+g")
+  screen = desk.press(enter + down.repeat(132))
+  expect screen.contains("Proposals (132)") and screen.contains("=1 [a [b [c [d [e [f g]]]]]]")
+}
+
+test "the approve key leaves an approved word alone, even if another grouping leads" {
+  approved = "abc\t[a [b c]]\nab\t[a b]\n"
+  var desk = Desk("a+b+c", approved)
+  expect desk.press("a").contains("approved already") and saved() == approved
 }

@@ -27,7 +27,9 @@ fn main() {
   }
 
   io.save("words.tsv", "barna+bók\n")
-  :started(child) = exec.start("{program} words.tsv", options) else panic("it didn't start")
+  io.save("forms.tsv", "bóka\tbók\n")
+  :started(child) =
+    exec.start("{program} words.tsv forms.tsv", options) else panic("it didn't start")
   terminal = Exec.stream(child, :input) else panic("it has no terminal")
   var screen = tui.Pane.new(80, 24, 0)
   wait_for(terminal, edit screen, "barna+bók")
