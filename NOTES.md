@@ -2,7 +2,7 @@
 
 ## Open questions about the spec
 - **How is support measured?** The spec doesn't say. Each approved pair is one vote, and a vote for a longer group outweighs any number for shorter ones. Otherwise a common two-part word would outvote a settled analysis of the very group in question.
-- **What is a contradiction?** Here, two approved groups of the same parts that are divided in different places. A word that holds those parts without grouping them contradicts nothing.
+- **What is a contradiction?** Here, two approved groups of the same parts that are divided in different places, or one word that's approved with two different cuts. A word that holds those parts without grouping them contradicts nothing.
 
 ## Rules that must always hold
 1. Reading the parts from left to right spells the original word exactly, accents included.

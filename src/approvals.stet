@@ -1,4 +1,5 @@
 // The file of approved analyses, which has a line such as "barnabók<TAB>[barna bók]" for each.
+// A third cell, "intended", marks one that's meant to differ from the others.
 import file_changes { Snapshot }
 import ./lexicon { Approval, Entry }
 import ./rows { BadRow }
@@ -26,7 +27,9 @@ pub fn ApprovalsFile.save(edit self, entries: [Entry]) {
 fn format(entries: [Entry]) -> Text {
   var text = ""
   for entry in entries {
-    if entry.bracketed() is some(bracketed) { text.add("{entry.word.spelling}\t{bracketed}\n") }
+    bracketed = entry.bracketed() else continue
+    mark = if entry.must_agree() { "" } else { "\tintended" }
+    text.add("{entry.word.spelling}\t{bracketed}{mark}\n")
   }
 
   text
@@ -47,9 +50,13 @@ fn parse(contents: [u8]) -> List<Entry> {
 }
 
 fn parse_row(cells: [Str]) -> Entry {
-  [spelling, bracketed] = cells
-    else fail BadRow { reason: "expected a word, a tab, and its bracketed parts" }
+  (spelling, bracketed, is_intended) = match cells {
+    [first, second] => (first, second, false)
+    [first, second, "intended"] => (first, second, true)
+    else => fail BadRow { reason: "expected a word, a tab, and its bracketed parts" }
+  }
+
   tree = trees.parse(bracketed)
     else fail BadRow { reason: "expected nested pairs, such as [[barna bóka] safn]" }
-  Entry.new(word_list.checked_word(spelling, tree.parts()), Approval { tree })
+  Entry.new(word_list.checked_word(spelling, tree.parts()), Approval { tree, is_intended })
 }

@@ -5,7 +5,7 @@ import ./samples { word_of }
 
 with Fs, Disk, FileInfo, FileControl = FakeDisk.new()
 
-const two_lines = "barnabókasafn\t[[barna bóka] safn]\nhús\thús\n"
+const two_lines = "barnabókasafn\t[[barna bóka] safn]\nhús\thús\tintended\n"
 
 test "approved entries are saved and read back, and open ones are left out" {
   var (file, _) = open("approved.tsv")

@@ -1,22 +1,32 @@
 // The parts of the screen that describe one word: its base words, its proposals and its evidence.
 import extra/term_ui as ui
-import extra/tui { Run, Style }
+import extra/tui { Color, Run, Style }
 import ./dictionary { Dictionary, Standing }
 import ./drafts { Draft }
 import ./ranking { Proposal }
 import ./support
 import ./trees { Pair }
+import ./words { Word }
 
 pub const muted = Style { dim: true }
 
 // How many witnesses are named. The rest are counted.
 const named_witnesses = 3
 
+table Verdict | wording: Str              | color: Color {
+  other_cut   | "is cut otherwise in"     | :red
+  differing   | "is divided otherwise in" | :red
+  agreeing    | "as in"                   | :green
+}
+
+data Finding { subject: Text, verdict: Verdict, witnesses: List<Size> }
+
 pub table standing_style(standing: Standing) -> Style {
-  :open     => muted
-  :tied     => Style { color: :yellow }
-  :proposed => Style { color: :cyan }
-  :approved => Style { color: :green }
+  :open                  => muted
+  :tied                  => Style { color: :yellow }
+  :proposed              => Style { color: :cyan }
+  :approved or :intended => Style { color: :green }
+  :disputed              => Style { color: :red, bold: true }
 }
 
 pub fn base_words(dictionary: Dictionary, at: Size) {
@@ -53,39 +63,41 @@ pub fn ranked_row(rank: Str, grouping: Str, remark: Str) {
   })
 }
 
-// Says who votes for and against each pair of the draft, from the longest down.
+// Says who is against each pair of the draft, and then who is for it, from the longest pair down.
 pub fn evidence_rows(dictionary: Dictionary, at: Size, draft: Draft) {
-  var has_any = false
-  for pair in draft.pairs().sorted_by(pair => pair.start - pair.end) {
-    witnesses = dictionary.evidence.witnesses(at, pair)
-    evidence_row(
-      dictionary,
-      at,
-      pair,
-      Run { text: "as in", style: Style { color: :green } },
-      witnesses.agreeing,
-    )
-    evidence_row(
-      dictionary,
-      at,
-      pair,
-      Run { text: "but not in", style: Style { color: :red } },
-      witnesses.differing,
-    )
-    if not witnesses.agreeing.is_empty() or not witnesses.differing.is_empty() { has_any = true }
+  word = dictionary.lexicon.entries[at].word
+  pairs = draft.pairs().sorted_by(pair => pair.start - pair.end)
+  found = pairs.map(pair => (halves(word, pair), dictionary.evidence.witnesses(at, pair)))
+  var rows = [
+    Finding { subject: word.cut(), verdict: :other_cut, witnesses: dictionary.other_cuts(at) },
+  ].list()
+  for (subject, witnesses) in found {
+    rows.push(Finding { subject, verdict: :differing, witnesses: witnesses.differing })
   }
 
-  if not has_any {
+  for (subject, witnesses) in found {
+    rows.push(Finding { subject, verdict: :agreeing, witnesses: witnesses.agreeing })
+  }
+
+  rows.retain(row => not row.witnesses.is_empty())
+  for row in rows { finding_row(dictionary, row) }
+  if rows.is_empty() {
     ui.label("No other approved word has these groups.", style: muted)
   }
 }
 
-fn evidence_row(dictionary: Dictionary, at: Size, pair: Pair, verdict: Run, witnesses: [Size]) {
-  if witnesses.is_empty() { return }
+// As in "barnabóka|safn".
+fn halves(word: Word, pair: Pair) -> Text {
+  "{word.parts[pair.start..pair.split].join("")}|{word.parts[pair.split..pair.end].join("")}"
+}
+
+fn finding_row(dictionary: Dictionary, finding: Finding) {
   entries = dictionary.lexicon.entries
-  parts = entries[at].word.parts
-  halves = "{parts[pair.start..pair.split].join("")}|{parts[pair.split..pair.end].join("")}"
-  names = witnesses.first_items(named_witnesses).filter_map(other => entries[other].bracketed())
-  rest = if witnesses.size > names.size { " and {witnesses.size - names.size} more" } else { "" }
-  ui.styled_text([Run { text: "{halves} " }, verdict, Run { text: " {names.join(", ")}{rest}" }])
+  names = finding.witnesses.first_items(named_witnesses).filter_map(at => entries[at].bracketed())
+  unnamed = finding.witnesses.size - names.size
+  ui.styled_text([
+    Run { text: finding.subject },
+    Run { text: " {finding.verdict.wording} ", style: Style { color: finding.verdict.color } },
+    Run { text: names.join(", ") + if unnamed > 0 { " and {unnamed} more" } else { "" } },
+  ])
 }

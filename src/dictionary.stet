@@ -11,11 +11,14 @@ pub type Standing =
   | tied      // its best groupings have equal support
   | proposed  // one grouping leads
   | approved
+  | disputed  // it's approved, and contradicts another approved entry
+  | intended  // it's approved, and is meant to differ
 
 pub type Dictionary {
   pub readonly lexicon: Lexicon,
   pub readonly known_forms: Forms,
   pub readonly evidence: Evidence,
+  by_spelling: Map<Text, List<Size>>,           // the entries that spell each word
   pub readonly standings: List<Standing> = [],  // one for each entry
 }
 
@@ -25,7 +28,9 @@ pub fn Dictionary.new(take lexicon: Lexicon, take known_forms: Forms) -> Diction
   count = lexicon.entries.size
   var evidence = Evidence(Phrases(lexicon.entries, known_forms), count)
   for at, entry in lexicon.entries { _ = evidence.record(at, entry.approval) }
-  var dictionary = Dictionary { lexicon, known_forms, evidence }
+  var by_spelling = Map<Text, List<Size>>()
+  for at, entry in lexicon.entries { by_spelling.get_or_insert(entry.word.spelling, []).push(at) }
+  var dictionary = Dictionary { lexicon, known_forms, evidence, by_spelling }
   dictionary.standings = List.filled_by(count, at => dictionary.work_out_standing(at))
   dictionary
 }
@@ -46,7 +51,7 @@ pub fn Dictionary.apply(edit self, decisions: [Decision]) -> List<Decision> {
   }
 
   var affected = @evidence.entries_with(changed)
-  for decision in decisions { affected.add(decision.at) }
+  for decision in decisions { affected.extend(@spelled_like(decision.at)) }
   for at in affected { @standings[at] = @work_out_standing(at) }
   undoing.reversed()
 }
@@ -58,8 +63,37 @@ pub fn Dictionary.proposals(self, at: Size, limit: Size) -> List<Proposal> {
 
 pub fn Dictionary.leader(self, at: Size) -> Proposal? { ranking.leader(@proposals(at, 2)) }
 
+// The entries with this one's spelling, including itself.
+fn Dictionary.spelled_like(self, at: Size) -> [Size] {
+  @by_spelling[@lexicon.entries[at].word.spelling]
+}
+
+// The approved entries that cut this one's word into other parts, and aren't meant to differ.
+pub fn Dictionary.other_cuts(self, at: Size) -> List<Size> {
+  @spelled_like(at).filter(other => other != at and @lexicon.entries[other].must_agree())
+}
+
+// The entries that a disputed one contradicts.
+pub fn Dictionary.opponents(self, at: Size) -> List<Size> {
+  approval = @lexicon.entries[at].approval else return []
+  if approval.is_intended { return [] }
+  differing = approval.tree.pairs().flat_map(pair => @evidence.witnesses(at, pair).differing)
+  var all =
+    (differing + @other_cuts(at)).filter(other => @lexicon.entries[other].must_agree()).sorted()
+  all.dedup()
+  all
+}
+
 fn Dictionary.work_out_standing(self, at: Size) -> Standing {
-  if @lexicon.entries[at].approval is not none { return :approved }
+  if @lexicon.entries[at].approval is some(approval) {
+    if approval.is_intended { return :intended }
+    return if @evidence.is_contradicted(at) or not @other_cuts(at).is_empty() {
+      :disputed
+    } else {
+      :approved
+    }
+  }
+
   best = @proposals(at, 2)
   if ranking.leader(best) is not none { return :proposed }
   if best[0].support.is_empty() { :open } else { :tied }

@@ -45,3 +45,27 @@ test "a word isn't evidence for itself" {
   expect dictionary.leader(1) is none
   expect dictionary.evidence.witnesses(1, Pair { start: 1, split: 2, end: 3 }).agreeing.is_empty()
 }
+
+fn standings_of(analyses: [Str]) -> List<Standing> { dictionary_for("x", analyses).standings[1..] }
+
+test "entries that divide the same group in different places are both disputed" {
+  analyses = ["[[barna bóka] safn]", "[[barna [bóka safns]] vörður]", "[barna bók]"]
+  expect standings_of(analyses) == [:disputed, :disputed, :approved]
+  expect dictionary_for("x", analyses).opponents(1) == [2]
+}
+
+test "holding a group's parts without grouping them is no contradiction" {
+  expect standings_of(["[[a b] c]", "[a [b [c d]]]", "[b c]"])
+    .all(standing => standing == :approved)
+}
+
+test "one word that's approved with two cuts is disputed" {
+  expect standings_of(["[heims enda]", "[heim senda]"]) == [:disputed, :disputed]
+}
+
+test "an intended difference settles both sides, and is still evidence" {
+  var dictionary = dictionary_for("a+b+c+d", ["[[a b] c]", "[x [a [b c]]]"])
+  approval = Approval { tree: tree_of("[[a b] c]"), is_intended: true }
+  _ = dictionary.apply([Decision { at: 1, approval }])
+  expect dictionary.standings == [:tied, :intended, :approved]
+}

@@ -2,7 +2,8 @@
 import ./trees { Tree, leaves, unmarked }
 import ./words { Part, Word }
 
-pub data Approval { tree: Tree }
+// `is_intended` says that the editor knows it differs from other entries, and means it to.
+pub data Approval { tree: Tree, is_intended: Bool = false }
 
 pub type Entry { pub readonly word: Word, pub readonly approval: Approval? }
   // An approved analysis has the word's own parts, in their order.
@@ -22,6 +23,9 @@ pub fn Entry.bracketed(self) -> Text? {
 
   (try @approval).tree.bracketed()
 }
+
+// Whether it's approved and is meant to agree with the other entries.
+pub fn Entry.must_agree(self) -> Bool { @approval is some(approval) and not approval.is_intended }
 
 // `listed` has the position in `entries` of each word of the word list, in that list's order.
 pub type Lexicon { pub readonly entries: List<Entry>, pub readonly listed: List<Size> }

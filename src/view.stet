@@ -48,7 +48,7 @@ fn preview(dictionary: Dictionary, open: Editor) {
   ui.panel(entry.word.spelling, height: :percent(50), padding: (1, 0), () => {
     details.base_words(dictionary, open.at)
     if entry.bracketed() is some(bracketed) {
-      details.ranked_row("✓", bracketed, "approved")
+      details.ranked_row("✓", bracketed, dictionary.standings[open.at].name)
     } else {
       shown = min(open.proposals.size, previewed_proposals)
       for index in 0..shown { details.proposal_row(open.proposals, index) }

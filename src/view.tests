@@ -102,3 +102,12 @@ test "the approve key leaves an approved word alone, even if another grouping le
   var desk = Desk("a+b+c", approved)
   expect desk.press("a").contains("approved already") and saved() == approved
 }
+
+const at_odds = "abc\t[[a b] c]\nxabc\t[x [a [b c]]]\n"
+
+test "a disputed entry shows what contradicts it" {
+  var desk = Desk("a+b+c", approved: at_odds)
+  screen = desk.press("")
+  expect screen.contains("disputed")
+    and screen.contains("ab|c is divided otherwise in [x [a [b c]]]")
+}
