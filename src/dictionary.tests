@@ -69,3 +69,8 @@ test "an intended difference settles both sides, and is still evidence" {
   _ = dictionary.apply([Decision { at: 1, approval }])
   expect dictionary.standings == [:tied, :intended, :approved]
 }
+
+// This takes six parts, which is more than the model's words have.
+test "an entry doesn't contradict itself" {
+  expect standings_of(["[[[a b] c] [a [b c]]]"]) == [:approved]
+}
