@@ -63,9 +63,9 @@ test "it says so if there's no terminal" with scenarios {
 test "an approval outlasts a kill" with scenarios {
   with_files(() => {
     editor = start_editor()
-    press(editor, "\x1b[B\r12\r", "Approved")
+    press(editor, "\x1b[B\r12\r", "Approved [[barna bóka] safn].")
     editor.signal(:kill)
-    expect screen(start_editor()).contains("[[barna bóka] safn]")
+    press(start_editor(), "\x1b[C".repeat(3), "[[barna bóka] safn]")
   })
 }
 

@@ -7,12 +7,17 @@ import ./details { muted }
 import ./diagram
 import ./dictionary { Dictionary }
 import ./editor { Editor }
+import ./queues { Queue }
 
 // How many proposals are shown below the list of words.
 const previewed_proposals = 3
 
 // A deeper diagram is cut off, to leave room for the proposals, which show the whole grouping.
 const max_diagram_rows = 7
+
+const browse_hints = "↑↓ word  ←→ queue  Enter edit  a approve  / find  q quit"
+const search_hints = "Type a part of a word.  Enter keep  Esc clear"
+const edit_hints = "←→ gap  Space or 1-9 join/part  ↑↓ proposal  Enter approve  Esc back"
 
 pub fn show(edit app: App) {
   // A notice lasts until the next key.
@@ -21,17 +26,63 @@ pub fn show(edit app: App) {
     false
   })
 
-  if app.is_editing { edit_screen(edit app) } else { browse_screen(edit app) }
+  if app.mode is :editing { edit_screen(edit app) } else { browse_screen(edit app) }
   if ui.is_pressed(:char('q')) { ui.quit() }
 }
 
 fn browse_screen(edit app: App) {
-  count = app.dictionary.standings.size
-  app.select(ui.list("words", count, app.selected, row => word_row(app.dictionary, row)))
+  queue_tabs(edit app)
+  if app.mode is :searching { search_input(edit app) } else { browse_keys(edit app) }
+  queue_rows(edit app)
   if app.editor is some(open) { preview(app.dictionary, open) }
+  footer(app, if app.mode is :searching { search_hints } else { browse_hints })
+}
+
+fn queue_tabs(edit app: App) {
+  titles = Queue.all.map(queue => "{queue.title} {app.queue_sizes[Int(queue)]}")
+  var tab: Size = Int(app.queue)
+  ui.tabs("queues", titles.map(title => title[..]), edit tab, takes_focus: false)
+  app.show_queue(Queue.all[tab])
+}
+
+fn search_input(edit app: App) {
+  var typed = copy app.search
+  ui.row(gap: 1, padding: (1, 0), () => {
+    ui.label("Find:")
+    if ui.text_input("search", edit typed) { app.browse() }
+  })
+
+  app.set_search(typed)
+  if ui.is_pressed(:escape) {
+    app.set_search("")
+    app.browse()
+  }
+}
+
+fn browse_keys(edit app: App) {
+  if app.search.is_empty() { ui.separator() } else { ui.label(" Find: {app.search}  (Esc clears)") }
   if ui.is_pressed(:enter) { app.open_editor() }
+  if ui.is_pressed(:escape) { app.set_search("") }
+  if ui.is_pressed(:char('/')) { app.start_search() }
   if ui.is_pressed(:char('a')) { app.approve_leader() }
-  footer(app, "↑↓ word  Enter edit  a approve  q quit")
+  if ui.is_pressed(:char('o')) { app.go_to_opponent() }
+}
+
+fn queue_rows(edit app: App) {
+  if app.rows.is_empty() {
+    reason = if app.search.is_empty() {
+      app.queue.when_empty
+    } else {
+      "No word in this queue matches."
+    }
+
+    ui.label(" {reason}", style: muted)
+    return ui.spacer()
+  }
+
+  app.select(ui.list("words", app.rows.size, app.selected, takes_focus: false, row => {
+    word_row(app.dictionary, app.rows[row])
+  }))
 }
 
 fn word_row(dictionary: Dictionary, at: Size) {
@@ -76,8 +127,8 @@ fn edit_screen(edit app: App) {
 
   draft_keys(edit open)
   if ui.is_pressed(:enter) { app.approve_draft() }
-  if ui.is_pressed(:escape) { app.close_editor() }
-  footer(app, "←→ gap  Space or 1-9 join/part  ↑↓ proposal  Enter approve  Esc back")
+  if ui.is_pressed(:escape) { app.browse() }
+  footer(app, edit_hints)
 }
 
 fn draft_panel(dictionary: Dictionary, open: Editor) {

@@ -13,6 +13,8 @@ const escape = "\x1b"
 const down = "\x1b[B"
 const right = "\x1b[C"
 const left = "\x1b[D"
+const to_conflicts = right + right
+const to_approved = right + right + right
 
 type Desk { app: App, session: ui.Session }
 
@@ -53,7 +55,7 @@ test "a draft that isn't finished can't be approved" {
 
 test "Esc leaves an approved analysis as it was" {
   var desk = Desk("a+b+c", approved: "abc\t[[a b] c]\n")
-  expect desk.press("{enter}121").contains("[a [b c]]")
+  expect desk.press("{to_approved}{enter}121").contains("[a [b c]]")
   expect desk.press(escape).contains("[[a b] c]") and saved() == "abc\t[[a b] c]\n"
 }
 
@@ -70,7 +72,7 @@ const two_ways = "barnabók\t[barna bók]\nbókasafn\t[bóka safn]\n"
 
 test "a leader is shown with its evidence, and one key approves it" {
   var desk = Desk("barna+bóka+safn", approved: "barnabók\t[barna bók]\n")
-  screen = desk.press(down)
+  screen = desk.press("")
   expect screen.contains("Base words: barna + bók + safn")
   expect screen.contains(" 1 [[barna bóka] safn]  1 vote for 2 parts")
   expect screen.contains(" 2 [barna [bóka safn]]  no votes")
@@ -81,7 +83,7 @@ test "a leader is shown with its evidence, and one key approves it" {
 
 test "a tie shows both groupings, and only a choice approves one" {
   var desk = Desk("barna+bóka+safn", approved: two_ways)
-  for keys in [down + down, "a", enter, enter] {
+  for keys in ["", "a", enter, enter] {
     screen = desk.press(keys)
     expect screen.contains("=1 [[barna bóka] safn]") and screen.contains("=1 [barna [bóka safn]]")
     expect saved() == two_ways
@@ -100,14 +102,47 @@ test "every one of 132 tied groupings can be reached" {
 test "the approve key leaves an approved word alone, even if another grouping leads" {
   approved = "abc\t[a [b c]]\nab\t[a b]\n"
   var desk = Desk("a+b+c", approved)
-  expect desk.press("a").contains("approved already") and saved() == approved
+  expect desk.press("{to_approved}{down}a").contains("approved already") and saved() == approved
 }
 
 const at_odds = "abc\t[[a b] c]\nxabc\t[x [a [b c]]]\n"
 
 test "a disputed entry shows what contradicts it" {
   var desk = Desk("a+b+c", approved: at_odds)
-  screen = desk.press("")
+  screen = desk.press(to_conflicts)
   expect screen.contains("disputed")
     and screen.contains("ab|c is divided otherwise in [x [a [b c]]]")
+}
+
+fn Desk.listed(self) -> List<Text> {
+  @app.rows.map(at => @app.dictionary.lexicon.entries[at].word.spelling)
+}
+
+test "short words come first, and an approval moves words between the queues" {
+  var desk = Desk("a+b+c\na+b\nb+c")
+  expect desk.listed() == ["ab", "bc", "abc"]
+  screen = desk.press("aa")
+  for tab in ["To do 1", "Ties 1", "Conflicts 0", "Approved 2", "All 3"] {
+    expect screen.contains(tab)
+  }
+
+  expect desk.press(to_conflicts).contains("No approved entries contradict")
+}
+
+test "o goes back and forth between contradicting entries, and mending one clears the queue" {
+  var desk = Desk("a+b+c", approved: at_odds)
+  expect desk.press("{to_approved}o").contains("a|bc is divided otherwise in [[a b] c]")
+  expect desk.press("o{enter}121{enter}").contains("Conflicts 0")
+  expect saved() == "abc\t[a [b c]]\nxabc\t[x [a [b c]]]\n"
+}
+
+test "a search ignores capitals but not accents, and its letters aren't commands" {
+  var desk = Desk("Ráð+hús\nrað+hús\naqua+ráð")
+  _ = desk.press("/ráð")
+  expect desk.listed() == ["Ráðhús", "aquaráð"]
+  _ = desk.press(escape)
+  _ = desk.press("/aq{enter}")
+  expect desk.listed() == ["aquaráð"] and saved() == "" and not desk.session.has_quit()
+  _ = desk.press(escape)
+  expect desk.listed().size == 3
 }
