@@ -7,14 +7,20 @@ import ./lexicon { Approval, Decision }
 import ./queues { Queue, Queues }
 import ./trees { Tree }
 
+const not_approved = "This word isn't approved."
+
 // What the last command has to say.
 pub type Notice = done(Text) | refused(Text)
 
 pub type Mode = browsing | searching | editing
 
+// The decisions that undo one command, and what that command reported.
+data Undoing { decisions: List<Decision>, report: Text }
+
 pub type App {
   pub readonly dictionary: Dictionary,
   file: ApprovalsFile,
+  history: List<Undoing> = [],
   all_queues: Queues,
   pub readonly queue_sizes: List<Int> = [],
   pub readonly queue: Queue = :to_do,
@@ -107,18 +113,50 @@ fn App.approve(edit self, at: Size, tree: Tree) {
   @decide([Decision { at, approval: Approval { tree } }], "Approved {tree.bracketed()}.")
 }
 
-// Applies the decisions and saves them. If they can't be saved they're taken back, so the screen
-// never shows an approval that the file lacks.
-fn App.decide(edit self, decisions: [Decision], message: Str) {
+pub fn App.approve_short_words(edit self) {
+  decisions = @dictionary.lexicon.short_word_decisions()
+  if decisions.is_empty() { return @refuse("No word of one or two parts remains.") }
+  @decide(decisions, "Approved {decisions.size.with_noun("word", "words")} of one or two parts.")
+}
+
+pub fn App.withdraw(edit self) {
+  at = @editor?.at else return
+  bracketed = @dictionary.lexicon.entries[at].bracketed() else return @refuse(not_approved)
+  @decide([Decision { at, approval: none }], "Withdrew {bracketed}.")
+}
+
+pub fn App.toggle_intended(edit self) {
+  at = @editor?.at else return
+  before = @dictionary.lexicon.entries[at].approval else return @refuse(not_approved)
+  approval = Approval { ..before, is_intended: not before.is_intended }
+  verdict = if approval.is_intended { "is meant to differ" } else { "has to agree with the others" }
+  @decide([Decision { at, approval }], "{approval.tree.bracketed()} {verdict}.")
+}
+
+pub fn App.undo(edit self) {
+  last = @history.last() else return @refuse("There's nothing to undo.")
+  if @commit(last.decisions, "Undone: {last.report}") is not none { _ = @history.pop() }
+}
+
+fn App.decide(edit self, decisions: [Decision], report: Str) {
+  undoing = @commit(decisions, report) else return
+  @history.push(Undoing { decisions: undoing, report })
+}
+
+// Applies the decisions, saves them, and returns their undoing. If they can't be saved they're
+// taken back, so the screen never shows an approval that the file lacks.
+fn App.commit(edit self, decisions: [Decision], report: Str) -> List<Decision>? {
   undoing = @dictionary.apply(decisions)
   @file.save(@dictionary.lexicon.entries) catch e {
     _ = @dictionary.apply(undoing)
-    return @refuse(save_failure(e))
+    @refuse(save_failure(e))
+    return none
   }
 
-  @notice = :done(message)
+  @notice = :done(report)
   @mode = :browsing
   @refresh(decisions.first()?.at)
+  undoing
 }
 
 fn save_failure(problem: io.Error) -> Text {

@@ -73,3 +73,26 @@ pub fn Lexicon.apply(edit self, decision: Decision) -> Decision {
 
 // Every part of every word, with repeats.
 pub fn Lexicon.all_parts(self) -> List<Part> { @entries.flat_map(entry => entry.word.parts) }
+
+// Approvals for the remaining words of one or two parts, which can be grouped in only one way.
+pub fn Lexicon.short_word_decisions(self) -> List<Decision> {
+  claim every decision in result {
+    decision.at < @entries.size
+      and @entries[decision.at].approval is none
+      and @entries[decision.at].word.parts.size <= 2
+  }
+
+  var decisions = List<Decision>()
+  for at, entry in @entries {
+    if entry.approval is not none { continue }
+    tree: Tree = match entry.word.parts {
+      [only] => :part(only)
+      [left, right] => :pair(:part(left), :part(right))
+      else => continue
+    }
+
+    decisions.push(Decision { at, approval: Approval { tree } })
+  }
+
+  decisions
+}

@@ -15,7 +15,7 @@ const previewed_proposals = 3
 // A deeper diagram is cut off, to leave room for the proposals, which show the whole grouping.
 const max_diagram_rows = 7
 
-const browse_hints = "↑↓ word  ←→ queue  Enter edit  a approve  / find  q quit"
+const browse_hints = "↑↓ word  ←→ queue  Enter edit  a approve  u undo  / find  q quit"
 const search_hints = "Type a part of a word.  Enter keep  Esc clear"
 const edit_hints = "←→ gap  Space or 1-9 join/part  ↑↓ proposal  Enter approve  Esc back"
 
@@ -65,6 +65,10 @@ fn browse_keys(edit app: App) {
   if ui.is_pressed(:escape) { app.set_search("") }
   if ui.is_pressed(:char('/')) { app.start_search() }
   if ui.is_pressed(:char('a')) { app.approve_leader() }
+  if ui.is_pressed(:char('A')) { app.approve_short_words() }
+  if ui.is_pressed(:char('w')) { app.withdraw() }
+  if ui.is_pressed(:char('i')) { app.toggle_intended() }
+  if ui.is_pressed(:char('u')) { app.undo() }
   if ui.is_pressed(:char('o')) { app.go_to_opponent() }
 }
 

@@ -146,3 +146,34 @@ test "a search ignores capitals but not accents, and its letters aren't commands
   _ = desk.press(escape)
   expect desk.listed().size == 3
 }
+
+test "A approves the short words and no others, and one undo takes them all back" {
+  before = "cd\t[c d]\tintended\n"
+  var desk = Desk("a+b+c\na+b\nhús\nc+d", approved: before)
+  expect desk.press("A").contains("Approved 2 words")
+  expect saved() == before + "ab\t[a b]\nhús\thús\n"
+  expect desk.press("u").contains("Undone: Approved 2 words") and saved() == before
+  expect desk.press("u").contains("nothing to undo")
+}
+
+test "a withdrawn analysis is no longer evidence" {
+  var desk = Desk("barna+bóka+safn", approved: two_ways)
+  expect desk.press("{to_approved}w").contains("Ties 0") and saved() == "bókasafn\t[bóka safn]\n"
+  expect desk.press("u").contains("Ties 1") and saved() == two_ways
+}
+
+test "an intended difference leaves the queue, until the mark is taken off" {
+  var desk = Desk("a+b+c", approved: at_odds)
+  expect desk.press("{to_conflicts}i").contains("Conflicts 0")
+  expect saved() == "abc\t[[a b] c]\tintended\nxabc\t[x [a [b c]]]\n"
+  expect desk.press("{right}i").contains("Conflicts 2") and saved() == at_odds
+}
+
+test "an undo that can't be saved can be tried again" {
+  var desk = Desk("a+b", approved: two_ways)
+  _ = desk.press("a")
+  Fs.free_bytes = 0
+  expect desk.press("u").contains("Not saved") and desk.listed().is_empty()
+  Fs.free_bytes = 1 << 20
+  expect desk.press("u").contains("Undone") and saved() == two_ways
+}
