@@ -3,6 +3,7 @@ import io
 import ./approvals { ApprovalsFile }
 import ./dictionary { Dictionary }
 import ./editor { Editor }
+import ./export
 import ./lexicon { Approval, Decision }
 import ./queues { Queue, Queues }
 import ./trees { Tree }
@@ -20,6 +21,7 @@ data Undoing { decisions: List<Decision>, report: Text }
 pub type App {
   pub readonly dictionary: Dictionary,
   file: ApprovalsFile,
+  export_path: Path,
   history: List<Undoing> = [],
   all_queues: Queues,
   pub readonly queue_sizes: List<Int> = [],
@@ -34,8 +36,12 @@ pub type App {
   pub notice: Notice? = none,
 }
 
-pub fn App.new(take dictionary: Dictionary, take file: ApprovalsFile) -> App {
-  var app = App { all_queues: Queues(dictionary), dictionary, file }
+pub fn App.new(
+  take dictionary: Dictionary,
+  take file: ApprovalsFile,
+  take export_path: Path,
+) -> App {
+  var app = App { all_queues: Queues(dictionary), dictionary, file, export_path }
   app.refresh(none)
   app
 }
@@ -136,6 +142,15 @@ pub fn App.toggle_intended(edit self) {
 pub fn App.undo(edit self) {
   last = @history.last() else return @refuse("There's nothing to undo.")
   if @commit(last.decisions, "Undone: {last.report}") is not none { _ = @history.pop() }
+}
+
+pub fn App.export_list(edit self) {
+  io.save(@export_path, export.bracketed_list(@dictionary)) catch e {
+    return @refuse("Not exported: {e}")
+  }
+
+  count = @dictionary.lexicon.listed.size.with_noun("word", "words")
+  @notice = :done("Exported {count} to {@export_path.display()}.")
 }
 
 fn App.decide(edit self, decisions: [Decision], report: Str) {

@@ -1,6 +1,6 @@
 // A grouping that's being made by hand: a row of trees, whose neighbors can be joined.
-import ./trees { Pair, Tree, leaves }
-import ./words { Part }
+import ./trees { Pair, Tree, leaves, unmarked }
+import ./words { Part, letters }
 
 pub type Draft { pub readonly groups: List<Tree> }
 
@@ -24,7 +24,19 @@ pub fn Draft.finished(self) -> Tree? {
   tree
 }
 
-pub fn Draft.bracketed(self) -> Text { @groups.map(group => group.bracketed()).join(" ") }
+pub fn Draft.bracketed(self) -> Text {
+  claim unmarked(result.bytes) == letters(all_leaves(@groups))
+
+  var text = ""
+  for at, group in @groups {
+    invariant unmarked(text.bytes) == letters(all_leaves(@groups[..at]))
+
+    if at > 0 { text.push(' ') }
+    text.add(group.bracketed())
+  }
+
+  text
+}
 
 pub fn Draft.pairs(self) -> List<Pair> {
   var pairs = List<Pair>(), start = 0

@@ -1,4 +1,4 @@
-// brackets WORDS FORMS [--approved FILE]
+// brackets WORDS FORMS [--approved FILE] [--export FILE]
 //
 // An editor for nesting the parts of compound words.
 import cli
@@ -21,6 +21,7 @@ data Options {
   words: cli.File,      // the words, one on each line, such as barna+bóka+safn
   forms: cli.File,      // on each line an inflected form, a tab and its base word
   approved: cli.File?,  // where approvals are kept (default: approved.tsv)
+  export: cli.File?,    // where the e key writes the bracketed list (default: bracketed.tsv)
 }
 
 Options is cli.Cli { words as "WORDS", forms as "FORMS" }
@@ -34,22 +35,35 @@ fn bad_file(path: Path, problem: BadLine) -> Failure {
   Failure { message: "{path.display()}, line {problem.number}: {problem.reason}" }
 }
 
+fn require_apart(output: Path, other: Path) {
+  if io.is_same_file(output, other) {
+    fail Failure {
+      message: "{other.display()} would be written over: each output needs a file of its own",
+    }
+  }
+}
+
 fn load(options: Options) -> App {
   words_path = options.words.path()
   forms_path = options.forms.path()
   approved_path: Path = if options.approved is some(file) { file.path() } else { "approved.tsv" }
-  if io.is_same_file(approved_path, words_path) or io.is_same_file(approved_path, forms_path) {
-    fail Failure { message: "the approvals need a file of their own" }
+  export_path: Path = if options.export is some(file) { file.path() } else { "bracketed.tsv" }
+  for input in [words_path, forms_path] {
+    require_apart(approved_path, input)
+    require_apart(export_path, input)
   }
 
   list = word_list.parse(io.read(words_path)) catch BadLine(e) { fail bad_file(words_path, e) }
   (file, saved) = approvals.open(approved_path) catch BadLine(e) { fail bad_file(approved_path, e) }
+
+  // These two can be compared only now that the approvals file is sure to exist.
+  require_apart(export_path, approved_path)
   lexicon = Lexicon(list, saved)
   known_forms = forms.parse(io.read(forms_path), lexicon.all_parts()) catch BadLine(e) {
     fail bad_file(forms_path, e)
   }
 
-  App(Dictionary(lexicon, known_forms), file)
+  App(Dictionary(lexicon, known_forms), file, export_path)
 }
 
 // Takes over the terminal, runs the view until it ends, and then puts the terminal back. `ui.run`

@@ -83,8 +83,16 @@ test "of two editors that approve at once, one is saved and the other is told" w
   })
 }
 
-test "approvals aren't saved over an input" with scenarios {
+test "no output is written over another of the files" with scenarios {
+  option = each(
+    "--approved ./words.tsv",
+    "--approved forms.tsv",
+    "--export words.tsv",
+    "--export forms.tsv",
+    "--export ./approved.tsv",
+  )
   with_files(() => {
-    expect run_command("{arguments} --approved ./words.tsv").stderr.contains("a file of their own")
+    outcome = run_command("{arguments} {option}")
+    expect outcome.exit_code == 1 and outcome.stderr.contains("a file of its own")
   })
 }

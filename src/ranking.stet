@@ -3,7 +3,7 @@
 // A word of 13 parts has 208,012 groupings, so they aren't all tried. The best groupings of a run
 // of parts are made from the best of its shorter runs, which a chart keeps.
 import ./support { Support }
-import ./trees { Pair, Tree }
+import ./trees { Pair, Tree, leaves }
 import ./words { Part }
 
 pub data Proposal { tree: Tree, support: Support }
@@ -18,6 +18,7 @@ type Chart { cells: List<List<List<Candidate>>> }
 // end.
 pub fn rank(parts: [Part], limit: Size, votes: fn(Pair) -> Int) -> List<Proposal> {
   require parts.size > 0 and limit > 0
+  claim every proposal in result { leaves(proposal.tree) == parts }
 
   single = Candidate { split: 0, left_rank: 0, right_rank: 0, support: [] }
   var chart = Chart { cells: [List.filled(parts.size, [single])] }
@@ -104,6 +105,9 @@ fn is_before(a: Candidate, b: Candidate) -> Bool {
 }
 
 fn Chart.tree(self, parts: [Part], start: Size, end: Size, candidate: Candidate) -> Tree {
+  require start < end <= parts.size
+  claim leaves(result) == parts[start..end]
+
   if end - start == 1 { return :part(parts[start]) }
   split = candidate.split
   :pair(

@@ -69,6 +69,7 @@ fn browse_keys(edit app: App) {
   if ui.is_pressed(:char('w')) { app.withdraw() }
   if ui.is_pressed(:char('i')) { app.toggle_intended() }
   if ui.is_pressed(:char('u')) { app.undo() }
+  if ui.is_pressed(:char('e')) { app.export_list() }
   if ui.is_pressed(:char('o')) { app.go_to_opponent() }
 }
 

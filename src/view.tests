@@ -22,7 +22,11 @@ fn Desk.new(list: Str, approved: Str = "") -> Desk {
   io.save("approved.tsv", approved)
   (file, entries) = approvals.open("approved.tsv")
   lexicon = Lexicon(word_list.parse(list), entries)
-  app = App(Dictionary(lexicon, forms.parse("bóka\tbók", lexicon.all_parts())), file)
+  app = App(
+    Dictionary(lexicon, forms.parse("bóka\tbók", lexicon.all_parts())),
+    file,
+    "bracketed.tsv",
+  )
   Desk { app, session: ui.Session.new((80, 24)) }
 }
 
@@ -176,4 +180,22 @@ test "an undo that can't be saved can be tried again" {
   expect desk.press("u").contains("Not saved") and desk.listed().is_empty()
   Fs.free_bytes = 1 << 20
   expect desk.press("u").contains("Undone") and saved() == two_ways
+}
+
+test "the export has the list's words in order, and brackets none that's tied or open" {
+  var desk = Desk("barna+bóka+safn\nx+y+z\na+b+c\nÚt+bóka+safn\nbarna+bók", two_ways + at_odds)
+  expect desk.press("e").contains("Exported 5 words to bracketed.tsv.")
+  expect io.read_text("bracketed.tsv").lines() == [
+    "barnabókasafn\tbarna bóka safn\ttied",
+    "xyz\tx y z\topen",
+    "abc\t[[a b] c]\tdisputed",
+    "Útbókasafn\t[Út [bóka safn]]\tproposed",
+    "barnabók\t[barna bók]\tapproved",
+  ]
+}
+
+test "an export that fails says so" {
+  var desk = Desk("a+b")
+  Fs.free_bytes = 0
+  expect desk.press("e").contains("Not exported")
 }
