@@ -33,6 +33,7 @@ pub type App {
   // For the selected word, if there is one. It's previewed below the list until it's opened.
   pub editor: Editor? = none,
   pub readonly mode: Mode = :browsing,
+  pub shows_help: Bool = false,
   pub notice: Notice? = none,
 }
 

@@ -7,6 +7,7 @@ import ./details { muted }
 import ./diagram
 import ./dictionary { Dictionary }
 import ./editor { Editor }
+import ./help
 import ./queues { Queue }
 
 // How many proposals are shown below the list of words.
@@ -15,9 +16,9 @@ const previewed_proposals = 3
 // A deeper diagram is cut off, to leave room for the proposals, which show the whole grouping.
 const max_diagram_rows = 7
 
-const browse_hints = "↑↓ word  ←→ queue  Enter edit  a approve  u undo  / find  q quit"
+const browse_hints = "↑↓ word  ←→ queue  Enter edit  a approve  e export  ? all keys  q quit"
 const search_hints = "Type a part of a word.  Enter keep  Esc clear"
-const edit_hints = "←→ gap  Space or 1-9 join/part  ↑↓ proposal  Enter approve  Esc back"
+const edit_hints = "←→ gap  Space or 1-9 join/part  ↑↓ proposal  Enter approve  Esc back  ? keys"
 
 pub fn show(edit app: App) {
   // A notice lasts until the next key.
@@ -28,6 +29,17 @@ pub fn show(edit app: App) {
 
   if app.mode is :editing { edit_screen(edit app) } else { browse_screen(edit app) }
   if ui.is_pressed(:char('q')) { ui.quit() }
+  if ui.is_pressed(:char('?')) { app.shows_help = true }
+  if app.shows_help { help_dialog(edit app) }
+}
+
+fn help_dialog(edit app: App) {
+  ui.dialog("help", "Keys (Esc closes)", width: :fixed(70), () => {
+    help.show_keys()
+    if ui.is_pressed(:escape) or ui.is_pressed(:char('?')) or ui.is_pressed(:char('q')) {
+      app.shows_help = false
+    }
+  })
 }
 
 fn browse_screen(edit app: App) {

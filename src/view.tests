@@ -199,3 +199,9 @@ test "an export that fails says so" {
   Fs.free_bytes = 0
   expect desk.press("e").contains("Not exported")
 }
+
+test "the page of keys takes every key until it's closed" {
+  var desk = Desk("a+b")
+  expect desk.press("?a").contains("Withdraw the word's approval") and saved() == ""
+  expect not desk.press(escape).contains("Withdraw")
+}

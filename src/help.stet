@@ -1,0 +1,40 @@
+// The page of keys.
+import extra/term_ui as ui
+import extra/tui { Style }
+
+const list_keys = [
+  ("↑ ↓  ← →", "Choose a word, and a queue"),
+  ("Enter", "Open the word, to nest it or pick a proposal"),
+  ("a", "Approve the leading proposal, if one leads"),
+  ("A", "Approve all remaining words of one or two parts"),
+  ("w", "Withdraw the word's approval"),
+  ("o", "Go to an entry that contradicts this one"),
+  ("i", "Mark this entry as meant to differ, or unmark it"),
+  ("u", "Undo the last change to the approvals"),
+  ("/", "Find words in this queue"),
+  ("e", "Export the bracketed list"),
+  ("q", "Quit. Each approval is saved as it's made"),
+]
+
+const editor_keys = [
+  ("← →  Space", "Choose a gap, and join its neighbors or part them"),
+  ("1 to 9", "Join or part at that gap"),
+  ("↑ ↓", "Pick a proposal. Those marked = have equal support"),
+  ("Enter  Esc", "Approve the grouping, or go back without it"),
+]
+
+pub fn show_keys() {
+  key_rows("In the list", list_keys)
+  ui.label("")
+  key_rows("In an open word", editor_keys)
+}
+
+fn key_rows(title: Str, keys: [(Str, Str)]) {
+  ui.label(title, style: Style { bold: true })
+  for (key, meaning) in keys {
+    ui.row(() => {
+      ui.label(key, style: Style { color: :cyan }, width: :fixed(13))
+      ui.text(meaning, width: :fill)
+    })
+  }
+}
