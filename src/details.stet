@@ -2,7 +2,6 @@
 import extra/term_ui as ui
 import extra/tui { Color, Run, Style }
 import ./dictionary { Dictionary, Standing }
-import ./drafts { Draft }
 import ./ranking { Proposal }
 import ./support
 import ./trees { Pair }
@@ -63,11 +62,11 @@ pub fn ranked_row(rank: Str, grouping: Str, remark: Str) {
   })
 }
 
-// Says who is against each pair of the draft, and then who is for it, from the longest pair down.
-pub fn evidence_rows(dictionary: Dictionary, at: Size, draft: Draft) {
+// Says who is against each of the pairs, and then who is for it, from the longest pair down.
+pub fn evidence_rows(dictionary: Dictionary, at: Size, pairs: [Pair]) {
   word = dictionary.lexicon.entries[at].word
-  pairs = draft.pairs().sorted_by(pair => pair.start - pair.end)
-  found = pairs.map(pair => (halves(word, pair), dictionary.evidence.witnesses(at, pair)))
+  longest_first = pairs.sorted_by(pair => pair.start - pair.end)
+  found = longest_first.map(pair => (halves(word, pair), dictionary.evidence.witnesses(at, pair)))
   var rows = [
     Finding { subject: word.cut(), verdict: :other_cut, witnesses: dictionary.other_cuts(at) },
   ].list()

@@ -115,23 +115,30 @@ fn preview(dictionary: Dictionary, open: Editor) {
   entry = dictionary.lexicon.entries[open.at]
   ui.panel(entry.word.spelling, height: :percent(50), padding: (1, 0), () => {
     details.base_words(dictionary, open.at)
-    if entry.bracketed() is some(bracketed) {
-      details.ranked_row("✓", bracketed, dictionary.standings[open.at].name)
+    if entry.approval is some(approval) {
+      details.ranked_row("✓", approval.tree.bracketed(), dictionary.standings[open.at].name)
+      details.evidence_rows(dictionary, open.at, approval.tree.pairs())
     } else {
-      shown = min(open.proposals.size, previewed_proposals)
-      for index in 0..shown { details.proposal_row(open.proposals, index) }
-      if shown < open.proposals.size { details.ranked_row("…", "Enter lists the rest.", "") }
-    }
-
-    if open.draft().finished() is none {
-      ui.label(
-        "The best groupings have equal support, so none is chosen.",
-        style: details.standing_style(:tied),
-      )
-    } else {
-      details.evidence_rows(dictionary, open.at, open.draft())
+      preview_proposals(dictionary, open)
     }
   })
+}
+
+// In a tie, this gives the evidence for each side.
+fn preview_proposals(dictionary: Dictionary, open: Editor) {
+  shown = open.proposals.first_items(previewed_proposals)
+  for index in 0..shown.size { details.proposal_row(open.proposals, index) }
+  if shown.size < open.proposals.size { details.ranked_row("…", "", "Enter lists the rest.") }
+  best = shown.filter(proposal => proposal.support == shown[0].support)
+  if best.size > 1 {
+    ui.label(
+      "The best groupings have equal support, so none is chosen.",
+      style: details.standing_style(:tied),
+    )
+  }
+
+  pairs = Set.of(best.flat_map(proposal => proposal.tree.pairs()))
+  details.evidence_rows(dictionary, open.at, pairs.keys())
 }
 
 fn edit_screen(edit app: App) {
@@ -139,7 +146,12 @@ fn edit_screen(edit app: App) {
   draft_panel(app.dictionary, open)
   proposal_list(app.dictionary, edit open)
   ui.panel("Evidence", height: :percent(30), padding: (1, 0), () => {
-    details.evidence_rows(app.dictionary, open.at, open.draft())
+    draft = open.draft()
+    if draft.pairs().is_empty() and draft.finished() is none {
+      ui.label("Join two parts, or pick a proposal, to see its evidence.", style: muted)
+    } else {
+      details.evidence_rows(app.dictionary, open.at, draft.pairs())
+    }
   })
 
   draft_keys(edit open)

@@ -205,3 +205,11 @@ test "the page of keys takes every key until it's closed" {
   expect desk.press("?a").contains("Withdraw the word's approval") and saved() == ""
   expect not desk.press(escape).contains("Withdraw")
 }
+
+test "a tie's preview has the evidence for both sides" {
+  var desk = Desk("barna+bóka+safn", approved: two_ways)
+  screen = desk.press("")
+  expect screen.contains("barna|bóka as in [barna bók]")
+    and screen.contains("bóka|safn as in [bóka safn]")
+  expect desk.press(enter).contains("Join two parts, or pick a proposal")
+}
