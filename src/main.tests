@@ -1,7 +1,7 @@
 // These tests run the real main on a simulated machine.
 import extra/tui
 import server/scenarios { CommandResult, HostProcess, becomes_true, run_command, start_command }
-import server/scenarios { read_file, write_file }
+import server/scenarios { power_loss, read_file, write_file }
 
 const list = "barna+bók\nbarna+bóka+safn\n"
 const arguments = "words.tsv forms.tsv"
@@ -94,5 +94,13 @@ test "no output is written over another of the files" with scenarios {
   with_files(() => {
     outcome = run_command("{arguments} {option}")
     expect outcome.exit_code == 1 and outcome.stderr.contains("a file of its own")
+  })
+}
+
+test "an approval that was reported outlasts a power cut" with scenarios {
+  with_files(() => {
+    press(start_editor(), "a", "Approved [barna bók].")
+    power_loss()
+    expect read_file("approved.tsv") == "barnabók\t[barna bók]\n"
   })
 }

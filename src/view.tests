@@ -213,3 +213,54 @@ test "a tie's preview has the evidence for both sides" {
     and screen.contains("bóka|safn as in [bóka safn]")
   expect desk.press(enter).contains("Join two parts, or pick a proposal")
 }
+
+const any_keys = [
+  enter,
+  enter,
+  escape,
+  down,
+  "\x1b[A",
+  left,
+  right,
+  "\x1b[F",
+  " ",
+  "1",
+  "2",
+  "3",
+  "\t",
+  "\x7f",
+  "a",
+  "A",
+  "w",
+  "i",
+  "o",
+  "e",
+  "/",
+  "?",
+]
+
+type Cells = Int where 0 <= it <= 90
+
+test "whatever is typed, only the selected word's approval changes, and the file keeps up" (
+  choices: [u8; 40],
+  size: (Cells, Cells),
+) {
+  list = "a\na+b\nb+c\na+b+c\nab+c\na+b+c+d\nx+a+b+c"
+  var desk = Desk(list, approved: at_odds + two_ways)
+  desk.session.resize(size)
+  for choice in choices {
+    before = copy desk.app.dictionary.lexicon.entries
+    selected = desk.app.editor?.at
+    _ = desk.press(any_keys[Int(choice) % any_keys.size])
+    entries = desk.app.dictionary.lexicon.entries
+    for at, entry in before {
+      if entry.approval is not none and at != selected { expect entries[at] == entry }
+    }
+
+    expect approvals.open("approved.tsv").1 == entries.filter(entry => entry.approval is not none)
+  }
+
+  // Every change can be undone.
+  for _ in choices { desk.app.undo() }
+  expect saved() == at_odds + two_ways
+}

@@ -1,0 +1,79 @@
+#!/usr/bin/env python3
+"""Runs the built program on a dictionary of 200,000 words, and checks the list that it exports."""
+import fcntl
+import os
+import pty
+import random
+import select
+import struct
+import subprocess
+import termios
+import time
+
+WORDS = 200_000
+STEMS = 20_000
+TABLE_LINES = 1_000_000
+LONGEST = 60  # parts, which is several times as many as any real word has
+
+
+def write_inputs():
+    """Returns the words as lists of parts. A few stems are far commoner than the rest."""
+    rng = random.Random(1)
+
+    def part():
+        return f"þó{int(STEMS ** rng.random())}{rng.choice(['', 'a', 's', 'ar'])}"
+
+    cuts = {tuple(part() for _ in range(LONGEST)): None}
+    while len(cuts) < WORDS:
+        size = rng.choice([2, 2, 2, 2, 3, 3, 3, 4, 4, 5, 6, 8])
+        cuts[tuple(part() for _ in range(size))] = None
+    with open("words.tsv", "w", encoding="utf-8") as file:
+        file.writelines("+".join(cut) + "\n" for cut in cuts)
+    with open("forms.tsv", "w", encoding="utf-8") as file:
+        for stem in range(TABLE_LINES // 4):
+            file.writelines(f"þó{stem}{ending}\tþó{stem}\n" for ending in ["a", "s", "ar", "um"])
+    return list(cuts)
+
+
+def press(terminal, keys, expected):
+    started, output = time.monotonic(), b""
+    os.write(terminal, keys.encode())
+    while expected.encode() not in output:
+        assert select.select([terminal], [], [], 120)[0], f"it didn't show {expected}"
+        output += os.read(terminal, 1 << 16)
+    print(f"{keys!r}: {time.monotonic() - started:.2f} s")
+
+
+def main():
+    cuts = write_inputs()
+    terminal, child_end = pty.openpty()
+    fcntl.ioctl(child_end, termios.TIOCSWINSZ, struct.pack("HHHH", 24, 80, 0, 0))
+    command = [os.environ["PROGRAM"], "words.tsv", "forms.tsv"]
+    editor = subprocess.Popen(command, stdin=child_end, stdout=child_end, stderr=child_end)
+    try:
+        press(terminal, "", "quit")
+        press(terminal, "A", "two parts.")
+        press(terminal, "\r\x1b[B\r", "Approved [")
+        press(terminal, "u", "Undone")
+        press(terminal, "\x1b[F\r", "Proposals")
+        press(terminal, "\x1b[B\r", "Approved [")
+        press(terminal, "e", "Exported")
+        os.write(terminal, b"q")
+        while editor.poll() is None:
+            if select.select([terminal], [], [], 0.1)[0]:
+                os.read(terminal, 1 << 16)
+        assert editor.returncode == 0
+    finally:
+        editor.kill()
+
+    with open("bracketed.tsv", encoding="utf-8") as file:
+        rows = [line.rstrip("\n").split("\t") for line in file]
+    assert len(rows) == len(cuts)
+    for cut, (spelling, grouping, standing) in zip(cuts, rows):
+        assert spelling == "".join(cut)
+        assert grouping.replace("[", "").replace("]", "").split() == list(cut)
+        assert (standing == "approved") == (len(cut) in (2, LONGEST))
+        assert grouping.count("[") == (0 if standing in ("tied", "open") else len(cut) - 1)
+
+
+main()
