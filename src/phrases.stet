@@ -20,32 +20,34 @@ pub data Phrase {
 pub type Phrases {
   pub readonly all: List<Phrase> = [],
 
-  // For each entry, the phrase that each of its parts makes by itself.
-  singles: List<List<PhraseId>> = [],
-
-  // Leads from a phrase and a single part to the phrase that they make together.
-  longer: Map<(PhraseId, PhraseId), PhraseId> = Map(),
+  // For each entry, the phrase that each run of its parts makes, by `run_index`.
+  runs: List<List<PhraseId>> = [],
 }
+
+// Leads from a phrase and a single part to the phrase that they make together.
+type Extensions = Map<(PhraseId, PhraseId), PhraseId>
 
 pub fn Phrases.new(entries: [Entry], known: Forms) -> Phrases {
-  var index = Phrases {}
-  index.add_singles(entries, known)
-  for at in 0..entries.size { index.add_runs(at) }
-  index.match_runs()
+  var index = Phrases {}, longer: Extensions = Map()
+  for singles in index.add_singles(entries, known) { index.add_runs(singles, edit longer) }
+  index.match_runs(longer)
   index
 }
+
+// Runs are ordered by where they end, and then by where they start.
+fn run_index(start: Size, end: Size) -> Size { end * (end - 1) / 2 + start }
 
 fn Phrases.add_phrase(edit self, size: Size) -> PhraseId {
   @all.push(Phrase { size })
   @all.size - 1
 }
 
-fn Phrases.add_singles(edit self, entries: [Entry], known: Forms) {
+// Returns the phrase that each part of each entry makes by itself.
+fn Phrases.add_singles(edit self, entries: [Entry], known: Forms) -> List<List<PhraseId>> {
   var ids = Map<Text, PhraseId>()
-  for entry in entries {
-    singles = entry.word.parts.map(part => ids.get_or_insert_by(part, () => @add_phrase(1)))
-    @singles.push(singles)
-  }
+  singles = entries.map(entry => {
+    entry.word.parts.map(part => ids.get_or_insert_by(part, () => @add_phrase(1)))
+  })
 
   var by_base = Map<Text, List<PhraseId>>()
   for part, id in ids {
@@ -57,28 +59,34 @@ fn Phrases.add_singles(edit self, entries: [Entry], known: Forms) {
       for other in family { @all[id].matches.push_unique(other) }
     }
   }
+
+  singles
 }
 
-fn Phrases.add_runs(edit self, at: Size) {
-  singles = copy @singles[at]
-  for start in 0..singles.size {
-    var id = singles[start]
-    for last in start + 1..singles.size {
-      step = (id, singles[last])
-      id = @longer.get(step) else @add_phrase(last - start + 1)
-      @longer[step] = id
-      @all[id].places.push(Place { at, start })
+// Adds the next entry.
+fn Phrases.add_runs(edit self, singles: [PhraseId], edit longer: Extensions) {
+  var runs = List<PhraseId>()
+  for last, single in singles {
+    for start in 0..last {
+      prefix = runs[run_index(start, last)]
+      id = longer.get_or_insert_by((prefix, single), () => @add_phrase(last - start + 1))
+      @all[id].places.push(Place { at: @runs.size, start })
+      runs.push(id)
     }
+
+    runs.push(single)
   }
+
+  @runs.push(runs)
 }
 
 // A phrase is added after its prefix, so the prefix's matches are known by the time they're needed.
-fn Phrases.match_runs(edit self) {
-  for (prefix, last), id in @longer {
+fn Phrases.match_runs(edit self, longer: Extensions) {
+  for (prefix, last), id in longer {
     var matches = List<PhraseId>()
     for other_prefix in @all[prefix].matches {
       for other_last in @all[last].matches {
-        if @longer.get((other_prefix, other_last)) is some(other) { matches.push(other) }
+        if longer.get((other_prefix, other_last)) is some(other) { matches.push(other) }
       }
     }
 
@@ -88,10 +96,7 @@ fn Phrases.match_runs(edit self) {
 
 // The phrase that the parts `start..end` of an entry make.
 pub fn Phrases.id(self, at: Size, start: Size, end: Size) -> PhraseId {
-  singles = @singles[at]
-  var id = singles[start]
-  for single in singles[start + 1..end] { id = @longer[(id, single)] }
-  id
+  @runs[at][run_index(start, end)]
 }
 
 // Every place that has this phrase or one that matches it.
