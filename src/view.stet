@@ -145,7 +145,7 @@ fn edit_screen(edit app: App) {
   edit open = app.editor else panic("only a selected word can be edited")
   draft_panel(app.dictionary, open)
   proposal_list(app.dictionary, edit open)
-  ui.panel("Evidence", height: :percent(30), padding: (1, 0), () => {
+  ui.panel("Evidence", height: :at_most(7), padding: (1, 0), () => {
     draft = open.draft()
     if draft.pairs().is_empty() and draft.finished() is none {
       ui.label("Join two parts, or pick a proposal, to see its evidence.", style: muted)
