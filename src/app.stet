@@ -116,8 +116,13 @@ pub fn App.approve_leader(edit self) {
   @approve(at, leader.tree)
 }
 
+// A mark of intent is about one grouping, so it lasts only while that stays the same.
 fn App.approve(edit self, at: Size, tree: Tree) {
-  @decide([Decision { at, approval: Approval { tree } }], "Approved {tree.bracketed()}.")
+  is_intended = @dictionary.lexicon.entries[at].approval == Approval { tree, is_intended: true }
+  @decide(
+    [Decision { at, approval: Approval { tree, is_intended } }],
+    "Approved {tree.bracketed()}.",
+  )
 }
 
 pub fn App.approve_short_words(edit self) {

@@ -173,6 +173,14 @@ test "an intended difference leaves the queue, until the mark is taken off" {
   expect desk.press("{right}i").contains("Conflicts 2") and saved() == at_odds
 }
 
+test "the mark of intent outlasts approving the same grouping, but not another" {
+  var desk = Desk("a+b+c", approved: "abc\t[[a b] c]\tintended\n")
+  _ = desk.press("{to_approved}{enter}{enter}")
+  expect saved() == "abc\t[[a b] c]\tintended\n"
+  _ = desk.press("{enter}121{enter}")
+  expect saved() == "abc\t[a [b c]]\n"
+}
+
 test "an undo that can't be saved can be tried again" {
   var desk = Desk("a+b", approved: two_ways)
   _ = desk.press("a")
