@@ -3,6 +3,7 @@
 ## Open questions about the spec
 - **How is support measured?** The spec doesn't say. Each approved pair is one vote, and a vote for a longer group outweighs any number for shorter ones. Otherwise a common two-part word would outvote a settled analysis of the very group in question.
 - **What is a contradiction?** Here, two approved groups of the same parts that are divided in different places, or one word that's approved with two different cuts. A word that holds those parts without grouping them contradicts nothing.
+- **Should the export have unapproved words?** It has every listed word, with its standing. A tied word is written without brackets, since it may have thousands of tied groupings.
 
 ## Rules that must always hold
 1. Reading the parts from left to right spells the original word exactly, accents included.
@@ -11,3 +12,16 @@
 4. Only what I approved is evidence, and it counts for every word that contains the group, in any inflected form.
 5. Approved entries that contradict one another are in the queue, and no others are.
 6. What the screen calls approved is saved, and the program never writes over my word list, my table or someone else's approvals.
+
+## Other rules
+- A group is evidence for any other word that has its parts, even one of the same length or shorter, but never for its own word.
+- Disputed and intended entries still vote. An intended one contradicts nothing, and loses its mark if its grouping is changed.
+- A part always counts as its own base word, whether or not the table has it.
+- An accent that's typed as a combining character matches the composed letter as evidence. The spelling keeps the bytes that it came with, so a word and its parts have to encode it the same way.
+- A part can't be empty, or hold a space, a bracket, a `+` or a control character. A word may have just one part.
+- A bad line in any file stops the program at the start, with its file and line, and exit code 1. So does a word that's approved twice with the same cuts.
+- A word that's listed twice with the same cuts is one entry. With other cuts it's another entry.
+- An approval whose word has left the list, or been cut in another way, stays in the file and the queues, and still votes. It isn't exported.
+- The queues list the words with the fewest parts first. The export keeps the word list's order.
+- A change that can't be saved is taken back, and the screen says so. If something else has written the approvals file, nothing more is saved until the program is started again.
+- Undo goes back to the start of the session. A draft that isn't approved is discarded.
