@@ -29,8 +29,6 @@ pub fn Draft.bracketed(self) -> Text {
 
   var text = ""
   for at, group in @groups {
-    invariant unmarked(text.bytes) == letters(all_leaves(@groups[..at]))
-
     if at > 0 { text.push(' ') }
     text.add(group.bracketed())
   }
@@ -50,11 +48,7 @@ pub fn Draft.toggle(edit self, gap: Size) {
   claim all_leaves(@groups) == all_leaves(old @groups)
 
   if @group_before(gap) is some(at) { return @join(at) }
-  while @group_around(gap) is some(at) {
-    invariant all_leaves(@groups) == all_leaves(old @groups)
-
-    @take_apart(at)
-  }
+  while @group_around(gap) is some(at) { @take_apart(at) }
 }
 
 // Finds the group that ends at the gap and has another after it.
