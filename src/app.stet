@@ -4,7 +4,7 @@ import ./approvals { ApprovalsFile }
 import ./dictionary { Dictionary }
 import ./editor { Editor }
 import ./export
-import ./lexicon { Approval, Decision }
+import ./lexicon { Approval, Decision, Lexicon, is_decided }
 import ./queues { Queue, Queues }
 import ./trees { Tree }
 
@@ -35,6 +35,33 @@ pub type App {
   pub readonly mode: Mode = :browsing,
   pub shows_help: Bool = false,
   pub notice: Notice? = none,
+}
+  // Whatever a command changes, it leaves in the history the decisions that put it back.
+  claim every method except [undo, commit] {
+    (@dictionary.lexicon == (old @dictionary).lexicon and @history == old @history)
+      or (@history.last() is some(last)
+        and @history == old @history + [last]
+        and is_decided(@dictionary.lexicon, last.decisions, (old @dictionary).lexicon))
+  }
+
+  // Only these can change an approved analysis, and each says which one it may change.
+  claim every method except [
+    approve_draft,
+    withdraw,
+    toggle_intended,
+    undo,
+    approve,
+    decide,
+    commit,
+  ] {
+    keeps_approvals((old @dictionary).lexicon, @dictionary.lexicon, none)
+  }
+
+// Whether every approved entry is as it was, apart from the one at `chosen`.
+spec fn keeps_approvals(before: Lexicon, after: Lexicon, chosen: Size?) -> Bool {
+  after.entries.size == before.entries.size and every at, entry in before.entries {
+    entry.approval is none or at == chosen or after.entries[at] == entry
+  }
 }
 
 pub fn App.new(
@@ -100,6 +127,8 @@ pub fn App.go_to_opponent(edit self) {
 }
 
 pub fn App.approve_draft(edit self) {
+  claim keeps_approvals((old @dictionary).lexicon, @dictionary.lexicon, (old @editor)?.at)
+
   open = @editor else return
   tree = open.draft().finished() else return @refuse("Join all of the parts, or pick a proposal.")
   @approve(open.at, tree)
@@ -118,6 +147,13 @@ pub fn App.approve_leader(edit self) {
 
 // A mark of intent is about one grouping, so it lasts only while that stays the same.
 fn App.approve(edit self, at: Size, tree: Tree) {
+  claim keeps_approvals((old @dictionary).lexicon, @dictionary.lexicon, at)
+  claim if @notice is some(:done(_)) {
+    @dictionary.lexicon.entries.get(at)?.approval?.tree == tree
+  } else {
+    @dictionary.lexicon == (old @dictionary).lexicon
+  }
+
   is_intended = @dictionary.lexicon.entries[at].approval == Approval { tree, is_intended: true }
   @decide(
     [Decision { at, approval: Approval { tree, is_intended } }],
@@ -132,12 +168,16 @@ pub fn App.approve_short_words(edit self) {
 }
 
 pub fn App.withdraw(edit self) {
+  claim keeps_approvals((old @dictionary).lexicon, @dictionary.lexicon, (old @editor)?.at)
+
   at = @editor?.at else return
   bracketed = @dictionary.lexicon.entries[at].bracketed() else return @refuse(not_approved)
   @decide([Decision { at, approval: none }], "Withdrew {bracketed}.")
 }
 
 pub fn App.toggle_intended(edit self) {
+  claim keeps_approvals((old @dictionary).lexicon, @dictionary.lexicon, (old @editor)?.at)
+
   at = @editor?.at else return
   before = @dictionary.lexicon.entries[at].approval else return @refuse(not_approved)
   approval = Approval { ..before, is_intended: not before.is_intended }
@@ -146,6 +186,14 @@ pub fn App.toggle_intended(edit self) {
 }
 
 pub fn App.undo(edit self) {
+  claim if @notice is some(:done(_)) {
+    (old @history).last() is some(undone)
+      and old @history == @history + [undone]
+      and is_decided((old @dictionary).lexicon, undone.decisions, @dictionary.lexicon)
+  } else {
+    @dictionary.lexicon == (old @dictionary).lexicon and @history == old @history
+  }
+
   last = @history.last() else return @refuse("There's nothing to undo.")
   if @commit(last.decisions, "Undone: {last.report}") is not none { _ = @history.pop() }
 }
@@ -160,6 +208,12 @@ pub fn App.export_list(edit self) {
 }
 
 fn App.decide(edit self, decisions: [Decision], report: Str) {
+  claim if @notice is some(:done(_)) {
+    is_decided((old @dictionary).lexicon, decisions, @dictionary.lexicon)
+  } else {
+    @dictionary.lexicon == (old @dictionary).lexicon
+  }
+
   undoing = @commit(decisions, report) else return
   @history.push(Undoing { decisions: undoing, report })
 }
@@ -167,6 +221,15 @@ fn App.decide(edit self, decisions: [Decision], report: Str) {
 // Applies the decisions, saves them, and returns their undoing. If they can't be saved they're
 // taken back, so the screen never shows an approval that the file lacks.
 fn App.commit(edit self, decisions: [Decision], report: Str) -> List<Decision>? {
+  claim @history == old @history
+  claim (result is not none) == (@notice is some(:done(_)))
+  claim if result is some(undoing) {
+    is_decided((old @dictionary).lexicon, decisions, @dictionary.lexicon)
+      and is_decided(@dictionary.lexicon, undoing, (old @dictionary).lexicon)
+  } else {
+    @dictionary.lexicon == (old @dictionary).lexicon
+  }
+
   undoing = @dictionary.apply(decisions)
   @file.save(@dictionary.lexicon.entries) catch e {
     _ = @dictionary.apply(undoing)

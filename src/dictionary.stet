@@ -1,7 +1,7 @@
 // The lexicon, with all that follows from its approvals kept up to date.
 import ./evidence { Evidence }
 import ./forms { Forms }
-import ./lexicon { Decision, Lexicon }
+import ./lexicon { Decision, Lexicon, first_decision, is_decided }
 import ./phrases { PhraseId, Phrases }
 import ./ranking { Proposal }
 
@@ -37,6 +37,9 @@ pub fn Dictionary.new(take lexicon: Lexicon, take known_forms: Forms) -> Diction
 
 // Returns the decisions that undo these.
 pub fn Dictionary.apply(edit self, decisions: [Decision]) -> List<Decision> {
+  claim is_decided(old @lexicon, decisions, @lexicon)
+  claim is_decided(@lexicon, result, old @lexicon)
+
   // However the evidence shifts, only the entries that were decided on change.
   claim @lexicon.entries.size == (old @lexicon).entries.size
   claim every at in 0..@lexicon.entries.size {
@@ -45,8 +48,21 @@ pub fn Dictionary.apply(edit self, decisions: [Decision]) -> List<Decision> {
   }
 
   var undoing = List<Decision>(), changed = Set<PhraseId>()
-  for decision in decisions {
+  for done, decision in decisions {
+    invariant is_decided(old @lexicon, decisions[..done], @lexicon)
+    invariant is_decided(@lexicon, undoing.reversed(), old @lexicon)
+
+    spec earlier = undoing.reversed()
     undoing.push(@lexicon.apply(decision))
+    spec latest = undoing[undoing.size - 1]
+    prove undoing.reversed() == [latest] + earlier
+    prove every at, entry in @lexicon.entries {
+      lexicon.approval_after(entry.approval, at, [latest] + earlier)
+        == (old @lexicon).entries[at].approval
+    } by {
+      first_decision(entry.approval, at, latest, earlier)
+    }
+
     changed.extend(@evidence.record(decision.at, decision.approval))
   }
 

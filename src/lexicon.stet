@@ -54,6 +54,38 @@ pub fn Lexicon.new(list: [Word], saved: [Entry]) -> Lexicon {
 // The editor's decision about the entry at one position. None withdraws its approval.
 pub data Decision { at: Size, approval: Approval? }
 
+// What the entry at `at` has after these decisions: the last that names it, or else what it had.
+pub spec fn approval_after(had: Approval?, at: Int, decisions: [Decision]) -> Approval? {
+  last = decisions.last() else return had
+  if last.at == at {
+    last.approval
+  } else {
+    approval_after(had, at, decisions[..decisions.size - 1])
+  }
+}
+
+// Whether `after` is `before` with these decisions carried out, and nothing else changed.
+pub spec fn is_decided(before: Lexicon, decisions: [Decision], after: Lexicon) -> Bool {
+  after.listed == before.listed
+    and after.entries.size == before.entries.size
+    and every at, entry in before.entries {
+      after.entries[at].word == entry.word
+        and after.entries[at].approval == approval_after(entry.approval, at, decisions)
+    }
+}
+
+// Decisions have only one outcome, so those that lead back to a lexicon restore it exactly.
+pub proof fn has_one_outcome(before: Lexicon, decisions: [Decision], one: Lexicon, other: Lexicon) {
+  require is_decided(before, decisions, one), is_decided(before, decisions, other)
+  claim one == other
+}
+
+// The same rule as `approval_after`, read from the front.
+pub proof fn first_decision(had: Approval?, at: Int, first: Decision, rest: [Decision]) {
+  claim approval_after(had, at, [first] + rest)
+    == approval_after(if first.at == at { first.approval } else { had }, at, rest)
+}
+
 // Returns the decision that undoes this one.
 pub fn Lexicon.apply(edit self, decision: Decision) -> Decision {
   require decision.at < @entries.size

@@ -101,28 +101,39 @@ fn check_entry(real: Dictionary, at: Size) {
 data Cut { first: Piece, rest: [Piece?; 4] }
 data Step { word: u8, grouping: u8?, is_intended: Bool }
 
-fn check_steps(cuts: [Cut], steps: [Step]) {
+fn dictionary_of(cuts: [Cut]) -> Dictionary {
   lines = cuts.map(
     cut => ([cut.first].list() + cut.rest.filter_map(piece => piece))
       .map(piece => "{piece.text}")
       .join("+")
   )
   listed = Lexicon(word_list.parse("a+b+a\n" + lines.join("\n")), [])
-  known = forms.parse(links, listed.all_parts())
-  var real = Dictionary(listed, known)
-  for step in steps {
-    at = Int(step.word) % listed.entries.size
-    choices = all_trees(listed.entries[at].word.parts)
-    approval = step.grouping.map(choice => Approval {
-      tree: choices[Int(choice) % choices.size],
-      is_intended: step.is_intended,
-    })
+  Dictionary(listed, forms.parse(links, listed.all_parts()))
+}
 
-    _ = real.apply([Decision { at, approval }])
-    for other in 0..listed.entries.size { check_entry(real, other) }
+fn decision_for(step: Step, entries: [Entry]) -> Decision {
+  at = Int(step.word) % entries.size
+  choices = all_trees(entries[at].word.parts)
+  approval = step.grouping.map(choice => Approval {
+    tree: choices[Int(choice) % choices.size],
+    is_intended: step.is_intended,
+  })
+
+  Decision { at, approval }
+}
+
+fn check_every_entry(real: Dictionary) {
+  for at in 0..real.lexicon.entries.size { check_entry(real, at) }
+}
+
+fn check_steps(cuts: [Cut], steps: [Step]) {
+  var real = dictionary_of(cuts)
+  for step in steps {
+    _ = real.apply([decision_for(step, real.lexicon.entries)])
+    check_every_entry(real)
   }
 
-  expect Dictionary(real.lexicon, known).standings == real.standings
+  expect Dictionary(real.lexicon, real.known_forms).standings == real.standings
 }
 
 test "after each decision, every word stands where the model says" (
@@ -130,4 +141,24 @@ test "after each decision, every word stands where the model says" (
   steps: [Step; 12],
 ) {
   check_steps(cuts, steps)
+}
+
+// The proofs cover the approvals, but not the votes and standings that follow from them. With more
+// steps than words, a batch always names some entry twice.
+test "after a batch of decisions and after its undoing, every word stands where the model says" (
+  cuts: [Cut; 6],
+  batches: [[Step; 8]; 2],
+) {
+  var real = dictionary_of(cuts), history = List<List<Decision>>()
+  for steps in batches {
+    history.push(real.apply(steps.map(step => decision_for(step, real.lexicon.entries))))
+    check_every_entry(real)
+  }
+
+  while history.pop() is some(undoing) {
+    _ = real.apply(undoing)
+    check_every_entry(real)
+  }
+
+  expect real.lexicon == dictionary_of(cuts).lexicon
 }
