@@ -2,14 +2,108 @@
 //
 // A word of 13 parts has 208,012 groupings, so they aren't all tried. The best groupings of a run
 // of parts are made from the best of its shorter runs, which a chart keeps.
-import ./support { Support }
+part proofs/ranking
+
+import ./support { Support, Tally, is_tidy, plus }
 import ./trees { Pair, Tree, leaves }
 import ./words { Part }
 
 pub data Proposal { tree: Tree, support: Support }
 
+// The votes for one pair. No word is so long that its places don't fit in a Pair.
+pub spec fn own_votes(start: Int, split: Int, end: Int, votes: fn(Pair) -> Int) -> Int {
+  if 0 <= start < split < end <= 1 << 56 { max(votes(Pair { start, split, end }), 0) } else { 0 }
+}
+
+pub spec fn own_support(start: Int, split: Int, end: Int, votes: fn(Pair) -> Int) -> [Tally] {
+  claim is_tidy(result)
+
+  support.single(end - start, own_votes(start, split, end, votes))
+}
+
+// The votes for all the pairs of a tree that begins at part `start`.
+pub spec fn support_of(tree: Tree, start: Int, votes: fn(Pair) -> Int) -> [Tally] {
+  :pair(left, right) = tree else return []
+  split = start + leaves(left).size
+  own = own_support(start, split, split + leaves(right).size, votes)
+  plus(plus(own, support_of(left, start, votes)), support_of(right, split, votes))
+}
+
+// Whether the proposals are different groupings of the parts, each with its true support, from the
+// best down, and no better grouping is left out.
+pub spec fn are_best(
+  proposals: [Proposal],
+  parts: [Part],
+  limit: Int,
+  votes: fn(Pair) -> Int,
+) -> Bool {
+  1 <= proposals.size <= limit
+    and (every proposal in proposals {
+      leaves(proposal.tree) == parts and proposal.support == support_of(proposal.tree, 0, votes)
+    })
+    and (every rank, proposal in proposals {
+      every earlier in 0..rank {
+        proposals[earlier].tree != proposal.tree and proposal.support <= proposals[earlier].support
+      }
+    })
+    and every tree: Tree {
+      leaves(tree) != parts or is_listed_or_beaten(tree, proposals, limit, votes)
+    }
+}
+
+// A grouping is left out only if the list is full, and it's no better than the last.
+pub spec fn is_listed_or_beaten(
+  tree: Tree,
+  proposals: [Proposal],
+  limit: Int,
+  votes: fn(Pair) -> Int,
+) -> Bool {
+  proposals.any(proposal => proposal.tree == tree)
+    or (0 < limit
+      and limit == proposals.size
+      and support_of(tree, 0, votes) <= proposals[limit - 1].support)
+}
+
+// The votes for those of a tree's pairs that cover this many parts.
+pub spec fn votes_at_length(tree: Tree, start: Int, length: Int, votes: fn(Pair) -> Int) -> Int {
+  :pair(left, right) = tree else return 0
+  split = start + leaves(left).size
+  end = split + leaves(right).size
+  own = if end - start == length { own_votes(start, split, end, votes) } else { 0 }
+  own + votes_at_length(left, start, length, votes) + votes_at_length(right, split, length, votes)
+}
+
+// What more support means, with no mention of how it's stored: more votes for groups of some
+// length, and the same votes for any that are longer.
+pub proof fn longer_groups_outweigh(
+  weaker: Tree,
+  stronger: Tree,
+  longer: Int,
+  votes: fn(Pair) -> Int,
+) {
+  spec less = support_of(weaker, 0, votes)
+  spec more = support_of(stronger, 0, votes)
+  spec length = support.deciding_length(less, more)
+  claim if less < more {
+    votes_at_length(weaker, 0, length, votes) < votes_at_length(stronger, 0, length, votes)
+  }
+
+  claim if less == more or (less < more and longer > length) {
+    votes_at_length(weaker, 0, longer, votes) == votes_at_length(stronger, 0, longer, votes)
+  }
+
+  support_is_tidy(weaker, 0, votes)
+  support_is_tidy(stronger, 0, votes)
+  if less < more { support.longest_decides(less, more, longer) }
+  support_counts_votes(weaker, 0, length, votes)
+  support_counts_votes(stronger, 0, length, votes)
+  support_counts_votes(weaker, 0, longer, votes)
+  support_counts_votes(stronger, 0, longer, votes)
+}
+
 // One grouping of a run. Its halves are named by their ranks in their own cells of the chart.
-data Candidate { split: Size, left_rank: Size, right_rank: Size, support: Support }
+type Candidate { split: Size, left_rank: Size, right_rank: Size, support: Support }
+  claim is_tidy(@support)
 
 // `cells[size - 1][start]` has the best groupings of the run of `size` parts from `start`.
 type Chart { cells: List<List<List<Candidate>>> }
@@ -19,19 +113,35 @@ type Chart { cells: List<List<List<Candidate>>> }
 pub fn rank(parts: [Part], limit: Size, votes: fn(Pair) -> Int) -> List<Proposal> {
   require parts.size > 0 and limit > 0
   claim every proposal in result { leaves(proposal.tree) == parts }
+  claim are_best(result, parts, limit, votes)
 
   single = Candidate { split: 0, left_rank: 0, right_rank: 0, support: [] }
   var chart = Chart { cells: [List.filled(parts.size, [single])] }
-  for size in 2..=parts.size {
+  for size in 2..parts.size + 1 {
+    invariant chart.cells.size == size - 1 and is_filled(chart.cells, parts.size, limit, votes)
+
+    prove every start in 0..parts.size - size + 1 {
+      halves_are_ranked(Run { rows: chart.cells, start, end: start + size })
+    } by {
+      next_row_can_start(chart.cells, parts.size, start, limit, votes)
+    }
+
     row = List.filled_by(
       parts.size - size + 1,
       start => chart.best(start, start + size, limit, votes),
     )
+    proof fills_one_more(chart.cells, row, parts.size, limit, votes)
     chart.cells.push(row)
   }
 
-  chart.cell(0, parts.size)
-    .map(best => Proposal { tree: chart.tree(parts, 0, parts.size, best), support: best.support })
+  best = chart.cell(0, parts.size)
+  proposals = List.filled_by(best.size, at => Proposal {
+    tree: chart.tree(parts, 0, parts.size, at),
+    support: best[at].support,
+  })
+
+  proof whole_word_is_ranked(chart.cells, parts, proposals, limit, votes)
+  proposals
 }
 
 // The first proposal, if it has more support than any other. In a tie there's no leader.
@@ -60,42 +170,96 @@ fn Chart.best(
   limit: Size,
   votes: fn(Pair) -> Int,
 ) -> List<Candidate> {
+  spec run = Run { rows: @cells, start, end }
+  proved require halves_are_ranked(run) and limit > 0 and end - start > 1
+  claim is_settled(run, result, limit, votes)
+
   var queue = Heap<Candidate>(), best = List<Candidate>()
   for split in start + 1..end {
-    pair = Pair { start, split, end }
-    if @join(pair, 0, 0, votes) is some(first) { queue.push(first, is_before) }
+    invariant is_heap(queue.items(), is_before)
+    invariant every candidate in queue.items() { is_waiting(run, [], candidate, votes) }
+    invariant every way: Way {
+      copies(queue.items(), way) == Int(exists(run, way) and is_first(way) and way.split < split)
+    }
+
+    @offer(edit queue, Pair { start, split, end }, 0, 0, votes)
   }
 
-  while best.size < limit and queue.pop(is_before) is some(taken) {
+  while best.size < limit {
+    invariant best.size <= limit and is_heap(queue.items(), is_before)
+    invariant are_picked(run, best, votes)
+    invariant every candidate in queue.items() { is_waiting(run, best, candidate, votes) }
+    invariant every way: Way { is_accounted_for(run, best, queue.items(), way) }
+
+    spec queued = queue.items()
+    spec picked = best
+    proof is_valid_order(queued)
+    taken = queue.pop(is_before) else break
+    spec next = way_of(taken)
+    prove queued.has(taken) and is_waiting(run, best, taken, votes)
+    prove every way: Way {
+      copies(queued, way) == copies(queue.items(), way) + Int(way == next)
+    }
+
+    prove is_accounted_for(run, best, queued, next)
+    proof picks_one_more(run, best, taken, votes)
+    prove every candidate in queue.items() { is_waiting(run, best + [taken], candidate, votes) }
+    proof forerunner_is_no_worse(run, Way { ..next, right_rank: taken.right_rank + 1 }, votes)
+    proof forerunner_is_no_worse(run, Way { ..next, left_rank: taken.left_rank + 1 }, votes)
     pair = Pair { start, split: taken.split, end }
-    if @join(pair, taken.left_rank, taken.right_rank + 1, votes) is some(next) {
-      queue.push(next, is_before)
-    }
-
-    if taken.right_rank == 0 and @join(pair, taken.left_rank + 1, 0, votes) is some(next) {
-      queue.push(next, is_before)
-    }
-
+    @offer(edit queue, pair, taken.left_rank, taken.right_rank + 1, votes)
+    if taken.right_rank == 0 { @offer(edit queue, pair, taken.left_rank + 1, 0, votes) }
     best.push(taken)
+    prove every way: Way { is_accounted_for(run, best, queue.items(), way) } by {
+      prove is_accounted_for(run, picked, queued, way)
+      prove copies(best, way) == copies(picked, way) + Int(way == next)
+      prove copies(best, forerunner(way))
+        == copies(picked, forerunner(way)) + Int(forerunner(way) == next)
+    }
   }
 
+  prove every way: Way {
+    if exists(run, way) { is_kept_or_beaten(run, best, limit, way, votes) }
+  } by {
+    rest_are_beaten(run, best, queue.items(), limit, way, votes)
+  }
+
+  prove exists(run, Way { split: start + 1, left_rank: 0, right_rank: 0 })
   best
 }
 
-// Returns none if a half has no grouping of that rank.
-fn Chart.join(
+// Queues the candidate that joins the halves of these ranks, unless a half has no such grouping.
+fn Chart.offer(
   self,
+  edit queue: Heap<Candidate>,
   pair: Pair,
   left_rank: Size,
   right_rank: Size,
   votes: fn(Pair) -> Int,
-) -> Candidate? {
-  left = try @cell(pair.start, pair.split).get(left_rank)
-  right = try @cell(pair.split, pair.end).get(right_rank)
+) {
+  spec run = Run { rows: @cells, start: pair.start, end: pair.end }
+  spec offered = Way { split: pair.split, left_rank, right_rank }
+  claim if is_heap((old queue).items(), is_before) { is_heap(queue.items(), is_before) }
+  claim every way: Way {
+    copies(queue.items(), way)
+      == copies((old queue).items(), way) + Int(way == offered and exists(run, way))
+  }
+
+  claim every candidate in queue.items() {
+    (old queue).items().has(candidate)
+      or (way_of(candidate) == offered and is_sound(run, candidate, votes))
+  }
+
+  left = @cell(pair.start, pair.split).get(left_rank) else return
+  right = @cell(pair.split, pair.end).get(right_rank) else return
   var total = support.of_pair(pair.end - pair.start, votes(pair))
+  proof support.plus_is_tidy(total, left.support)
   support.add(edit total, left.support)
+  proof support.plus_is_tidy(total, right.support)
   support.add(edit total, right.support)
-  Candidate { split: pair.split, left_rank, right_rank, support: total }
+  candidate = Candidate { split: pair.split, left_rank, right_rank, support: total }
+  proof is_valid_order(queue.items() + [candidate])
+  queue.push(candidate, is_before)
 }
 
 // Equal candidates get a fixed order, which decides only where they're listed.
@@ -104,14 +268,15 @@ fn is_before(a: Candidate, b: Candidate) -> Bool {
   (-a.split, a.left_rank, a.right_rank) < (-b.split, b.left_rank, b.right_rank)
 }
 
-fn Chart.tree(self, parts: [Part], start: Size, end: Size, candidate: Candidate) -> Tree {
+fn Chart.tree(self, parts: [Part], start: Size, end: Size, rank: Size) -> Tree {
   require start < end <= parts.size
   claim leaves(result) == parts[start..end]
+  claim result == grouping(@cells, parts, start, end, rank)
 
   if end - start == 1 { return :part(parts[start]) }
-  split = candidate.split
+  candidate = @cell(start, end)[rank]
   :pair(
-    @tree(parts, start, split, @cell(start, split)[candidate.left_rank]),
-    @tree(parts, split, end, @cell(split, end)[candidate.right_rank]),
+    @tree(parts, start, candidate.split, candidate.left_rank),
+    @tree(parts, candidate.split, end, candidate.right_rank),
   )
 }
