@@ -135,6 +135,11 @@ pub fn App.approve_draft(edit self) {
 }
 
 pub fn App.approve_leader(edit self) {
+  claim @dictionary.lexicon == (old @dictionary).lexicon
+    or ((old @editor)?.at is some(at)
+      and @dictionary.lexicon.entries.get(at)?.approval is some(approval)
+      and (old @dictionary).leads(at, approval.tree))
+
   at = @editor?.at else return
   if @dictionary.lexicon.entries[at].approval is not none {
     return @refuse("This word is approved already. Press Enter to change it.")

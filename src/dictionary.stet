@@ -3,7 +3,8 @@ import ./evidence { Evidence }
 import ./forms { Forms }
 import ./lexicon { Decision, Lexicon, first_decision, is_decided }
 import ./phrases { PhraseId, Phrases }
-import ./ranking { Proposal }
+import ./ranking { Proposal, Votes, starts_with_tie }
+import ./trees { Pair, Tree }
 
 // Where a word stands.
 pub type Standing =
@@ -72,12 +73,44 @@ pub fn Dictionary.apply(edit self, decisions: [Decision]) -> List<Decision> {
   undoing.reversed()
 }
 
-// The best `limit` groupings of an entry's word, by the other entries' votes.
-pub fn Dictionary.proposals(self, at: Size, limit: Size) -> List<Proposal> {
-  ranking.rank(@lexicon.entries[at].word.parts, limit, pair => @evidence.votes(at, pair))
+// The other entries' votes on one entry's word.
+pub data Poll { evidence: read Evidence, at: Size }
+
+pub Poll is Votes {
+  fn for_pair(self, pair: Pair) -> Int { @evidence.votes(@at, pair) }
 }
 
-pub fn Dictionary.leader(self, at: Size) -> Proposal? { ranking.leader(@proposals(at, 2)) }
+pub fn Dictionary.poll(self, at: Size) -> Poll { Poll { evidence: @evidence, at } }
+
+// Whether the tree has more support than every other grouping of an entry's word.
+pub spec fn Dictionary.leads(self, at: Size, tree: Tree) -> Bool {
+  at < @lexicon.entries.size and ranking.leads(tree, @lexicon.entries[at].word.parts, @poll(at))
+}
+
+pub spec fn Dictionary.has_leader(self, at: Size) -> Bool {
+  any tree: Tree { @leads(at, tree) }
+}
+
+// The best `limit` groupings of an entry's word, by the other entries' votes.
+pub fn Dictionary.proposals(self, at: Size, limit: Size) -> List<Proposal> {
+  require at < @lexicon.entries.size
+  claim ranking.are_best(result, @lexicon.entries[at].word.parts, limit, @poll(at))
+  claim if starts_with_tie(result) { @lexicon.entries[at].word.parts.size > 1 }
+  claim if starts_with_tie(result) { not @has_leader(at) }
+  claim if limit >= 2 and not starts_with_tie(result) { @leads(at, result[0].tree) }
+
+  parts = @lexicon.entries[at].word.parts
+  best = ranking.rank(parts, limit, @poll(at))
+
+  proof ranking.best_two_decide(best, parts, limit, @poll(at))
+  best
+}
+
+pub fn Dictionary.leader(self, at: Size) -> Proposal? {
+  claim if result is some(chosen) { @leads(at, chosen.tree) } else { not @has_leader(at) }
+
+  ranking.leader(@proposals(at, 2))
+}
 
 // The entries with this one's spelling, including itself.
 fn Dictionary.spelled_like(self, at: Size) -> [Size] {
@@ -101,6 +134,10 @@ pub fn Dictionary.opponents(self, at: Size) -> List<Size> {
 }
 
 fn Dictionary.work_out_standing(self, at: Size) -> Standing {
+  require at < @lexicon.entries.size
+  claim (result is :open | :tied | :proposed) == (@lexicon.entries[at].approval is none)
+  claim if @lexicon.entries[at].approval is none { (result is :proposed) == @has_leader(at) }
+
   if @lexicon.entries[at].approval is some(approval) {
     if approval.is_intended { return :intended }
     return if @evidence.is_contradicted(at) or not @other_cuts(at).is_empty() {

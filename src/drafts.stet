@@ -8,6 +8,8 @@ pub spec fn all_leaves(groups: [Tree]) -> [Part] { groups.flat_map(group => leav
 
 pub fn Draft.flat(parts: [Part]) -> Draft {
   claim all_leaves(result.groups) == parts
+  claim result.groups.size == parts.size
+    and every at, part in parts { result.groups[at] == :part(part) }
 
   var groups = List<Tree>()
   for part in parts { groups.push(:part(part)) }
@@ -25,6 +27,10 @@ pub fn Draft.finished(self) -> Tree? {
 }
 
 pub fn Draft.bracketed(self) -> Text {
+  claim if @groups.all(group => group is :part(_)) {
+    not result.bytes.has('[') and not result.bytes.has(']')
+  }
+
   claim unmarked(result.bytes) == letters(all_leaves(@groups))
 
   var text = ""

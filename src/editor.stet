@@ -22,6 +22,20 @@ pub type Editor {
 
 // Starts from the approved analysis, or else from the leader. In a tie it starts from loose parts.
 pub fn Editor.new(dictionary: Dictionary, at: Size) -> Editor {
+  require at < dictionary.lexicon.entries.size
+  claim result.at == at
+
+  // In a tie, both sides are listed, and Enter has nothing to approve until the editor has chosen.
+  claim if not dictionary.has_leader(at) { ranking.starts_with_tie(result.proposals) }
+  claim match dictionary.lexicon.entries[at].approval {
+    some(approval) => result.draft().finished() == approval.tree
+    none => if result.draft().finished() is some(tree) {
+      dictionary.leads(at, tree)
+    } else {
+      not dictionary.has_leader(at)
+    }
+  }
+
   entry = dictionary.lexicon.entries[at]
   proposals = dictionary.proposals(at, batch_size)
   by_hand = if entry.approval is some(approval) {

@@ -1,5 +1,5 @@
 // The words and what the editor has approved for them. Only this module can change an approval.
-import ./trees { Tree, leaves, unmarked }
+import ./trees { Tree, leaves, unmarked, written }
 import ./words { Part, Word }
 
 // `is_intended` says that the editor knows it differs from other entries, and means it to.
@@ -19,6 +19,10 @@ pub fn Entry.new(take word: Word, take approval: Approval?) -> Entry {
 // The approved analysis, as it's shown, saved and exported.
 pub fn Entry.bracketed(self) -> Text? {
   claim (result is none) == (@approval is none)
+  claim if @approval is some(approval) {
+    result is some(text) and text.bytes == written(approval.tree)
+  }
+
   claim if result is some(text) { unmarked(text.bytes) == @word.spelling.bytes }
 
   (try @approval).tree.bracketed()

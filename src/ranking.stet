@@ -10,19 +10,28 @@ import ./words { Part }
 
 pub data Proposal { tree: Tree, support: Support }
 
+// The votes for each pair that a word could have. This isn't a closure, since a proof can't tell
+// that the closure in a claim is the same as the one in the code.
+pub trait Votes { for_pair(self, pair: Pair) -> Int }
+
+// To a proof this is none if the call doesn't return, as for a pair that's outside the word.
+pub fn known_votes(pair: Pair, votes: any Votes) -> Int? { votes.for_pair(pair) }
+
 // The votes for one pair. No word is so long that its places don't fit in a Pair.
-pub spec fn own_votes(start: Int, split: Int, end: Int, votes: fn(Pair) -> Int) -> Int {
-  if 0 <= start < split < end <= 1 << 56 { max(votes(Pair { start, split, end }), 0) } else { 0 }
+pub spec fn own_votes(start: Int, split: Int, end: Int, votes: any Votes) -> Int {
+  if 0 <= start < split < end <= 1 << 56 {
+    max(known_votes(Pair { start, split, end }, votes) else 0, 0)
+  } else {
+    0
+  }
 }
 
-pub spec fn own_support(start: Int, split: Int, end: Int, votes: fn(Pair) -> Int) -> [Tally] {
-  claim is_tidy(result)
-
+pub spec fn own_support(start: Int, split: Int, end: Int, votes: any Votes) -> [Tally] {
   support.single(end - start, own_votes(start, split, end, votes))
 }
 
 // The votes for all the pairs of a tree that begins at part `start`.
-pub spec fn support_of(tree: Tree, start: Int, votes: fn(Pair) -> Int) -> [Tally] {
+pub spec fn support_of(tree: Tree, start: Int, votes: any Votes) -> [Tally] {
   :pair(left, right) = tree else return []
   split = start + leaves(left).size
   own = own_support(start, split, split + leaves(right).size, votes)
@@ -31,12 +40,7 @@ pub spec fn support_of(tree: Tree, start: Int, votes: fn(Pair) -> Int) -> [Tally
 
 // Whether the proposals are different groupings of the parts, each with its true support, from the
 // best down, and no better grouping is left out.
-pub spec fn are_best(
-  proposals: [Proposal],
-  parts: [Part],
-  limit: Int,
-  votes: fn(Pair) -> Int,
-) -> Bool {
+pub spec fn are_best(proposals: [Proposal], parts: [Part], limit: Int, votes: any Votes) -> Bool {
   1 <= proposals.size <= limit
     and (every proposal in proposals {
       leaves(proposal.tree) == parts and proposal.support == support_of(proposal.tree, 0, votes)
@@ -56,7 +60,7 @@ pub spec fn is_listed_or_beaten(
   tree: Tree,
   proposals: [Proposal],
   limit: Int,
-  votes: fn(Pair) -> Int,
+  votes: any Votes,
 ) -> Bool {
   proposals.any(proposal => proposal.tree == tree)
     or (0 < limit
@@ -65,7 +69,7 @@ pub spec fn is_listed_or_beaten(
 }
 
 // The votes for those of a tree's pairs that cover this many parts.
-pub spec fn votes_at_length(tree: Tree, start: Int, length: Int, votes: fn(Pair) -> Int) -> Int {
+pub spec fn votes_at_length(tree: Tree, start: Int, length: Int, votes: any Votes) -> Int {
   :pair(left, right) = tree else return 0
   split = start + leaves(left).size
   end = split + leaves(right).size
@@ -75,12 +79,7 @@ pub spec fn votes_at_length(tree: Tree, start: Int, length: Int, votes: fn(Pair)
 
 // What more support means, with no mention of how it's stored: more votes for groups of some
 // length, and the same votes for any that are longer.
-pub proof fn longer_groups_outweigh(
-  weaker: Tree,
-  stronger: Tree,
-  longer: Int,
-  votes: fn(Pair) -> Int,
-) {
+pub proof fn longer_groups_outweigh(weaker: Tree, stronger: Tree, longer: Int, votes: any Votes) {
   spec less = support_of(weaker, 0, votes)
   spec more = support_of(stronger, 0, votes)
   spec length = support.deciding_length(less, more)
@@ -110,7 +109,7 @@ type Chart { cells: List<List<List<Candidate>>> }
 
 // Returns the best `limit` groupings, or all if there are fewer. A higher limit only adds to the
 // end.
-pub fn rank(parts: [Part], limit: Size, votes: fn(Pair) -> Int) -> List<Proposal> {
+pub fn rank(parts: [Part], limit: Size, votes: any Votes) -> List<Proposal> {
   require parts.size > 0 and limit > 0
   claim every proposal in result { leaves(proposal.tree) == parts }
   claim are_best(result, parts, limit, votes)
@@ -144,6 +143,41 @@ pub fn rank(parts: [Part], limit: Size, votes: fn(Pair) -> Int) -> List<Proposal
   proposals
 }
 
+// Whether this grouping of the parts has more support than every other that there could be.
+pub spec fn leads(tree: Tree, parts: [Part], votes: any Votes) -> Bool {
+  leaves(tree) == parts and every other: Tree {
+    leaves(other) != parts
+      or other == tree
+      or support_of(other, 0, votes) < support_of(tree, 0, votes)
+  }
+}
+
+// Whether the first two proposals are different groupings with equal support.
+pub spec fn starts_with_tie(proposals: [Proposal]) -> Bool {
+  proposals.size >= 2
+    and proposals[0].tree != proposals[1].tree
+    and proposals[0].support == proposals[1].support
+}
+
+// The best two are enough to judge a word by. Either the first leads all of the word's groupings,
+// or the two tie and no grouping leads.
+pub proof fn best_two_decide(proposals: [Proposal], parts: [Part], limit: Int, votes: any Votes) {
+  require are_best(proposals, parts, limit, votes)
+  claim starts_with_tie(proposals)
+    == not every at in 1..proposals.size { proposals[at].support < proposals[0].support }
+  claim if starts_with_tie(proposals) { parts.size > 1 }
+  claim if limit >= 2 and not starts_with_tie(proposals) { leads(proposals[0].tree, parts, votes) }
+  claim if starts_with_tie(proposals) {
+    every tree: Tree { not leads(tree, parts, votes) }
+  }
+
+  prove every tree: Tree {
+    if leaves(tree) == parts { support_of(tree, 0, votes) <= proposals[0].support }
+  } by {
+    prove is_listed_or_beaten(tree, proposals, limit, votes)
+  }
+}
+
 // The first proposal, if it has more support than any other. In a tie there's no leader.
 pub fn leader(proposals: [Proposal]) -> Proposal? {
   claim (result is not none)
@@ -163,13 +197,7 @@ pub fn leader(proposals: [Proposal]) -> Proposal? {
 fn Chart.cell(self, start: Size, end: Size) -> [Candidate] { @cells[end - start - 1][start] }
 
 // For each split, a candidate is queued only once a better one with that split has been taken.
-fn Chart.best(
-  self,
-  start: Size,
-  end: Size,
-  limit: Size,
-  votes: fn(Pair) -> Int,
-) -> List<Candidate> {
+fn Chart.best(self, start: Size, end: Size, limit: Size, votes: any Votes) -> List<Candidate> {
   spec run = Run { rows: @cells, start, end }
   proved require halves_are_ranked(run) and limit > 0 and end - start > 1
   claim is_settled(run, result, limit, votes)
@@ -235,7 +263,7 @@ fn Chart.offer(
   pair: Pair,
   left_rank: Size,
   right_rank: Size,
-  votes: fn(Pair) -> Int,
+  votes: any Votes,
 ) {
   spec run = Run { rows: @cells, start: pair.start, end: pair.end }
   spec offered = Way { split: pair.split, left_rank, right_rank }
@@ -252,7 +280,7 @@ fn Chart.offer(
 
   left = @cell(pair.start, pair.split).get(left_rank) else return
   right = @cell(pair.split, pair.end).get(right_rank) else return
-  var total = support.of_pair(pair.end - pair.start, votes(pair))
+  var total = support.of_pair(pair.end - pair.start, votes.for_pair(pair))
   proof support.plus_is_tidy(total, left.support)
   support.add(edit total, left.support)
   proof support.plus_is_tidy(total, right.support)

@@ -1,7 +1,13 @@
 import ./samples { all_trees, word_of }
 
+data Voted { pairs: [Pair] }
+
+Voted is Votes {
+  fn for_pair(self, pair: Pair) -> Int { @pairs.count(other => other == pair) }
+}
+
 fn ranked(cut: Str, voted: [Pair]) -> List<Proposal> {
-  rank(word_of(cut).parts, 100, pair => voted.count(other => other == pair))
+  rank(word_of(cut).parts, 100, Voted { pairs: voted })
 }
 
 const first_two = Pair { start: 0, split: 1, end: 2 }
@@ -26,15 +32,19 @@ type PartCount = Int where 1 <= it <= 7
 type Limit = Int where 1 <= it <= 140
 
 // The votes for each length of group, from the longest down, with a 0 for a length that has none.
-fn plain_support(tree: Tree, votes: fn(Pair) -> Int) -> List<Int> {
+fn plain_support(tree: Tree, votes: any Votes) -> List<Int> {
   var totals = List.filled(8, 0)
-  for pair in tree.pairs() { totals[7 - (pair.end - pair.start)] += votes(pair) }
+  for pair in tree.pairs() { totals[7 - (pair.end - pair.start)] += votes.for_pair(pair) }
   totals
 }
 
-fn some_votes(pair: Pair, seeds: [u8]) -> Int {
-  if seeds.is_empty() { return 0 }
-  Int(seeds[(pair.start * 49 + pair.split * 7 + pair.end) % seeds.size]) % 3
+data SomeVotes { seeds: [u8] }
+
+SomeVotes is Votes {
+  fn for_pair(self, pair: Pair) -> Int {
+    if @seeds.is_empty() { return 0 }
+    Int(@seeds[(pair.start * 49 + pair.split * 7 + pair.end) % @seeds.size]) % 3
+  }
 }
 
 test "the chart agrees with sorting every grouping" (
@@ -43,11 +53,12 @@ test "the chart agrees with sorting every grouping" (
   seeds: List<u8>,
 ) {
   parts = word_of("a+b+c+d+e+f+g").parts[..count]
-  proposals = rank(parts, limit, pair => some_votes(pair, seeds))
-  every_support = all_trees(parts).map(tree => plain_support(tree, pair => some_votes(pair, seeds)))
-  expect proposals.map(proposal => plain_support(proposal.tree, pair => some_votes(pair, seeds)))
+  votes = SomeVotes { seeds }
+  proposals = rank(parts, limit, votes)
+  every_support = all_trees(parts).map(tree => plain_support(tree, votes))
+  expect proposals.map(proposal => plain_support(proposal.tree, votes))
     == every_support.sorted().reversed().first_items(limit)
   expect proposals.all(proposal => proposal.tree.parts() == parts)
   expect Set.of(proposals.map(proposal => proposal.tree.bracketed())).size == proposals.size
-  expect rank(parts, limit * 2, pair => some_votes(pair, seeds)).starts_with(proposals)
+  expect rank(parts, limit * 2, votes).starts_with(proposals)
 }

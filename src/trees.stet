@@ -25,8 +25,16 @@ pub fn Tree.parts(self) -> List<Part> {
 // What's left of a bracketed text when its brackets and spaces are taken out.
 pub spec fn unmarked(text: [u8]) -> [u8] { text.filter(byte => not is_mark(byte)) }
 
-// Writes the tree as in "[[barna bóka] safn]".
+// The tree with its brackets, as in "[[barna bóka] safn]".
+pub spec fn written(tree: Tree) -> [u8] {
+  match tree {
+    :part(part) => part.bytes
+    :pair(left, right) => ['['] + written(left) + [' '] + written(right) + [']']
+  }
+}
+
 pub fn Tree.bracketed(self) -> Text {
+  claim result.bytes == written(self)
   claim unmarked(result.bytes) == letters(leaves(self))
 
   match self {

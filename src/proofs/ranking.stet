@@ -55,7 +55,7 @@ spec fn exists(run: Run, way: Way) -> Bool {
     and 0 <= way.right_rank < rights(run, way.split).size
 }
 
-spec fn joined(run: Run, way: Way, votes: fn(Pair) -> Int) -> [Tally] {
+spec fn joined(run: Run, way: Way, votes: any Votes) -> [Tally] {
   plus(
     plus(
       own_support(run.start, way.split, run.end, votes),
@@ -65,7 +65,7 @@ spec fn joined(run: Run, way: Way, votes: fn(Pair) -> Int) -> [Tally] {
   )
 }
 
-spec fn is_sound(run: Run, candidate: Candidate, votes: fn(Pair) -> Int) -> Bool {
+spec fn is_sound(run: Run, candidate: Candidate, votes: any Votes) -> Bool {
   exists(run, way_of(candidate)) and candidate.support == joined(run, way_of(candidate), votes)
 }
 
@@ -92,7 +92,7 @@ spec fn is_accounted_for(run: Run, best: [Candidate], queue: [Candidate], way: W
 
 // A candidate comes after those that join better halves at its split, so its rank is at least the
 // sum of theirs.
-spec fn are_picked(run: Run, best: [Candidate], votes: fn(Pair) -> Int) -> Bool {
+spec fn are_picked(run: Run, best: [Candidate], votes: any Votes) -> Bool {
   is_in_order(best) and every rank, candidate in best {
     is_sound(run, candidate, votes)
       and candidate.left_rank + candidate.right_rank <= rank
@@ -100,12 +100,7 @@ spec fn are_picked(run: Run, best: [Candidate], votes: fn(Pair) -> Int) -> Bool 
   }
 }
 
-spec fn is_waiting(
-  run: Run,
-  best: [Candidate],
-  candidate: Candidate,
-  votes: fn(Pair) -> Int,
-) -> Bool {
+spec fn is_waiting(run: Run, best: [Candidate], candidate: Candidate, votes: any Votes) -> Bool {
   is_sound(run, candidate, votes)
     and candidate.left_rank + candidate.right_rank <= best.size
     and (best.is_empty() or candidate.support <= best[best.size - 1].support)
@@ -116,15 +111,14 @@ spec fn is_kept_or_beaten(
   best: [Candidate],
   limit: Int,
   way: Way,
-  votes: fn(Pair) -> Int,
+  votes: any Votes,
 ) -> Bool {
   copies(best, way) > 0
     or (best.size == limit and joined(run, way, votes) <= support_at(best, best.size - 1))
 }
 
 // What `Chart.best` returns.
-spec fn is_settled(run: Run, best: [Candidate], limit: Int, votes: fn(Pair) -> Int) -> Bool {
-  opaque
+spec fn is_settled(run: Run, best: [Candidate], limit: Int, votes: any Votes) -> Bool {
   1 <= best.size <= limit and are_picked(run, best, votes) and every way: Way {
     not exists(run, way) or is_kept_or_beaten(run, best, limit, way, votes)
   }
@@ -161,7 +155,7 @@ proof fn better_halves_join_better(
   }
 }
 
-proof fn forerunner_is_no_worse(run: Run, way: Way, votes: fn(Pair) -> Int) {
+proof fn forerunner_is_no_worse(run: Run, way: Way, votes: any Votes) {
   require halves_are_ranked(run)
   claim if exists(run, way) and not is_first(way) {
     exists(run, forerunner(way)) and joined(run, way, votes) <= joined(run, forerunner(way), votes)
@@ -185,7 +179,7 @@ proof fn rest_are_beaten(
   queue: [Candidate],
   limit: Int,
   way: Way,
-  votes: fn(Pair) -> Int,
+  votes: any Votes,
 ) {
   require halves_are_ranked(run), exists(run, way), limit > 0
   require best.size == limit or queue.is_empty()
@@ -202,7 +196,7 @@ proof fn rest_are_beaten(
   }
 }
 
-proof fn picks_one_more(run: Run, best: [Candidate], taken: Candidate, votes: fn(Pair) -> Int) {
+proof fn picks_one_more(run: Run, best: [Candidate], taken: Candidate, votes: any Votes) {
   require are_picked(run, best, votes), is_waiting(run, best, taken, votes)
   require copies(best, way_of(taken)) == 0
   claim are_picked(run, best + [taken], votes)
@@ -218,20 +212,14 @@ spec fn run_in(rows: Rows, start: Int, end: Int) -> Run {
   Run { rows: rows[..(end - start - 1).clamp(0, rows.size)], start, end }
 }
 
-spec fn is_cell_right(
-  rows: Rows,
-  start: Int,
-  end: Int,
-  limit: Int,
-  votes: fn(Pair) -> Int,
-) -> Bool {
+spec fn is_cell_right(rows: Rows, start: Int, end: Int, limit: Int, votes: any Votes) -> Bool {
   cell = cell_in(rows, start, end)
   if end - start == 1 { return cell.size == 1 and cell[0].support.is_empty() }
   is_settled(run_in(rows, start, end), cell, limit, votes)
 }
 
 // Whether every run of up to `rows.size` parts is settled, in a word of `count` parts.
-spec fn is_filled(rows: Rows, count: Int, limit: Int, votes: fn(Pair) -> Int) -> Bool {
+spec fn is_filled(rows: Rows, count: Int, limit: Int, votes: any Votes) -> Bool {
   opaque
   limit > 0 and every start in 0..count {
     every end in start + 1..=min(count, start + rows.size) {
@@ -246,7 +234,7 @@ proof fn cell_is_ranked(
   start: Int,
   end: Int,
   limit: Int,
-  votes: fn(Pair) -> Int,
+  votes: any Votes,
 ) {
   require is_filled(rows, count, limit, votes), 0 <= start < end <= count, end - start <= rows.size
   claim is_cell_right(rows, start, end, limit, votes)
@@ -255,13 +243,7 @@ proof fn cell_is_ranked(
   prove is_cell_right(rows, start, end, limit, votes)
 }
 
-proof fn next_row_can_start(
-  rows: Rows,
-  count: Int,
-  start: Int,
-  limit: Int,
-  votes: fn(Pair) -> Int,
-) {
+proof fn next_row_can_start(rows: Rows, count: Int, start: Int, limit: Int, votes: any Votes) {
   require is_filled(rows, count, limit, votes), 0 <= start < count - rows.size
   claim halves_are_ranked(Run { rows, start, end: start + rows.size + 1 })
 
@@ -282,7 +264,7 @@ proof fn fills_one_more(
   row: [List<Candidate>],
   count: Int,
   limit: Int,
-  votes: fn(Pair) -> Int,
+  votes: any Votes,
 ) {
   require is_filled(rows, count, limit, votes), rows.size > 0, row.size == count - rows.size
   require every start, cell in row {
@@ -321,7 +303,7 @@ spec fn grouping(rows: Rows, parts: [Part], start: Int, end: Int, rank: Int) -> 
   )
 }
 
-spec fn is_complete(rows: Rows, parts: [Part], limit: Int, votes: fn(Pair) -> Int) -> Bool {
+spec fn is_complete(rows: Rows, parts: [Part], limit: Int, votes: any Votes) -> Bool {
   rows.size == parts.size and is_filled(rows, parts.size, limit, votes)
 }
 
@@ -338,7 +320,7 @@ proof fn candidate_is_sound(
   end: Int,
   rank: Int,
   limit: Int,
-  votes: fn(Pair) -> Int,
+  votes: any Votes,
 ) {
   require is_complete(rows, parts, limit, votes), 0 <= start, start + 1 < end <= parts.size
   require 0 <= rank < cell_in(rows, start, end).size
@@ -368,7 +350,7 @@ proof fn grouping_is_right(
   end: Int,
   rank: Int,
   limit: Int,
-  votes: fn(Pair) -> Int,
+  votes: any Votes,
 ) {
   require is_complete(rows, parts, limit, votes), 0 <= start < end <= parts.size
   require 0 <= rank < cell_in(rows, start, end).size
@@ -396,7 +378,7 @@ proof fn groupings_differ(
   rank: Int,
   other_rank: Int,
   limit: Int,
-  votes: fn(Pair) -> Int,
+  votes: any Votes,
 ) {
   require is_complete(rows, parts, limit, votes), 0 <= start < end <= parts.size
   require 0 <= rank < cell_in(rows, start, end).size,
@@ -444,7 +426,7 @@ proof fn nothing_better_is_missed(
   end: Int,
   tree: Tree,
   limit: Int,
-  votes: fn(Pair) -> Int,
+  votes: any Votes,
 ) {
   require is_complete(rows, parts, limit, votes), 0 <= start < end <= parts.size
   require leaves(tree) == parts[start..end]
@@ -493,7 +475,7 @@ proof fn nothing_better_is_missed(
   }
 }
 
-proof fn support_counts_votes(tree: Tree, start: Int, length: Int, votes: fn(Pair) -> Int) {
+proof fn support_counts_votes(tree: Tree, start: Int, length: Int, votes: any Votes) {
   claim support.votes_for(support_of(tree, start, votes), length)
     == votes_at_length(tree, start, length, votes)
 
@@ -511,7 +493,7 @@ proof fn support_counts_votes(tree: Tree, start: Int, length: Int, votes: fn(Pai
   }
 }
 
-proof fn support_is_tidy(tree: Tree, start: Int, votes: fn(Pair) -> Int) {
+proof fn support_is_tidy(tree: Tree, start: Int, votes: any Votes) {
   claim is_tidy(support_of(tree, start, votes))
 
   if tree is :pair(left, right) {
@@ -529,7 +511,7 @@ proof fn whole_word_is_ranked(
   parts: [Part],
   proposals: [Proposal],
   limit: Int,
-  votes: fn(Pair) -> Int,
+  votes: any Votes,
 ) {
   require is_complete(rows, parts, limit, votes), parts.size > 0
 
