@@ -1,4 +1,6 @@
 // A grouping of a word's parts into nested pairs, and its bracketed text.
+part proofs/trees
+
 import ./words { Part, is_mark, letters }
 
 pub type Tree = part(Part) | pair(Tree, Tree)
@@ -65,9 +67,38 @@ pub fn Tree.add_pairs(self, start: Size, edit pairs: List<Pair>) -> Size {
 
 // Reads what `bracketed` writes. Returns none unless each bracket holds exactly two things.
 pub fn parse(text: Str) -> Tree? {
+  claim every tree: Tree {
+    if text.bytes == written(tree) { result == tree }
+  }
+
+  prove every tree: Tree {
+    written(tree).replace("[", " [ ").replace("]", " ] ").word_list() == tokens(tree).map(text_of)
+      and built([[]], tokens(tree)) == tree
+  } by {
+    text_builds(tree)
+  }
+
+  spec var done = 0
+
   // The trees that have been read in each bracket that's still open, and outside them all.
   var levels: List<List<Tree>> = [[]]
   for token in text.replace("[", " [ ").replace("]", " ] ").words() {
+    invariant every tree: Tree {
+      if text.bytes == written(tree) {
+        0 <= done <= tokens(tree).size
+          and _rest.remaining() == tokens(tree)[done..].map(text_of)
+          and built(levels, tokens(tree)[done..]) == tree
+      }
+    }
+
+    prove every tree: Tree {
+      if text.bytes == written(tree) { can_take(levels, token.bytes) }
+    } by {
+      prove done < tokens(tree).size and token.bytes == text_of(tokens(tree)[done])
+      next_token_fits(levels, tokens(tree)[done..])
+    }
+
+    spec done += 1
     if token == "[" {
       levels.push([])
       continue
@@ -81,6 +112,15 @@ pub fn parse(text: Str) -> Tree? {
     }
 
     (try levels.last()).push(tree)
+  }
+
+  prove every whole: Tree {
+    if text.bytes == written(whole) {
+      done == tokens(whole).size
+        and levels.size == 1
+        and levels[0].size == 1
+        and levels[0][0] == whole
+    }
   }
 
   [[tree]] = levels else return none

@@ -21,8 +21,4 @@ test "pairs are listed from the inside out" {
   ]
 }
 
-test "any tree whose parts can be loaded reads back" (tree: Tree) {
-  if tree.parts().all(part => words.parse_part(part) is not none) {
-    expect parse(tree.bracketed()) == tree
-  }
-}
+test "any tree reads back" (tree: Tree) { expect parse(tree.bracketed()) == tree }

@@ -4,8 +4,21 @@ import unicode
 // The characters that are put around and between parts when a word is written with its brackets.
 pub fn is_mark(byte: u8) -> Bool { byte is '[' | ']' | ' ' }
 
-// A part holds no mark, so the marks can always be told from the word's own letters.
-pub type Part = Text where not it.is_empty() and it.bytes.all(byte => not is_mark(byte))
+// A part holds no mark, tab or line ending, so those can always be told from the word's own
+// letters, and any part can be saved and read back.
+pub type Part = Text
+  where not it.is_empty()
+    and it.bytes.all(byte => byte > ' ' and not is_mark(byte))
+    and is_plain(it)
+
+// Whether the text has no `+`, no control character and no space at either end.
+fn is_plain(text: Str) -> Bool {
+  for char in text.chars {
+    if char is '+' | '\u{feff}' or char.is_unsafe_to_print() { return false }
+  }
+
+  unicode.trim(text) == text
+}
 
 // What the parts spell when they're read from left to right.
 pub spec fn letters(parts: [Part]) -> [u8] { parts.flat_map(part => part.bytes) }
@@ -33,11 +46,10 @@ pub fn spell(parts: [Part]) -> Text {
 
 // Returns none if the text is empty, or has a character that the files use to set parts apart.
 pub fn parse_part(text: Str) -> Part? {
-  for char in text.chars {
-    if char is '+' | '\u{feff}' or char.is_unsafe_to_print() { return none }
+  claim every part: Part {
+    if part.bytes == text.bytes { result == part }
   }
 
-  if unicode.trim(text) != text { return none }
   Part.of(text)
 }
 
