@@ -11,7 +11,7 @@ import ./trees { Tree }
 const not_approved = "This word isn't approved."
 
 // What the last command has to say.
-pub type Notice = done(Text) | refused(Text)
+pub type Notice = done(Text) | unconfirmed(Text) | refused(Text)
 
 pub type Mode = browsing | searching | editing
 
@@ -153,7 +153,7 @@ pub fn App.approve_leader(edit self) {
 // A mark of intent is about one grouping, so it lasts only while that stays the same.
 fn App.approve(edit self, at: Size, tree: Tree) {
   claim keeps_approvals((old @dictionary).lexicon, @dictionary.lexicon, at)
-  claim if @notice is some(:done(_)) {
+  claim if @notice is some(:done(_) | :unconfirmed(_)) {
     @dictionary.lexicon.entries.get(at)?.approval?.tree == tree
   } else {
     @dictionary.lexicon == (old @dictionary).lexicon
@@ -191,7 +191,7 @@ pub fn App.toggle_intended(edit self) {
 }
 
 pub fn App.undo(edit self) {
-  claim if @notice is some(:done(_)) {
+  claim if @notice is some(:done(_) | :unconfirmed(_)) {
     (old @history).last() is some(undone)
       and old @history == @history + [undone]
       and is_decided((old @dictionary).lexicon, undone.decisions, @dictionary.lexicon)
@@ -213,7 +213,7 @@ pub fn App.export_list(edit self) {
 }
 
 fn App.decide(edit self, decisions: [Decision], report: Str) {
-  claim if @notice is some(:done(_)) {
+  claim if @notice is some(:done(_) | :unconfirmed(_)) {
     is_decided((old @dictionary).lexicon, decisions, @dictionary.lexicon)
   } else {
     @dictionary.lexicon == (old @dictionary).lexicon
@@ -227,7 +227,7 @@ fn App.decide(edit self, decisions: [Decision], report: Str) {
 // taken back, so the screen never shows an approval that the file lacks.
 fn App.commit(edit self, decisions: [Decision], report: Str) -> List<Decision>? {
   claim @history == old @history
-  claim (result is not none) == (@notice is some(:done(_)))
+  claim (result is not none) == (@notice is some(:done(_) | :unconfirmed(_)))
   claim if result is some(undoing) {
     is_decided((old @dictionary).lexicon, decisions, @dictionary.lexicon)
       and is_decided(@dictionary.lexicon, undoing, (old @dictionary).lexicon)
@@ -236,13 +236,18 @@ fn App.commit(edit self, decisions: [Decision], report: Str) -> List<Decision>? 
   }
 
   undoing = @dictionary.apply(decisions)
-  @file.save(@dictionary.lexicon.entries) catch e {
+  late_error = @file.save(@dictionary.lexicon.entries) catch e {
     _ = @dictionary.apply(undoing)
     @refuse(save_failure(e))
     return none
   }
 
-  @notice = :done(report)
+  @notice = if late_error is some(problem) {
+    :unconfirmed("{report} A power cut could undo this: {problem}")
+  } else {
+    :done(report)
+  }
+
   @mode = :browsing
   @refresh(decisions.first()?.at)
   undoing

@@ -1,6 +1,7 @@
 // The file of approved analyses, which has a line such as "barnabók<TAB>[barna bók]" for each.
 // A third cell, "intended", marks one that's meant to differ from the others.
 import file_changes { Snapshot }
+import io
 import ./lexicon { Approval, Entry }
 import ./rows { BadRow }
 import ./trees
@@ -12,16 +13,30 @@ pub type ApprovalsFile { pub readonly path: Path, seen: Snapshot }
 // A missing file is created, so that a folder that can't be written shows before any work is done.
 pub fn open(path: Path) -> (ApprovalsFile, List<Entry>) {
   var file = ApprovalsFile { path, seen: file_changes.snapshot(path) }
-  if file.seen.bytes is none { file.save([]) }
+  if file.seen.bytes is none { _ = file.save([]) }
   entries = parse(file.seen.bytes else [])
   (file, entries)
 }
 
 // Fails with `changed` if someone else has written the file, whose work would otherwise be lost.
-pub fn ApprovalsFile.save(edit self, entries: [Entry]) {
+// A disk can also report an error after the file has been replaced. The file then has the entries,
+// so that error is returned and isn't a failure.
+pub fn ApprovalsFile.save(edit self, entries: [Entry]) -> io.Error? {
   contents = format(entries).into_bytes()
-  @seen.replace_if_unchanged(@path, contents)
+  var late_error: io.Error? = none
+  @seen.replace_if_unchanged(@path, contents) catch e {
+    if e.reason is :changed or not @was_replaced_by(contents) { fail e }
+    late_error = e
+  }
+
   @seen = Snapshot { bytes: contents }
+  late_error
+}
+
+// If the file can't be read either, this can't tell, and the save's own error is reported.
+fn ApprovalsFile.was_replaced_by(self, contents: [u8]) -> Bool {
+  now = file_changes.snapshot(@path) catch _ { return false }
+  now.bytes == contents and now.bytes != @seen.bytes
 }
 
 fn format(entries: [Entry]) -> Text {

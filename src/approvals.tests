@@ -9,7 +9,7 @@ const two_lines = "barnabókasafn\t[[barna bóka] safn]\nhús\thús\tintended\n"
 
 test "approved entries are saved and read back, and open ones are left out" {
   var (file, _) = open("approved.tsv")
-  file.save([Entry.new(word_of("a+b"), none)] + parse(two_lines))
+  expect file.save([Entry.new(word_of("a+b"), none)] + parse(two_lines)) is none
   expect io.read_text("approved.tsv") == two_lines
   expect open("approved.tsv").1 == parse(two_lines)
 }
@@ -17,8 +17,8 @@ test "approved entries are saved and read back, and open ones are left out" {
 test "a session can't save over what another has saved" {
   var (first, _) = open("approved.tsv")
   var (second, _) = open("approved.tsv")
-  first.save(parse(two_lines))
-  expect second.save([]) fails io.Error { reason: :changed, .. }
+  expect first.save(parse(two_lines)) is none
+  expect second.save(parse(each("", two_lines))) fails io.Error { reason: :changed, .. }
   expect io.read_text("approved.tsv") == two_lines
 }
 

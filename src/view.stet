@@ -196,6 +196,7 @@ fn draft_keys(edit open: Editor) {
 fn footer(app: App, keys: Str) {
   match app.notice {
     some(:done(message)) => ui.text(message, style: Style { color: :green })
+    some(:unconfirmed(warning)) => ui.text(warning, style: Style { color: :yellow, bold: true })
     some(:refused(reason)) => ui.text(reason, style: Style { color: :red, bold: true })
     none => ui.label("")
   }

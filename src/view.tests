@@ -38,6 +38,11 @@ fn Desk.press(edit self, keys: Str) -> Text {
 
 fn saved() -> Text { io.read_text("approved.tsv") }
 
+fn Desk.matches_file(self) -> Bool {
+  approvals.open("approved.tsv").1
+    == @app.dictionary.lexicon.entries.filter(entry => entry.approval is not none)
+}
+
 test "a word is nested with the arrows and Space, and saved when it's approved" {
   var desk = Desk("aðal+bóka+safn\nbarna+bóka+safn")
   expect desk.press("{enter}{right}{right} ").contains("aðal [bóka safn]") and saved() == ""
@@ -181,6 +186,30 @@ test "the mark of intent outlasts approving the same grouping, but not another" 
   expect saved() == "abc\t[a [b c]]\n"
 }
 
+test "whichever step of a save fails, the file has what the screen has, and saving goes on" {
+  var desk = Desk("a+b+c", approved: two_ways)
+  if each(false, true) {
+    Fs.failing_changes = [each(0..8)]
+  } else {
+    Fs.syncs_before_failure = each(0..3)
+  }
+
+  screen = desk.press("{to_approved}w")
+  Fs.failing_changes = []
+  Fs.syncs_before_failure = none
+  expect desk.matches_file() and screen.contains("Not saved") == (saved() == two_ways)
+  expect desk.press("w").contains("Withdrew") and desk.matches_file()
+}
+
+// A save syncs the new file, renames it, and then syncs the folder.
+test "a change that reached the file before the disk failed is kept, with a warning" {
+  var desk = Desk("a+b+c", approved: two_ways)
+  Fs.syncs_before_failure = 1
+  expect desk.press("{to_approved}w").contains("Withdrew [barna bók]. A power cut could undo this")
+  Fs.syncs_before_failure = none
+  expect desk.press("u").contains("Undone") and saved() == two_ways
+}
+
 test "an undo that can't be saved can be tried again" {
   var desk = Desk("a+b", approved: two_ways)
   _ = desk.press("a")
@@ -265,7 +294,7 @@ test "whatever is typed, only the selected word's approval changes, and the file
       if entry.approval is not none and at != selected { expect entries[at] == entry }
     }
 
-    expect approvals.open("approved.tsv").1 == entries.filter(entry => entry.approval is not none)
+    expect desk.matches_file()
   }
 
   // Every change can be undone.
