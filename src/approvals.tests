@@ -29,6 +29,7 @@ test "a damaged file is refused and left alone" {
     "áb\t[a b]",
     "ba\t[a b]",
     "ab\t[a b]\tx",
+    "\u{200b}\t\u{200b}\tintended",
     "barnabókasafn\t[barna [bóka safn]]",
   )
   io.save("approved.tsv", two_lines + line)

@@ -34,6 +34,7 @@ fn parse_cut(cut: Str) -> List<Part> {
 // Fails unless the parts spell the word exactly.
 pub fn checked_word(spelling: Str, parts: [Part]) -> Word {
   if Word.new(spelling, parts) is some(word) { return word }
+  if spelling.is_blank() { fail BadRow { reason: "the word has no visible letters" } }
   spelled = words.spell(parts)
 
   // These two look the same on the screen, so the usual message would be baffling.

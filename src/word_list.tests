@@ -38,6 +38,18 @@ test "a malformed line is refused" {
   expect parse("x+y\n{line}") fails BadLine { number: 2, .. }
 }
 
+test "a part may be invisible, but a whole word may not" {
+  expect cuts("a+\u{200c}+b") == ["a+\u{200c}+b"]
+  expect parse("\u{200b}+\u{200b}") fails BadLine {
+    number: 1,
+    reason: "the word has no visible letters",
+  }
+}
+
+test "a part can't begin or end with a no-break space" {
+  expect parse(each("a\u{a0}+b", "a+\u{a0}b")) fails BadLine { number: 1, .. }
+}
+
 test "Latin-1 is refused" {
   expect parse([98, 0xf3, 107]) fails BadLine { number: 1, reason: "this isn't UTF-8 text" }
 }

@@ -26,13 +26,16 @@ pub spec fn letters(parts: [Part]) -> [u8] { parts.flat_map(part => part.bytes) 
 pub type Word { pub readonly spelling: Text, pub readonly parts: List<Part> }
   claim @parts.size >= 1
   claim letters(@parts) == @spelling.bytes
+  claim not @spelling.is_blank()
 
-// Returns none unless the parts spell the word, byte for byte.
+// Returns none unless the parts spell the word, byte for byte. A word that's all invisible
+// characters is refused too, since its line in a file could be skipped as a blank one.
 pub fn Word.new(spelling: Str, parts: [Part]) -> Word? {
-  claim (result is not none) == (parts.size >= 1 and letters(parts) == spelling.bytes)
+  claim (result is not none)
+    == (parts.size >= 1 and letters(parts) == spelling.bytes and not spelling.is_blank())
   claim if result is some(word) { word.spelling == spelling and word.parts == parts }
 
-  if parts.is_empty() or spell(parts) != spelling { return none }
+  if parts.is_empty() or spell(parts) != spelling or spelling.is_blank() { return none }
   Word { spelling, parts }
 }
 
