@@ -1,11 +1,14 @@
 // The file of approved analyses, which has a line such as "barnabók<TAB>[barna bók]" for each.
 // A third cell, "intended", marks one that's meant to differ from the others.
+part proofs/approvals
+
 import file_changes { Snapshot }
 import io
-import ./lexicon { Approval, Entry }
-import ./rows { BadRow }
-import ./trees
+import ./lexicon { Approval, Entry, approved_among, has_no_repeats }
+import ./rows { BadLine, BadRow }
+import ./trees { Tree, written }
 import ./word_list
+import ./words { Part, letters }
 
 // `seen` is what this session last read from the file or wrote to it.
 pub type ApprovalsFile { pub readonly path: Path, seen: Snapshot }
@@ -39,9 +42,38 @@ fn ApprovalsFile.was_replaced_by(self, contents: [u8]) -> Bool {
   now.bytes == contents and now.bytes != @seen.bytes
 }
 
+// The approved entries come back as they were saved: the same words, groupings and marks, in order.
+pub proof fn reads_back(entries: [Entry]) {
+  require has_no_repeats(entries)
+  claim parse(format(entries).bytes) == approved_among(entries)
+
+  prove can_be_saved(approved_among(entries))
+}
+
+spec fn can_be_saved(saved: [Entry]) -> Bool {
+  has_no_repeats(saved) and every entry in saved { entry.approval is not none }
+}
+
+spec fn mark_of(approval: Approval) -> [u8] {
+  if approval.is_intended { "\tintended".bytes } else { [] }
+}
+
+spec fn line_of(entry: Entry) -> [u8] {
+  approval = entry.approval else return []
+  entry.word.spelling.bytes + ['\t'] + written(approval.tree) + mark_of(approval)
+}
+
+spec fn file_text(saved: [Entry]) -> [u8] { saved.flat_map(entry => line_of(entry) + ['\n']) }
+
 fn format(entries: [Entry]) -> Text {
+  claim result.bytes == file_text(approved_among(entries))
+
   var text = ""
-  for entry in entries {
+  for at, entry in entries {
+    invariant text.bytes == file_text(approved_among(entries[..at]))
+
+    prove approved_among(entries[..at + 1])
+      == approved_among(entries[..at]) + approved_among([entry])
     bracketed = entry.bracketed() else continue
     mark = if entry.must_agree() { "" } else { "\tintended" }
     text.add("{entry.word.spelling}\t{bracketed}{mark}\n")
@@ -50,21 +82,88 @@ fn format(entries: [Entry]) -> Text {
   text
 }
 
+// This has a loop of its own in place of `rows.each_row`, so that the proof can follow the lines.
 fn parse(contents: [u8]) -> List<Entry> {
+  claim if succeeds { can_be_saved(result) }
+  claim every saved: List<Entry> {
+    if can_be_saved(saved) and contents == file_text(saved) { succeeds and result == saved }
+  }
+
+  lines = rows.without_byte_order_mark(contents).split('\n').list()
+  prove every saved: List<Entry> {
+    if can_be_saved(saved) and contents == file_text(saved) { lines == saved.map(line_of) + [[]] }
+  } by {
+    has_no_byte_order_mark(saved)
+    splits_into_lines(saved)
+  }
+
   var entries = List<Entry>(), seen = Set<Text>()
-  rows.each_row(contents, cells => {
-    entry = parse_row(cells)
+  for at, line in lines {
+    invariant can_be_saved(entries)
+    invariant every entry in entries {
+      any cut in seen { cut.bytes == words.cut_of(entry.word) }
+    }
+
+    invariant every cut in seen {
+      any entry in entries { cut.bytes == words.cut_of(entry.word) }
+    }
+
+    invariant every saved: List<Entry> {
+      if can_be_saved(saved) and contents == file_text(saved) {
+        entries == saved[..min(at, saved.size)]
+      }
+    }
+
+    prove every saved: List<Entry> {
+      if can_be_saved(saved) and contents == file_text(saved) {
+        if at < saved.size {
+          line == line_of(saved[at]) and saved[at].approval is not none
+        } else {
+          line.is_empty()
+        }
+      }
+    }
+
+    number = at + 1
+    entry = parse_line(line, number) else continue
     if not seen.add(entry.word.cut()) {
-      fail BadRow { reason: "{entry.word.cut()} is approved on an earlier line too" }
+      fail BadLine { number, reason: "{entry.word.cut()} is approved on an earlier line too" }
     }
 
     entries.push(entry)
-  })
+  }
 
   entries
 }
 
+// Returns none for a blank line.
+fn parse_line(line: [u8], number: Int) -> Entry? {
+  claim if succeeds and result is some(entry) { entry.approval is not none }
+  claim if line.is_empty() { succeeds and result is none }
+  claim every entry: Entry {
+    if entry.approval is not none and line == line_of(entry) { succeeds and result == entry }
+  }
+
+  prove every entry: Entry {
+    if entry.approval is not none {
+      rows.is_row(line_of(entry)) and line_of(entry).parts('\t') == cells_of(entry)
+    }
+  } by {
+    line_is_a_row(entry)
+  }
+
+  cells = try rows.cells(line, number)
+  parse_row(cells) catch problem { fail BadLine { number, reason: problem.reason } }
+}
+
 fn parse_row(cells: [Str]) -> Entry {
+  claim if succeeds { result.approval is not none }
+  claim every entry: Entry {
+    if entry.approval is not none and cells.map(cell => cell.bytes) == cells_of(entry) {
+      succeeds and result == entry
+    }
+  }
+
   (spelling, bracketed, is_intended) = match cells {
     [first, second] => (first, second, false)
     [first, second, "intended"] => (first, second, true)

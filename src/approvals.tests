@@ -1,6 +1,4 @@
-import io
 import system { FakeDisk }
-import ./rows { BadLine }
 import ./samples { word_of }
 
 with Fs, Disk, FileInfo, FileControl = FakeDisk.new()

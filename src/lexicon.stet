@@ -31,6 +31,15 @@ pub fn Entry.bracketed(self) -> Text? {
 // Whether it's approved and is meant to agree with the other entries.
 pub fn Entry.must_agree(self) -> Bool { @approval is some(approval) and not approval.is_intended }
 
+pub spec fn approved_among(entries: [Entry]) -> [Entry] {
+  entries.filter(entry => entry.approval is not none)
+}
+
+// Whether no word is there twice with the same cuts.
+pub spec fn has_no_repeats(entries: [Entry]) -> Bool {
+  entries.all_distinct(entry => words.cut_of(entry.word))
+}
+
 // `listed` has the position in `entries` of each word of the word list, in that list's order.
 pub type Lexicon { pub readonly entries: List<Entry>, pub readonly listed: List<Size> }
 

@@ -33,6 +33,10 @@ fn parse_cut(cut: Str) -> List<Part> {
 
 // Fails unless the parts spell the word exactly.
 pub fn checked_word(spelling: Str, parts: [Part]) -> Word {
+  claim every word: Word {
+    if word.spelling == spelling and word.parts == parts { succeeds and result == word }
+  }
+
   if Word.new(spelling, parts) is some(word) { return word }
   if spelling.is_blank() { fail BadRow { reason: "the word has no visible letters" } }
   spelled = words.spell(parts)

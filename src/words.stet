@@ -9,12 +9,13 @@ pub fn is_mark(byte: u8) -> Bool { byte is '[' | ']' | ' ' }
 pub type Part = Text
   where not it.is_empty()
     and it.bytes.all(byte => byte > ' ' and not is_mark(byte))
+    and not it.contains("\u{feff}")
     and is_plain(it)
 
 // Whether the text has no `+`, no control character and no space at either end.
 fn is_plain(text: Str) -> Bool {
   for char in text.chars {
-    if char is '+' | '\u{feff}' or char.is_unsafe_to_print() { return false }
+    if char == '+' or char.is_unsafe_to_print() { return false }
   }
 
   unicode.trim(text) == text
@@ -57,4 +58,10 @@ pub fn parse_part(text: Str) -> Part? {
 }
 
 // The parts as a word list has them, such as "barna+bók".
-pub fn Word.cut(self) -> Text { @parts.join("+") }
+pub spec fn cut_of(word: Word) -> [u8] { word.parts.join("+") }
+
+pub fn Word.cut(self) -> Text {
+  claim result.bytes == cut_of(self)
+
+  @parts.join("+")
+}
