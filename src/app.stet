@@ -4,7 +4,7 @@ import ./approvals { ApprovalsFile }
 import ./dictionary { Dictionary }
 import ./editor { Editor }
 import ./export
-import ./lexicon { Approval, Decision, Lexicon, is_decided }
+import ./lexicon { Approval, Decision, Lexicon, approved_among, is_decided }
 import ./queues { Queue, Queues }
 import ./trees { Tree }
 
@@ -36,6 +36,9 @@ pub type App {
   pub shows_help: Bool = false,
   pub notice: Notice? = none,
 }
+  // The session's approvals are always those that it last read from the file or saved to it.
+  claim @file.entries == approved_among(@dictionary.lexicon.entries)
+
   // Whatever a command changes, it leaves in the history the decisions that put it back.
   claim every method except [undo, commit] {
     (@dictionary.lexicon == (old @dictionary).lexicon and @history == old @history)
@@ -69,6 +72,8 @@ pub fn App.new(
   take file: ApprovalsFile,
   take export_path: Path,
 ) -> App {
+  proved require file.entries == approved_among(dictionary.lexicon.entries)
+
   var app = App { all_queues: Queues(dictionary), dictionary, file, export_path }
   app.refresh(none)
   app
@@ -204,6 +209,13 @@ pub fn App.undo(edit self) {
 }
 
 pub fn App.export_list(edit self) {
+  claim never uses files except [io.save]
+  claim before io.save(path, bytes, _) {
+    identical(path, old @export_path) and bytes == export.bracketed_list(old @dictionary).bytes
+  }
+
+  claim if @notice is some(:done(_)) { io.save returned _ }
+
   io.save(@export_path, export.bracketed_list(@dictionary)) catch e {
     return @refuse("Not exported: {e}")
   }

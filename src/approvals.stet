@@ -10,14 +10,26 @@ import ./trees { Tree, written }
 import ./word_list
 import ./words { Part, letters }
 
-// `seen` is what this session last read from the file or wrote to it.
-pub type ApprovalsFile { pub readonly path: Path, seen: Snapshot }
+// `seen` is what this session last read from the file or wrote to it, and `entries` is what those
+// bytes stand for.
+pub type ApprovalsFile {
+  pub readonly path: Path,
+  seen: Snapshot,
+  pub readonly entries: ProofOnly<List<Entry>>,
+}
 
 // A missing file is created, so that a folder that can't be written shows before any work is done.
 pub fn open(path: Path) -> (ApprovalsFile, List<Entry>) {
-  var file = ApprovalsFile { path, seen: file_changes.snapshot(path) }
-  if file.seen.bytes is none { _ = file.save([]) }
-  entries = parse(file.seen.bytes else [])
+  claim if succeeds {
+    result.0.entries == result.1
+      and has_no_repeats(result.1)
+      and approved_among(result.1) == result.1
+  }
+
+  seen = file_changes.snapshot(path)
+  entries = parse(seen.bytes else [])
+  var file = ApprovalsFile { path, seen, entries: proof_only(entries) }
+  if file.seen.bytes is none { _ = file.save(entries) }
   (file, entries)
 }
 
@@ -25,6 +37,20 @@ pub fn open(path: Path) -> (ApprovalsFile, List<Entry>) {
 // A disk can also report an error after the file has been replaced. The file then has the entries,
 // so that error is returned and isn't a failure.
 pub fn ApprovalsFile.save(edit self, entries: [Entry]) -> io.Error? {
+  proved require has_no_repeats(entries)  // or `reads_back` wouldn't apply
+  claim @entries == if succeeds { approved_among(entries) } else { old @entries }
+  claim before Snapshot.replace_if_unchanged(seen, _, bytes) {
+    seen == old @seen and bytes == file_text(approved_among(entries))
+  }
+
+  claim if succeeds {
+    Snapshot.replace_if_unchanged returned _
+      or (result is not none
+        and last file_changes.snapshot returned now
+        and now.bytes is some(bytes)
+        and bytes == file_text(approved_among(entries)))
+  }
+
   contents = format(entries).into_bytes()
   var late_error: io.Error? = none
   @seen.replace_if_unchanged(@path, contents) catch e {
@@ -33,6 +59,7 @@ pub fn ApprovalsFile.save(edit self, entries: [Entry]) -> io.Error? {
   }
 
   @seen = Snapshot { bytes: contents }
+  @entries = proof_only(approved_among(entries))
   late_error
 }
 

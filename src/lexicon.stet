@@ -42,17 +42,44 @@ pub spec fn has_no_repeats(entries: [Entry]) -> Bool {
 
 // `listed` has the position in `entries` of each word of the word list, in that list's order.
 pub type Lexicon { pub readonly entries: List<Entry>, pub readonly listed: List<Size> }
+  claim has_no_repeats(@entries)
 
 // A saved entry is kept even if its word has left the list, or is now cut in another way.
 pub fn Lexicon.new(list: [Word], saved: [Entry]) -> Lexicon {
+  proved require has_no_repeats(saved) and list.all_distinct(word => words.cut_of(word))
   claim result.entries.starts_with(saved)
+  claim approved_among(result.entries) == approved_among(saved)
+
+  // The list's words are all there, in its order.
+  claim result.listed.size == list.size
+  claim every row, at in result.listed {
+    at < result.entries.size and words.cut_of(result.entries[at].word) == words.cut_of(list[row])
+  }
+
   claim every at in saved.size..result.entries.size { result.entries[at].approval is none }
 
   var positions = Map<Text, Size>()
-  for at, entry in saved { positions[entry.word.cut()] = at }
+  for at, entry in saved {
+    invariant every cut, found in positions {
+      found < at and cut.bytes == words.cut_of(saved[found].word)
+    }
+
+    invariant every earlier in saved[..at] {
+      any cut, _ in positions { cut.bytes == words.cut_of(earlier.word) }
+    }
+
+    positions[entry.word.cut()] = at
+  }
 
   var added = List<Entry>(), listed = List<Size>()
-  for word in list {
+  for done, word in list {
+    invariant has_no_repeats(saved + added) and listed.size == done
+    invariant every entry in added { entry.approval is none and list[..done].has(entry.word) }
+    invariant every row, at in listed {
+      at < saved.size + added.size
+        and words.cut_of((saved + added)[at].word) == words.cut_of(list[row])
+    }
+
     if positions.get(word.cut()) is some(at) {
       listed.push(at)
     } else {

@@ -2,6 +2,7 @@
 //
 // An editor for nesting the parts of compound words.
 import cli
+import file_changes
 import io
 import screen_io { ScreenIo }
 import system
@@ -25,6 +26,16 @@ data Options {
 }
 
 Options is cli.Cli { words as "WORDS", forms as "FORMS" }
+
+// The export and the approvals file are all that's ever written, and the second only if nobody else
+// has changed it.
+claim never uses files except [
+  files.read,
+  App.export_list,
+  file_changes.Snapshot.replace_if_unchanged,
+]
+
+claim never uses file_changes.Snapshot.replace_if_unchanged except [approvals.ApprovalsFile.save]
 
 // How long the program has to finish after a signal such as SIGTERM.
 const time_to_stop = 5s

@@ -5,8 +5,15 @@ import ./words { Part, Word }
 
 // A word that's listed again with the same cuts is kept once.
 pub fn parse(contents: [u8]) -> List<Word> {
+  claim if succeeds { result.all_distinct(word => words.cut_of(word)) }
+
   var list = List<Word>(), seen = Set<Text>()
   rows.each_row(contents, cells => {
+    invariant list.all_distinct(listed => words.cut_of(listed))
+    invariant every listed in list {
+      any cut in seen { cut.bytes == words.cut_of(listed) }
+    }
+
     word = parse_row(cells)
     if seen.add(word.cut()) { list.push(word) }
   })
