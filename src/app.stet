@@ -133,6 +133,10 @@ pub fn App.go_to_opponent(edit self) {
 
 pub fn App.approve_draft(edit self) {
   claim keeps_approvals((old @dictionary).lexicon, @dictionary.lexicon, (old @editor)?.at)
+  claim @dictionary.lexicon == (old @dictionary).lexicon
+    or ((old @editor) is some(open)
+      and @dictionary.lexicon.entries.get(open.at)?.approval is some(approval)
+      and open.draft().finished() == approval.tree)
 
   open = @editor else return
   tree = open.draft().finished() else return @refuse("Join all of the parts, or pick a proposal.")
@@ -187,6 +191,9 @@ pub fn App.withdraw(edit self) {
 
 pub fn App.toggle_intended(edit self) {
   claim keeps_approvals((old @dictionary).lexicon, @dictionary.lexicon, (old @editor)?.at)
+  claim every at, entry in (old @dictionary).lexicon.entries {
+    @dictionary.lexicon.entries.get(at)?.approval?.tree == entry.approval?.tree
+  }
 
   at = @editor?.at else return
   before = @dictionary.lexicon.entries[at].approval else return @refuse(not_approved)

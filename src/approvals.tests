@@ -20,6 +20,17 @@ test "a session can't save over what another has saved" {
   expect io.read_text("approved.tsv") == two_lines
 }
 
+test "a power cut at any step of a save leaves the old approvals or the new" {
+  before = "ab\t[a b]\n"
+  io.save("approved.tsv", before)
+  var (file, _) = open("approved.tsv")
+  Disk.power_loss_after = each(0..10)
+  is_confirmed = (file.save(parse(two_lines)) is none) catch _ { false }
+  Disk.restart(each(0..10))
+  after = io.read_text("approved.tsv")
+  expect after == two_lines or (after == before and not is_confirmed)
+}
+
 test "a damaged file is refused and left alone" {
   line = each(
     "ab",

@@ -53,6 +53,34 @@ test "a mistake in the word list is reported with its line" with scenarios {
   })
 }
 
+test "a mistake in the table or the approvals stops it, and the file is left alone" with scenarios {
+  (name, contents, reason) = each(
+    ("forms.tsv", "a\tb\nbóka\n", "expected a form, a tab, and its base word"),
+    ("approved.tsv", "ab\t[a b]\nbók\t[b ok]\n", "the parts spell bok, not bók"),
+    ("approved.tsv", "ab\t[a b]\nab\t[a b]\n", "a+b is approved on an earlier line too"),
+  )
+  with_files(() => {
+    write_file(name, contents)
+    expect run_command(arguments)
+      == CommandResult { exit_code: 1, stderr: "brackets: {name}, line 2: {reason}\n" }
+    expect read_file(name) == contents
+  })
+}
+
+test "each option's file gets its own output, and the inputs stay as they were" with scenarios {
+  with_files(() => {
+    editor = start_command("{arguments} --approved mine.tsv --export out.tsv", has_terminal: true)
+    press(editor, "", "quit")
+    press(editor, "a", "Approved [barna bók].")
+    press(editor, "e", "Exported 2 words")
+    expect read_file("mine.tsv") == "barnabók\t[barna bók]\n"
+    expect read_file("out.tsv")
+      == "barnabók\t[barna bók]\tapproved\nbarnabókasafn\t[[barna bóka] safn]\tproposed\n"
+    expect read_file("words.tsv") == list and read_file("forms.tsv") == "bóka\tbók\n"
+    expect read_file("approved.tsv") is none and read_file("bracketed.tsv") is none
+  })
+}
+
 test "it says so if there's no terminal" with scenarios {
   with_files(() => {
     outcome = run_command(arguments)

@@ -278,6 +278,17 @@ const any_keys = [
 
 type Cells = Int where 0 <= it <= 90
 
+// What's kept up to date key by key has to be what a new session would work out from scratch.
+fn Desk.check_queues(self) {
+  fresh = Dictionary(@app.dictionary.lexicon, @app.dictionary.known_forms)
+  expect @app.dictionary.standings == fresh.standings and @app.queue_sizes == queues.sizes(fresh)
+  expect @app.rows == queues.Queues(fresh).rows(fresh, @app.queue, @app.search)
+  expect @app.editor?.at == @app.rows.get(@app.selected)
+  if @app.editor is some(open) {
+    expect open.proposals == fresh.proposals(open.at, open.proposals.size)
+  }
+}
+
 test "whatever is typed, only the selected word's approval changes, and the file keeps up" (
   choices: [u8; 40],
   size: (Cells, Cells),
@@ -295,9 +306,62 @@ test "whatever is typed, only the selected word's approval changes, and the file
     }
 
     expect desk.matches_file()
+    desk.check_queues()
   }
 
   // Every change can be undone.
   for _ in choices { desk.app.undo() }
   expect saved() == at_odds + two_ways
+}
+
+type Command = next_word | next_queue | approve | approve_short | regroup | withdraw | intend | undo
+
+table keys_for(command: Command) -> Text {
+  :next_word     => down
+  :next_queue    => right
+  :approve       => "a"
+  :approve_short => "A"
+  :regroup       => "{enter}{down}{down}{enter}"
+  :withdraw      => "w"
+  :intend        => "i"
+  :undo          => "u"
+}
+
+test "on a disk that's sometimes full, undo goes back through the saved states in turn" (
+  steps: [(Command, Bool); 24],
+) {
+  var desk = Desk("a+b\nb+c\na+b+c\nab+c\na+b+c+d", approved: at_odds), earlier = List<Text>()
+  for (command, is_full) in steps {
+    before = saved()
+    Fs.free_bytes = if is_full { 0 } else { 1 << 20 }
+    _ = desk.press(keys_for(command))
+    if not (desk.app.notice is some(:done(_))) {
+      expect saved() == before
+    } else if command is :undo {
+      expect saved() == earlier.pop()
+    } else {
+      earlier.push(before)
+    }
+
+    if desk.app.mode is :editing { _ = desk.press(escape) }
+    expect desk.matches_file()
+    desk.check_queues()
+  }
+}
+
+test "with no word selected, no key changes anything" {
+  var desk = Desk("a+b", approved: at_odds)
+  expect desk.press("/zzz{enter}").contains("No word in this queue matches.")
+  _ = desk.press(each("a", "w", "i", "o", enter + enter))
+  expect saved() == at_odds and desk.app.mode is :browsing
+}
+
+test "every word that's evidence is named or counted" {
+  approved = ["", "w", "x", "y", "z"]
+    .map(more => if more.is_empty() { "ab\t[a b]\n" } else { "ab{more}\t[[a b] {more}]\n" })
+    .join("")
+  var desk = Desk("a+b+c", approved)
+  screen = desk.press("")
+  expect screen.contains("5 votes for 2 parts")
+    and screen.contains("a|b as in [a b], [[a b] w], [[a b] x] and 2 more")
 }
