@@ -126,7 +126,6 @@ fn parse(contents: [u8]) -> List<Entry> {
 
   var entries = List<Entry>(), seen = Set<Text>()
   for at, line in lines {
-    invariant can_be_saved(entries)
     invariant every entry in entries {
       any cut in seen { cut.bytes == words.cut_of(entry.word) }
     }

@@ -56,6 +56,8 @@ pub fn Dictionary.apply(edit self, decisions: [Decision]) -> List<Decision> {
     spec earlier = undoing.reversed()
     undoing.push(@lexicon.apply(decision))
     spec latest = undoing[undoing.size - 1]
+
+    // The latest decision is undone first, which leaves the lexicon as the earlier ones expect it.
     prove undoing.reversed() == [latest] + earlier
     prove every at, entry in @lexicon.entries {
       lexicon.approval_after(entry.approval, at, [latest] + earlier)

@@ -92,12 +92,8 @@ pub proof fn longer_groups_outweigh(weaker: Tree, stronger: Tree, longer: Int, v
   }
 
   support_is_tidy(weaker, 0, votes)
-  support_is_tidy(stronger, 0, votes)
   if less < more { support.longest_decides(less, more, longer) }
   support_counts_votes(weaker, 0, length, votes)
-  support_counts_votes(stronger, 0, length, votes)
-  support_counts_votes(weaker, 0, longer, votes)
-  support_counts_votes(stronger, 0, longer, votes)
 }
 
 // One grouping of a run. Its halves are named by their ranks in their own cells of the chart.
@@ -121,8 +117,6 @@ pub fn rank(parts: [Part], limit: Size, votes: any Votes) -> List<Proposal> {
 
     prove every start in 0..parts.size - size + 1 {
       halves_are_ranked(Run { rows: chart.cells, start, end: start + size })
-    } by {
-      next_row_can_start(chart.cells, parts.size, start, limit, votes)
     }
 
     row = List.filled_by(

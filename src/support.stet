@@ -49,6 +49,7 @@ pub fn add(edit total: Support, more: Support) {
   claim total == plus(old total, more)
 
   for done, (parts, votes) in more {
+    // The tallies that are done have been added.
     invariant total == plus(old total, more[..done])
 
     proof plus_is_tidy(old total, more[..done])

@@ -9,6 +9,7 @@ pub fn parse(contents: [u8]) -> List<Word> {
 
   var list = List<Word>(), seen = Set<Text>()
   rows.each_row(contents, cells => {
+    // No word is listed twice, since `seen` has the cuts of all that are listed.
     invariant list.all_distinct(listed => words.cut_of(listed))
     invariant every listed in list {
       any cut in seen { cut.bytes == words.cut_of(listed) }

@@ -51,7 +51,6 @@ proof fn splits_into_lines(saved: [Entry]) {
     line_is_a_row(saved[0])
     splits_into_lines(saved[1..])
     prove file_text(saved) == line_of(saved[0]) + ['\n'] + file_text(saved[1..])
-    parts_join(line_of(saved[0]), '\n', file_text(saved[1..]))
   }
 }
 

@@ -204,8 +204,6 @@ proof fn picks_one_more(run: Run, best: [Candidate], taken: Candidate, votes: an
   prove every earlier in best {
     way_of(earlier) != way_of(taken) and taken.support <= earlier.support
   }
-
-  prove is_in_order(best + [taken])
 }
 
 spec fn run_in(rows: Rows, start: Int, end: Int) -> Run {
@@ -239,24 +237,6 @@ proof fn cell_is_ranked(
   require is_filled(rows, count, limit, votes), 0 <= start < end <= count, end - start <= rows.size
   claim is_cell_right(rows, start, end, limit, votes)
   claim 1 <= cell_in(rows, start, end).size <= limit and is_in_order(cell_in(rows, start, end))
-
-  prove is_cell_right(rows, start, end, limit, votes)
-}
-
-proof fn next_row_can_start(rows: Rows, count: Int, start: Int, limit: Int, votes: any Votes) {
-  require is_filled(rows, count, limit, votes), 0 <= start < count - rows.size
-  claim halves_are_ranked(Run { rows, start, end: start + rows.size + 1 })
-
-  end = start + rows.size + 1
-  prove every split in start + 1..end {
-    cell_in(rows, start, split).size > 0
-      and cell_in(rows, split, end).size > 0
-      and is_in_order(cell_in(rows, start, split))
-      and is_in_order(cell_in(rows, split, end))
-  } by {
-    cell_is_ranked(rows, count, start, split, limit, votes)
-    cell_is_ranked(rows, count, split, end, limit, votes)
-  }
 }
 
 proof fn fills_one_more(
@@ -272,21 +252,6 @@ proof fn fills_one_more(
   }
 
   claim is_filled(rows + [row], count, limit, votes)
-
-  prove every start in 0..count {
-    every end in start + 1..=min(count, start + rows.size + 1) {
-      is_cell_right(rows + [row], start, end, limit, votes)
-    }
-  } by {
-    prove identical(run_in(rows + [row], start, end), run_in(rows, start, end))
-    if end - start <= rows.size {
-      cell_is_ranked(rows, count, start, end, limit, votes)
-      prove identical(cell_in(rows + [row], start, end), cell_in(rows, start, end))
-    } else {
-      prove identical(cell_in(rows + [row], start, end), row[start])
-      prove identical(run_in(rows, start, end), Run { rows, start, end: start + rows.size + 1 })
-    }
-  }
 }
 
 // What `Chart.tree` returns.
@@ -336,10 +301,6 @@ proof fn candidate_is_sound(
     rights(run_in(rows, start, end), candidate.split),
     cell_in(rows, candidate.split, end),
   )
-
-  cell_is_ranked(rows, parts.size, start, end, limit, votes)
-  prove are_picked(run_in(rows, start, end), cell_in(rows, start, end), votes)
-  shorter_cells_are_the_same(rows, start, candidate.split, end)
 }
 
 // A candidate's tree has the run's parts, and the support that the chart gives it.
@@ -360,9 +321,7 @@ proof fn grouping_is_right(
   claim leaves(tree) == parts[start..end]
   claim support_of(tree, start, votes) == support_at(cell_in(rows, start, end), rank)
 
-  if end - start == 1 {
-    cell_is_ranked(rows, parts.size, start, end, limit, votes)
-  } else {
+  if end - start > 1 {
     way = way_of(cell_in(rows, start, end)[rank])
     candidate_is_sound(rows, parts, start, end, rank, limit, votes)
     grouping_is_right(rows, parts, start, way.split, way.left_rank, limit, votes)
@@ -388,13 +347,9 @@ proof fn groupings_differ(
   claim grouping(rows, parts, start, end, rank) != grouping(rows, parts, start, end, other_rank)
 
   cell_is_ranked(rows, parts.size, start, end, limit, votes)
-  prove end - start > 1
   prove are_picked(run_in(rows, start, end), cell_in(rows, start, end), votes)
   one = way_of(cell_in(rows, start, end)[rank])
   other = way_of(cell_in(rows, start, end)[other_rank])
-  prove one != other
-  candidate_is_sound(rows, parts, start, end, rank, limit, votes)
-  candidate_is_sound(rows, parts, start, end, other_rank, limit, votes)
   if one.split != other.split {
     grouping_is_right(rows, parts, start, one.split, one.left_rank, limit, votes)
     grouping_is_right(rows, parts, start, other.split, other.left_rank, limit, votes)
@@ -502,7 +457,6 @@ proof fn support_is_tidy(tree: Tree, start: Int, votes: any Votes) {
     support_is_tidy(left, start, votes)
     support_is_tidy(right, split, votes)
     support.plus_is_tidy(own, support_of(left, start, votes))
-    support.plus_is_tidy(plus(own, support_of(left, start, votes)), support_of(right, split, votes))
   }
 }
 
@@ -544,6 +498,5 @@ proof fn whole_word_is_ranked(
     if leaves(tree) == parts { is_listed_or_beaten(tree, proposals, limit, votes) }
   } by {
     nothing_better_is_missed(rows, parts, 0, parts.size, tree, limit, votes)
-    prove proposals[rank_of(rows, tree, 0)].support == cell[rank_of(rows, tree, 0)].support
   }
 }

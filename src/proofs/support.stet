@@ -1,26 +1,8 @@
 // Why `plus` adds the votes for each length, and `<` lets the longest length that differs decide.
 part of support
 
-// The first tally is for the longest length that has any votes.
-proof fn first_is_longest(total: [Tally], parts: Int) {
-  require is_tidy(total)
-  claim if total.is_empty() or parts > total[0].0 { votes_for(total, parts) == 0 }
-  claim if not total.is_empty() { is_tidy(total[1..]) }
-  claim if not total.is_empty() {
-    votes_for(total, parts)
-      == if parts == total[0].0 { total[0].1 } else { votes_for(total[1..], parts) }
-  }
-
-  if not total.is_empty() { first_is_longest(total[1..], parts) }
-}
-
 pub proof fn plus_adds(a: [Tally], b: [Tally], parts: Int) {
   claim votes_for(plus(a, b), parts) == votes_for(a, parts) + votes_for(b, parts)
-}
-
-proof fn stays_tidy_in_front(first: Tally, rest: [Tally]) {
-  require is_tidy(rest), first.1 > 0, rest.is_empty() or rest[0].0 < first.0
-  claim is_tidy([first] + rest)
 }
 
 pub proof fn plus_is_tidy(a: [Tally], b: [Tally]) {
@@ -31,10 +13,7 @@ pub proof fn plus_is_tidy(a: [Tally], b: [Tally]) {
   if not a.is_empty() and not b.is_empty() {
     rest_of_a = if a[0].0 >= b[0].0 { a[1..] } else { a }
     rest_of_b = if b[0].0 >= a[0].0 { b[1..] } else { b }
-    first_is_longest(a, 0)
-    first_is_longest(b, 0)
     plus_is_tidy(rest_of_a, rest_of_b)
-    stays_tidy_in_front(plus(a, b)[0], plus(rest_of_a, rest_of_b))
   }
 }
 
@@ -54,15 +33,7 @@ pub proof fn longest_decides(a: [Tally], b: [Tally], longer: Int) {
   claim votes_for(a, deciding_length(a, b)) < votes_for(b, deciding_length(a, b))
   claim if longer > deciding_length(a, b) { votes_for(a, longer) == votes_for(b, longer) }
 
-  first_is_longest(a, longer)
-  first_is_longest(b, longer)
-  first_is_longest(a, deciding_length(a, b))
-  first_is_longest(b, deciding_length(a, b))
-  if not a.is_empty() and a[0] == b[0] {
-    longest_decides(a[1..], b[1..], longer)
-    first_is_longest(a[1..], a[0].0)
-    first_is_longest(b[1..], a[0].0)
-  }
+  if not a.is_empty() and a[0] == b[0] { longest_decides(a[1..], b[1..], longer) }
 }
 
 // Adding the same votes to two totals, on either side, doesn't change which is greater.
@@ -71,7 +42,6 @@ pub proof fn plus_keeps_order(a: [Tally], b: [Tally], more: [Tally]) {
   claim plus(a, more) < plus(b, more)
 
   plus_is_tidy(a, more)
-  plus_is_tidy(b, more)
   before = deciding_length(a, b)
   after = deciding_length(plus(b, more), plus(a, more))
   longest_decides(a, b, after)

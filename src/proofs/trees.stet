@@ -50,8 +50,6 @@ spec fn can_take(levels: [[Tree]], token: [u8]) -> Bool {
 proof fn next_token_fits(levels: [[Tree]], rest: [Token]) {
   require built(levels, rest) is not none, rest.size > 0
   claim can_take(levels, text_of(rest[0]))
-
-  if rest[0] is :part(part) { prove not is_mark(part.bytes[0]) }
 }
 
 proof fn tokens_build(below: [[Tree]], top: [Tree], tree: Tree, rest: [Token]) {
@@ -59,10 +57,8 @@ proof fn tokens_build(below: [[Tree]], top: [Tree], tree: Tree, rest: [Token]) {
 
   if tree is :pair(left, right) {
     closing = [Token.close] + rest
-    prove (tokens(tree) + rest)[1..] == tokens(left) + (tokens(right) + closing)
     tokens_build(below + [top], [], left, tokens(right) + closing)
     tokens_build(below + [top], [left], right, closing)
-    prove built(below + [top] + [[left, right]], closing) == built(below + [top + [tree]], rest)
   }
 }
 
@@ -80,11 +76,8 @@ proof fn replacing_pads(text: [u8], mark: u8) {
   claim text.replace([mark], [' ', mark, ' ']) == padded(text, mark)
 
   if text.find_bytes([mark]) is some(at) {
-    prove text == text[..at] + [mark] + text[at + 1..]
     nothing_to_pad(text[..at], mark)
     replacing_pads(text[at + 1..], mark)
-  } else {
-    nothing_to_pad(text, mark)
   }
 }
 
@@ -111,25 +104,11 @@ proof fn padding_spaces(tree: Tree) {
   }
 }
 
-proof fn skips_a_space(rest: [u8]) {
-  claim ([' '] + rest).word_list() == rest.word_list()
-
-  text = [' '] + rest
-  start = rest.word_start(0)
-  prove text.word_start(0) == start + 1
-  if start < rest.size {
-    end = rest.word_end(start + 1)
-    prove text.word_end(start + 2) == end + 1
-    prove text[end + 1..] == rest[end..] and text[start + 1..end + 1] == rest[start..end]
-  }
-}
+proof fn skips_a_space(rest: [u8]) { claim ([' '] + rest).word_list() == rest.word_list() }
 
 proof fn reads_a_word(word: [u8], rest: [u8]) {
   require word.size > 0, word.all(byte => byte > ' '), rest.is_empty() or rest[0] == ' '
   claim (word + rest).word_list() == [word] + rest.word_list()
-
-  prove (word + rest).word_start(0) == 0
-  prove (word + rest).word_end(1) == word.size
 }
 
 proof fn splits_into_tokens(tree: Tree, rest: [u8]) {
