@@ -57,14 +57,17 @@ pub type App {
     decide,
     commit,
   ] {
-    keeps_approvals((old @dictionary).lexicon, @dictionary.lexicon, none)
+    keeps_approvals((old @dictionary).lexicon, @dictionary.lexicon)
   }
 
-// Whether every approved entry is as it was, apart from the one at `chosen`.
-spec fn keeps_approvals(before: Lexicon, after: Lexicon, chosen: Size?) -> Bool {
-  after.entries.size == before.entries.size and every at, entry in before.entries {
-    entry.approval is none or at == chosen or after.entries[at] == entry
-  }
+spec fn keeps_approvals(before: Lexicon, after: Lexicon) -> Bool {
+  after.entries.size == before.entries.size
+    and every at, entry in before.entries { entry.approval is none or after.entries[at] == entry }
+}
+
+spec fn changes_only(before: Lexicon, after: Lexicon, chosen: Size?) -> Bool {
+  after.entries.size == before.entries.size
+    and every at, entry in before.entries { at == chosen or after.entries[at] == entry }
 }
 
 pub fn App.new(
@@ -132,7 +135,7 @@ pub fn App.go_to_opponent(edit self) {
 }
 
 pub fn App.approve_draft(edit self) {
-  claim keeps_approvals((old @dictionary).lexicon, @dictionary.lexicon, (old @editor)?.at)
+  claim changes_only((old @dictionary).lexicon, @dictionary.lexicon, (old @editor)?.at)
   claim @dictionary.lexicon == (old @dictionary).lexicon
     or ((old @editor) is some(open)
       and @dictionary.lexicon.entries.get(open.at)?.approval is some(approval)
@@ -144,6 +147,7 @@ pub fn App.approve_draft(edit self) {
 }
 
 pub fn App.approve_leader(edit self) {
+  claim changes_only((old @dictionary).lexicon, @dictionary.lexicon, (old @editor)?.at)
   claim @dictionary.lexicon == (old @dictionary).lexicon
     or ((old @editor)?.at is some(at)
       and @dictionary.lexicon.entries.get(at)?.approval is some(approval)
@@ -161,7 +165,7 @@ pub fn App.approve_leader(edit self) {
 
 // A mark of intent is about one grouping, so it lasts only while that stays the same.
 fn App.approve(edit self, at: Size, tree: Tree) {
-  claim keeps_approvals((old @dictionary).lexicon, @dictionary.lexicon, at)
+  claim changes_only((old @dictionary).lexicon, @dictionary.lexicon, at)
   claim if @notice is some(:done(_) | :unconfirmed(_)) {
     @dictionary.lexicon.entries.get(at)?.approval?.tree == tree
   } else {
@@ -182,7 +186,7 @@ pub fn App.approve_short_words(edit self) {
 }
 
 pub fn App.withdraw(edit self) {
-  claim keeps_approvals((old @dictionary).lexicon, @dictionary.lexicon, (old @editor)?.at)
+  claim changes_only((old @dictionary).lexicon, @dictionary.lexicon, (old @editor)?.at)
 
   at = @editor?.at else return
   bracketed = @dictionary.lexicon.entries[at].bracketed() else return @refuse(not_approved)
@@ -190,7 +194,7 @@ pub fn App.withdraw(edit self) {
 }
 
 pub fn App.toggle_intended(edit self) {
-  claim keeps_approvals((old @dictionary).lexicon, @dictionary.lexicon, (old @editor)?.at)
+  claim changes_only((old @dictionary).lexicon, @dictionary.lexicon, (old @editor)?.at)
   claim every at, entry in (old @dictionary).lexicon.entries {
     @dictionary.lexicon.entries.get(at)?.approval?.tree == entry.approval?.tree
   }

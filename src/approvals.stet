@@ -26,6 +26,10 @@ pub fn open(path: Path) -> (ApprovalsFile, List<Entry>) {
       and approved_among(result.1) == result.1
   }
 
+  claim if succeeds {
+    any file_changes.snapshot(_, _) returned found { parse(found.bytes else []) == result.1 }
+  }
+
   seen = file_changes.snapshot(path)
   entries = parse(seen.bytes else [])
   var file = ApprovalsFile { path, seen, entries: proof_only(entries) }
