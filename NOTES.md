@@ -4,6 +4,7 @@
 - **How is support measured?** The spec doesn't say. Each approved pair is one vote, and a vote for a longer group outweighs any number for shorter ones. Otherwise a common two-part word would outvote a settled analysis of the very group in question.
 - **What is a contradiction?** Here, two approved groups of the same parts that are divided in different places, or one word that's approved with two different cuts. A word that holds those parts without grouping them contradicts nothing.
 - **Should the export have unapproved words?** It has every listed word, with its standing. A tied word is written without brackets, since it may have thousands of tied groupings.
+- **Should the export refuse to replace a file that it didn't write?** It's kept apart from this session's three other files. Any other file that `--export` names is replaced, even if it holds another session's approvals.
 
 ## Rules that must always hold
 1. Reading the parts from left to right spells the original word exactly, accents included.

@@ -36,14 +36,24 @@ All four are UTF-8, with a tab (shown as →) between the cells.
 Each pair in an approved word is a vote for dividing those parts in that place. Two parts match if they share a base word. Capitals don't count, and accents do. Groupings are compared by their votes for the longest groups first, so a settled `[barna [bóka safn]]` outweighs any number of votes for `[barna bók]`.
 
 ## What's proved, and what isn't
+The proofs are about calls that return. None says that the program can't panic or run out of memory.
+
 **Proved:**
-- Take the brackets and spaces out of an approved analysis, or of a grouping that's worked out for the export, and what's left is the word, byte for byte. Proposals and joins by hand keep the parts and their order. That an approval fits its word is also checked each time one is made.
-- Applying your decisions changes no entry but those that they name, however the evidence shifts. Merging the saved approvals with a word list keeps them all and approves nothing new. `A` names only unapproved words of one or two parts.
-- Of the proposals that are compared, the first leads if and only if it has more support than each of the others.
+- **Spelling.** Take the brackets and spaces out of an approved analysis, or of a grouping in the export, and what's left is the word, byte for byte. Proposals and joins by hand keep the parts and their order.
+- **Ranking.** A word's proposals are different groupings, from the best down, each with the support that its pairs' votes add up to. No grouping that's left out beats one that's listed. More support means more votes for groups of some length, and the same for any longer ones. The proof takes each pair's votes as given.
+- **Ties.** A word has a leader if and only if one grouping has more support than every other that it could have. `a` approves nothing but that leader. With no leader, the first two proposals are a tie, and an unapproved word opens with nothing for Enter to approve.
+- **Approvals.** `a`, Enter, `w` and `i` change no entry but the selected word's. Enter approves nothing but the draft, and `i` changes no grouping. No other command changes an approved analysis, apart from undo. Merging the saved approvals with a word list keeps them all and approves nothing new. `A` names only unapproved words of one or two parts.
+- **Undo.** A command's decisions are carried out in full, or else, if the save fails, every approval is as it was. Each change leaves in the history the decisions that put it back exactly, and undo carries out the latest of those.
+- **Saving.** The session's approvals are always those that it last loaded or saved. The bytes that are saved read back as the same words, groupings and marks, in the same order. The proof stops at the call that replaces the file if nobody else has changed it. That call and the export are the program's only writes.
+- **The export.** It has a line for each word of the loaded list, in order. An approved word has its own grouping, any other has its leader, and one with no leader has no brackets.
+
+**Checked as it runs:** that each approval has its word's parts, and, at the start, that no output is the same file as an input or the other output.
 
 **Only tested:**
-- Matching forms, counting votes, finding the best proposals and finding contradictions. These are compared with a slow model that tries every grouping.
-- Which word each key decides on, and what the screen shows, including both sides of a tie.
-- Reading and writing the files, including a full disk, a power cut after a save, and two editors at once.
+- Matching forms, counting each pair's votes and finding contradictions. These are compared with a slow model that tries every grouping.
+- That each word's standing is kept up to date after a change, and so the queues and the export's last cell.
+- Which command each key runs, which word is selected, and what the screen shows, including both sides of a tie.
+- Reading the word list, the table, and an approvals file that was written by hand.
+- What the disk does: a full disk, an error or a power cut at each step of a save, and two editors at once. If a save fails after it has replaced the file, and the file then can't be read either, the screen says "Not saved" though the file has the change.
 
 With 200,000 words and a table of a million lines, it starts in about 3 seconds, takes about 500 MB, and saves an approval in under 0.1 seconds. Ranking a word takes time in proportion to the cube of its parts, which starts to show at a few hundred.
