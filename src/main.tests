@@ -132,3 +132,13 @@ test "an approval that was reported outlasts a power cut" with scenarios {
     expect read_file("approved.tsv") == "barnabók\t[barna bók]\n"
   })
 }
+
+test "the export isn't written over another session's approvals" with scenarios {
+  with_files(() => {
+    write_file("theirs.tsv", "bókasafn\t[bóka safn]\n")
+    editor = start_command("{arguments} --export theirs.tsv", has_terminal: true)
+    press(editor, "", "quit")
+    press(editor, "e", "theirs.tsv")
+    expect read_file("theirs.tsv") == "bókasafn\t[bóka safn]\n"
+  })
+}
