@@ -237,6 +237,39 @@ test "an export that fails says so" {
   expect desk.press("e").contains("Not exported")
 }
 
+table Line   | text: Str {
+  approval   | "ab\t[a b]"
+  intended   | "cd\t[c d]\tintended"
+  word       | "ef\te+f"
+  form       | "bóka\tbók"
+  half_typed | "gh\t[g h]\tinten"
+  blank      | ""
+  exported   | "ijk\ti j k\ttied"
+}
+
+// A file of only blank and `intended` lines could be an export, but it could be approvals too.
+test "e replaces a file only if it can't be anything but an export" (drawn: [Line?; 3]) {
+  lines = drawn.filter_map(line => line)
+  before = lines.map(line => "{line.text}\n").join("")
+  io.save("bracketed.tsv", before)
+  var desk = Desk("x+y")
+  screen = desk.press("e")
+  if lines.has(:exported) and lines.all(line => line is :exported | :intended | :blank) {
+    expect io.read_text("bracketed.tsv") == "xy\t[x y]\tproposed\n"
+  } else {
+    expect io.read_text("bracketed.tsv") == before and screen.contains("Not exported")
+  }
+}
+
+test "an export with every standing in it is replaced by the next" {
+  approved = two_ways + at_odds + "cd\t[c d]\tintended\n"
+  var desk = Desk("barna+bóka+safn\nx+y+z\na+b+c\nbarna+bók\nc+d\nhús", approved)
+  _ = desk.press("e")
+  expect dictionary.Standing.all.all(one => io.read_text("bracketed.tsv").contains(one.name))
+  expect desk.press("Ae").contains("Exported")
+  expect io.read_text("bracketed.tsv").ends_with("hús\thús\tapproved\n")
+}
+
 test "the page of keys takes every key until it's closed" {
   var desk = Desk("a+b")
   expect desk.press("?a").contains("Withdraw the word's approval") and saved() == ""
