@@ -4,7 +4,6 @@
 - **How is support measured?** The spec doesn't say. Each approved pair is one vote, and a vote for a longer group outweighs any number for shorter ones. Otherwise a common two-part word would outvote a settled analysis of the very group in question.
 - **What is a contradiction?** Here, two approved groups of the same parts that are divided in different places, or one word that's approved with two different cuts. A word that holds those parts without grouping them contradicts nothing.
 - **Should the export have unapproved words?** It has every listed word, with its standing. A tied word is written without brackets, since it may have thousands of tied groupings.
-- **Should the export refuse to replace a file that it didn't write?** It's kept apart from this session's three other files. Any other file that `--export` names is replaced, even if it holds another session's approvals.
 
 ## Rules that must always hold
 1. Reading the parts from left to right spells the original word exactly, accents included.
@@ -25,4 +24,5 @@
 - An approval whose word has left the list, or been cut in another way, stays in the file and the queues, and still votes. It isn't exported.
 - The queues list the words with the fewest parts first. The export keeps the word list's order.
 - A change that can't be saved is taken back, and the screen says so. One that reached the file before the disk reported an error is kept, with a warning that a power cut could undo it. If something else has written the approvals file, nothing more is saved until the program is started again.
+- The export replaces a file only if each of its lines has an export's three cells. One that's empty or has only `intended` lines is left alone too, since it could be someone's approvals.
 - Undo goes back to the start of the session. A draft that isn't approved is discarded.

@@ -21,7 +21,7 @@ All four are UTF-8, with a tab (shown as →) between the cells.
 | The words | `barnabók→barna+bók` | The first cell may be left out. If it's there, the parts have to spell it. |
 | The forms | `bóka→bók` | A form with several base words has a line for each. |
 | `--approved FILE`, or approved.tsv | `barnabók→[barna bók]` | Read at the start, and saved at each change. A third cell, `intended`, marks an entry that's meant to differ. |
-| `--export FILE`, or bracketed.tsv | `barnabók→[barna bók]→approved` | Replaced when you press `e`. The last cell is the word's standing. |
+| `--export FILE`, or bracketed.tsv | `barnabók→[barna bók]→approved` | Written when you press `e`, over an earlier export but no other file. The last cell is the word's standing. |
 
 | Standing | Meaning | In the export |
 |-|-|-|

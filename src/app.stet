@@ -220,12 +220,19 @@ pub fn App.undo(edit self) {
 }
 
 pub fn App.export_list(edit self) {
-  claim never uses files except [io.save]
+  claim never uses files except [files.read, io.save]
   claim before io.save(path, bytes, _) {
-    identical(path, old @export_path) and bytes == export.bracketed_list(old @dictionary).bytes
+    identical(path, old @export_path)
+      and export.may_replace(path) returned true
+      and bytes == export.bracketed_list(old @dictionary).bytes
   }
 
   claim if @notice is some(:done(_)) { io.save returned _ }
+
+  may_replace = export.may_replace(@export_path) catch e { return @refuse("Not exported: {e}") }
+  if not may_replace {
+    return @refuse("Not exported: {@export_path.display()} may not be an export. Move it first.")
+  }
 
   io.save(@export_path, export.bracketed_list(@dictionary)) catch e {
     return @refuse("Not exported: {e}")

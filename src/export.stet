@@ -1,7 +1,29 @@
 // The bracketed list, with a line such as "barnabók<TAB>[barna bók]<TAB>approved" for each word.
-import ./dictionary { Dictionary }
+import io
+import ./dictionary { Dictionary, Standing }
 import ./drafts { Draft }
+import ./rows { BadRow }
 import ./trees { Tree, unmarked, written }
+
+// Whether an export to this path would destroy nothing but an earlier export.
+pub fn may_replace(path: Path) -> Bool {
+  // Reading a pipe or a terminal would wait for ever, and neither has contents to lose.
+  io.stat(path)?.kind != :file or is_export(io.read(path))
+}
+
+// A file that's empty, or has only `intended` lines, doesn't count, since it could be approvals.
+fn is_export(contents: [u8]) -> Bool {
+  var is_certain = false
+  rows.each_row(contents, cells => {
+    [_, _, name] = cells else fail BadRow { reason: "expected three cells" }
+    standing = Standing.from_name(name) else fail BadRow { reason: "expected a standing" }
+    if standing is not :intended { is_certain = true }
+  }) catch _ {
+    return false
+  }
+
+  is_certain
+}
 
 // Has the word list's words, in its order.
 pub fn bracketed_list(dictionary: Dictionary) -> Text {
