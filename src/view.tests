@@ -210,6 +210,13 @@ test "a change that reached the file before the disk failed is kept, with a warn
   expect desk.press("u").contains("Undone") and saved() == two_ways
 }
 
+test "a disk that dies once the file is replaced doesn't get the change called unsaved" {
+  var desk = Desk("a+b+c", approved: two_ways)
+  Disk.power_loss_after = each(0..8)
+  screen = desk.press("{to_approved}w")
+  if Fs.files["approved.tsv"] != two_ways.bytes { expect not screen.contains("Not saved") }
+}
+
 test "an undo that can't be saved can be tried again" {
   var desk = Desk("a+b", approved: two_ways)
   _ = desk.press("a")
