@@ -217,6 +217,23 @@ test "a disk that dies once the file is replaced doesn't get the change called u
   if Fs.files["approved.tsv"] != two_ways.bytes { expect not screen.contains("Not saved") }
 }
 
+test "whichever calls to the disk fail, what the screen says of a file is true" {
+  (key, name) = each(("e", "bracketed.tsv"), ("w", "approved.tsv"), ("u", "approved.tsv"))
+  var desk = Desk("a+b", approved: two_ways)
+  _ = desk.press("ea{to_approved}")
+  before = copy Fs.files[name]
+
+  // One call fails, and then so do none, some or all of those that follow.
+  Fs.failing_calls = [each(0..40)].list() + List.filled(each(0, 2, 100), 0)
+  _ = desk.press(key)
+  is_changed = Fs.files[name] != before
+  match desk.app.notice {
+    some(:done(_) | :unconfirmed(_)) => expect is_changed
+    some(:refused(reason)) => expect not (is_changed and reason.starts_with("Not "))
+    none => panic("the screen says nothing")
+  }
+}
+
 test "an undo that can't be saved can be tried again" {
   var desk = Desk("a+b", approved: two_ways)
   _ = desk.press("a")
