@@ -54,6 +54,6 @@ The proofs are about calls that return. None says that the program can't panic o
 - That each word's standing is kept up to date after a change, and so the queues and the export's last cell.
 - Which command each key runs, which word is selected, and what the screen shows, including both sides of a tie.
 - Reading the word list, the table, and an approvals file that was written by hand.
-- What the disk does: a full disk, an error or a power cut at each step of a save, and two editors at once. If a save fails after it has replaced the file, and the file then can't be read either, the screen says "Not saved" though the file has the change.
+- What the disk does: a full disk, an error or a power cut at each step of a save, and two editors at once.
 
 With 200,000 words and a table of a million lines, it starts in about 3 seconds, takes about 500 MB, and saves an approval in under 0.1 seconds. Ranking a word takes time in proportion to the cube of its parts, which starts to show at a few hundred.

@@ -1,6 +1,6 @@
 // The state of an editing session, and what each command does to it.
 import io
-import ./approvals { ApprovalsFile }
+import ./approvals { ApprovalsFile, UnknownOutcome }
 import ./dictionary { Dictionary }
 import ./editor { Editor }
 import ./export
@@ -234,8 +234,9 @@ pub fn App.export_list(edit self) {
     return @refuse("Not exported: {@export_path.display()} may not be an export. Move it first.")
   }
 
+  // A save can fail even after it has replaced the file.
   io.save(@export_path, export.bracketed_list(@dictionary)) catch e {
-    return @refuse("Not exported: {e}")
+    return @refuse("Couldn't finish the export: {e}")
   }
 
   count = @dictionary.lexicon.listed.size.with_noun("word", "words")
@@ -268,7 +269,11 @@ fn App.commit(edit self, decisions: [Decision], report: Str) -> List<Decision>? 
   undoing = @dictionary.apply(decisions)
   late_error = @file.save(@dictionary.lexicon.entries) catch e {
     _ = @dictionary.apply(undoing)
-    @refuse(save_failure(e))
+    @refuse(match e {
+      io.Error(problem) => save_failure(problem)
+      UnknownOutcome(unknown) => "This may not be saved. Start again to see: {unknown.problem}"
+    })
+
     return none
   }
 

@@ -18,6 +18,9 @@ pub type ApprovalsFile {
   pub readonly entries: ProofOnly<List<Entry>>,
 }
 
+// A save went wrong, and the file couldn't be read to see whether it had been replaced by then.
+pub data UnknownOutcome { problem: io.Error }
+
 // A missing file is created, so that a folder that can't be written shows before any work is done.
 pub fn open(path: Path) -> (ApprovalsFile, List<Entry>) {
   claim if succeeds {
@@ -33,13 +36,16 @@ pub fn open(path: Path) -> (ApprovalsFile, List<Entry>) {
   seen = file_changes.snapshot(path)
   entries = parse(seen.bytes else [])
   var file = ApprovalsFile { path, seen, entries: proof_only(entries) }
-  if file.seen.bytes is none { _ = file.save(entries) }
+  if file.seen.bytes is none {
+    _ = file.save(entries) catch UnknownOutcome(unknown) { fail unknown.problem }
+  }
+
   (file, entries)
 }
 
 // Fails with `changed` if someone else has written the file, whose work would otherwise be lost.
 // A disk can also report an error after the file has been replaced. The file then has the entries,
-// so that error is returned and isn't a failure.
+// so that error is returned and isn't a failure. After an io.Error, it has changed nothing.
 pub fn ApprovalsFile.save(edit self, entries: [Entry]) -> io.Error? {
   proved require has_no_repeats(entries)  // or `reads_back` wouldn't apply
   claim @entries == if succeeds { approved_among(entries) } else { old @entries }
@@ -58,19 +64,15 @@ pub fn ApprovalsFile.save(edit self, entries: [Entry]) -> io.Error? {
   contents = format(entries).into_bytes()
   var late_error: io.Error? = none
   @seen.replace_if_unchanged(@path, contents) catch e {
-    if e.reason is :changed or not @was_replaced_by(contents) { fail e }
+    if e.reason is :changed { fail e }
+    now = file_changes.snapshot(@path) catch _ { fail UnknownOutcome { problem: e } }
+    if now.bytes != contents or now.bytes == @seen.bytes { fail e }
     late_error = e
   }
 
   @seen = Snapshot { bytes: contents }
   @entries = proof_only(approved_among(entries))
   late_error
-}
-
-// If the file can't be read either, this can't tell, and the save's own error is reported.
-fn ApprovalsFile.was_replaced_by(self, contents: [u8]) -> Bool {
-  now = file_changes.snapshot(@path) catch _ { return false }
-  now.bytes == contents and now.bytes != @seen.bytes
 }
 
 // The approved entries come back as they were saved: the same words, groupings and marks, in order.

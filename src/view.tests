@@ -214,7 +214,10 @@ test "a disk that dies once the file is replaced doesn't get the change called u
   var desk = Desk("a+b+c", approved: two_ways)
   Disk.power_loss_after = each(0..8)
   screen = desk.press("{to_approved}w")
-  if Fs.files["approved.tsv"] != two_ways.bytes { expect not screen.contains("Not saved") }
+  if Fs.files["approved.tsv"] != two_ways.bytes {
+    expect screen.contains("may not be saved") or screen.contains("Withdrew")
+    expect not screen.contains("Not saved")
+  }
 }
 
 test "whichever calls to the disk fail, what the screen says of a file is true" {
@@ -258,7 +261,7 @@ test "the export has the list's words in order, and brackets none that's tied or
 test "an export that fails says so" {
   var desk = Desk("a+b")
   Fs.free_bytes = 0
-  expect desk.press("e").contains("Not exported")
+  expect desk.press("e").contains("Couldn't finish the export")
 }
 
 table Line   | text: Str {
