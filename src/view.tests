@@ -171,6 +171,17 @@ test "a withdrawn analysis is no longer evidence" {
   expect desk.press("u").contains("Ties 1") and saved() == two_ways
 }
 
+test "an old cut that's withdrawn isn't work to do, and only undo brings it back" {
+  old_cut = "heimsenda\t[heims enda]\n"
+  new_cut = "heimsenda\t[heim senda]\n"
+  var desk = Desk("heim+senda", approved: old_cut + new_cut)
+  screen = desk.press("{to_conflicts}{down}w")
+  _ = desk.press("A")
+  expect saved() == new_cut
+  expect screen.contains("To do 0") and screen.contains("All 1")
+  expect desk.press("u").contains("Conflicts 2") and saved() == old_cut + new_cut
+}
+
 test "an intended difference leaves the queue, until the mark is taken off" {
   var desk = Desk("a+b+c", approved: at_odds)
   expect desk.press("{to_conflicts}i").contains("Conflicts 0")
