@@ -149,7 +149,8 @@ pub fn Lexicon.all_parts(self) -> List<Part> { @entries.flat_map(entry => entry.
 // Approvals for the remaining words of one or two parts, which can be grouped in only one way.
 pub fn Lexicon.short_word_decisions(self) -> List<Decision> {
   claim every decision in result {
-    decision.at < @entries.size
+    @listed.has(decision.at)
+      and decision.at < @entries.size
       and @entries[decision.at].approval is none
       and @entries[decision.at].word.parts.size <= 2
   }

@@ -16,18 +16,17 @@ const left = "\x1b[D"
 const to_conflicts = right + right
 const to_approved = right + right + right
 
-type Desk { app: App, session: ui.Session }
+type Desk { list: Text, app: App, session: ui.Session }
 
 fn Desk.new(list: Str, approved: Str = "") -> Desk {
   io.save("approved.tsv", approved)
+  Desk { list, app: start(list), session: ui.Session.new((80, 24)) }
+}
+
+fn start(list: Str) -> App {
   (file, entries) = approvals.open("approved.tsv")
   lexicon = Lexicon(word_list.parse(list), entries)
-  app = App(
-    Dictionary(lexicon, forms.parse("bóka\tbók", lexicon.all_parts())),
-    file,
-    "bracketed.tsv",
-  )
-  Desk { app, session: ui.Session.new((80, 24)) }
+  App(Dictionary(lexicon, forms.parse("bóka\tbók", lexicon.all_parts())), file, "bracketed.tsv")
 }
 
 // Types the keys, and returns the text on the screen.
@@ -349,10 +348,20 @@ const any_keys = [
 
 type Cells = Int where 0 <= it <= 90
 
-// What's kept up to date key by key has to be what a new session would work out from scratch.
+fn cuts_on_screen(session: App) -> List<Text> {
+  session.rows.map(at => session.dictionary.lexicon.entries[at].word.cut())
+}
+
+// What's kept up to date key by key has to be what a new session would work out from the files.
 fn Desk.check_queues(self) {
+  var restarted = start(@list)
+  restarted.show_queue(@app.queue)
+  restarted.set_search(@app.search)
+  expect @app.queue_sizes == restarted.queue_sizes
+  expect cuts_on_screen(@app) == cuts_on_screen(restarted)
+
   fresh = Dictionary(@app.dictionary.lexicon, @app.dictionary.known_forms)
-  expect @app.dictionary.standings == fresh.standings and @app.queue_sizes == queues.sizes(fresh)
+  expect @app.dictionary.standings == fresh.standings
   expect @app.rows == queues.Queues(fresh).rows(fresh, @app.queue, @app.search)
   expect @app.editor?.at == @app.rows.get(@app.selected)
   if @app.editor is some(open) {
@@ -418,6 +427,12 @@ test "on a disk that's sometimes full, undo goes back through the saved states i
     expect desk.matches_file()
     desk.check_queues()
   }
+}
+
+test "after any command on any word, listed or not, the queues are those of a new start" {
+  var desk = Desk("a+b\nab+c\na+b+c", approved: at_odds + two_ways)
+  _ = desk.press(right.repeat(4) + down.repeat(each(0..6)) + keys_for(each(Command.all)))
+  desk.check_queues()
 }
 
 test "with no word selected, no key changes anything" {
