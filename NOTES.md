@@ -21,7 +21,7 @@
 - A part can't be empty, or hold a space, a bracket, a `+` or a control character. A word may have just one part, and has to have a visible character.
 - A bad line in any file stops the program at the start, with its file and line, and exit code 1. So does a word that's approved twice with the same cuts.
 - A word that's listed twice with the same cuts is one entry. With other cuts it's another entry.
-- An approval whose word has left the list, or been cut in another way, stays in the file and the queues, and still votes. It isn't exported.
+- An approval whose word has left the list, or been cut in another way, stays in the file and the queues, and still votes. It isn't exported. Once it's withdrawn it's in no queue, and only undo brings it back.
 - The queues list the words with the fewest parts first. The export keeps the word list's order.
 - A change that can't be saved is taken back, and the screen says so. One that reached the file before the disk reported an error is kept, with a warning that a power cut could undo it. If the file can't be read to find out, the change is taken back on the screen, which says that only a new start will show whether it was saved. If something else has written the approvals file, nothing more is saved until the program is started again.
 - The export replaces a file only if each of its lines has an export's three cells. One that's empty or has only `intended` lines is left alone too, since it could be someone's approvals.

@@ -42,7 +42,7 @@ The proofs are about calls that return. None says that the program can't panic o
 - **Spelling.** Take the brackets and spaces out of an approved analysis, or of a grouping in the export, and what's left is the word, byte for byte. Proposals and joins by hand keep the parts and their order.
 - **Ranking.** A word's proposals are different groupings, from the best down, each with the support that its pairs' votes add up to. No grouping that's left out beats one that's listed. More support means more votes for groups of some length, and the same for any longer ones. The proof takes each pair's votes as given.
 - **Ties.** A word has a leader if and only if one grouping has more support than every other that it could have. `a` approves nothing but that leader. With no leader, the first two proposals are a tie, and an unapproved word opens with nothing for Enter to approve.
-- **Approvals.** `a`, Enter, `w` and `i` change no entry but the selected word's. Enter approves nothing but the draft, and `i` changes no grouping. No other command changes an approved analysis, apart from undo. Merging the saved approvals with a word list keeps them all and approves nothing new. `A` names only unapproved words of one or two parts.
+- **Approvals.** `a`, Enter, `w` and `i` change no entry but the selected word's. Enter approves nothing but the draft, and `i` changes no grouping. No other command changes an approved analysis, apart from undo. Merging the saved approvals with a word list keeps them all and approves nothing new. `A` names only the list's unapproved words of one or two parts.
 - **Undo.** A command's decisions are carried out in full, or else, if the save fails, every approval is as it was. Each change leaves in the history the decisions that put it back exactly, and undo carries out the latest of those.
 - **Saving.** The session's approvals are always those that it last loaded or saved. The bytes that are saved read back as the same words, groupings and marks, in the same order. The proof stops at the call that replaces the file if nobody else has changed it. That call and the export are the program's only writes.
 - **The export.** It has a line for each word of the loaded list, in order. An approved word has its own grouping, any other has its leader, and one with no leader has no brackets.

@@ -84,7 +84,7 @@ pub fn App.new(
 
 // Lists the queue again. The selection goes to `wanted` if that's there, or else keeps its row.
 fn App.refresh(edit self, wanted: Size?) {
-  @queue_sizes = queues.sizes(@dictionary)
+  @queue_sizes = @all_queues.sizes(@dictionary)
   @rows = @all_queues.rows(@dictionary, @queue, @search)
   @selected = @rows.find_where(at => at == wanted) else min(@selected, max(@rows.size - 1, 0))
   @reset_editor()

@@ -146,7 +146,7 @@ pub fn Lexicon.apply(edit self, decision: Decision) -> Decision {
 // Every part of every word, with repeats.
 pub fn Lexicon.all_parts(self) -> List<Part> { @entries.flat_map(entry => entry.word.parts) }
 
-// Approvals for the remaining words of one or two parts, which can be grouped in only one way.
+// Approvals for the list's remaining words of one or two parts, which have only one grouping.
 pub fn Lexicon.short_word_decisions(self) -> List<Decision> {
   claim every decision in result {
     @listed.has(decision.at)
@@ -156,7 +156,8 @@ pub fn Lexicon.short_word_decisions(self) -> List<Decision> {
   }
 
   var decisions = List<Decision>()
-  for at, entry in @entries {
+  for at in @listed {
+    entry = @entries[at]
     if entry.approval is not none { continue }
     tree: Tree = match entry.word.parts {
       [only] => :part(only)

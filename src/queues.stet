@@ -23,16 +23,25 @@ pub table holds(queue: Queue, standing: Standing) -> Bool {
 claim every standing: Standing { holds(:to_do, standing) != holds(:approved, standing) }
 
 // `key` is what a search looks in.
-data Item { at: Size, key: Text }
+data Item { at: Size, key: Text, is_listed: Bool }
+
+// A word that has left the list is shown only while it's approved. Its entry stays, for undo.
+fn Item.is_in(self, queue: Queue, dictionary: Dictionary) -> Bool {
+  standing = dictionary.standings[@at]
+  holds(queue, standing) and (@is_listed or holds(:approved, standing))
+}
 
 // Every entry, with the fewest parts first, since short words are evidence for the long ones.
 pub type Queues { items: List<Item> }
 
 pub fn Queues.new(dictionary: Dictionary) -> Queues {
   entries = dictionary.lexicon.entries
-  var order = Set.of(dictionary.lexicon.listed)
+  listed = Set.of(dictionary.lexicon.listed)
+  var order = copy listed
   for at in 0..entries.size { order.add(at) }
-  var items = order.keys().map(at => Item { at, key: forms.key(entries[at].word.spelling) })
+  var items = order.keys()
+    .map(at => Item { at, key: forms.key(entries[at].word.spelling), is_listed: listed.has(at) })
+
   items.sort_by_int(item => entries[item.at].word.parts.size)
   Queues { items }
 }
@@ -41,15 +50,11 @@ pub fn Queues.new(dictionary: Dictionary) -> Queues {
 pub fn Queues.rows(self, dictionary: Dictionary, queue: Queue, search: Str) -> List<Size> {
   wanted = forms.key(search.replace("+", ""))
   @items.filter_map(item => {
-    if holds(queue, dictionary.standings[item.at]) and item.key.contains(wanted) {
-      item.at
-    } else {
-      none
-    }
+    if item.is_in(queue, dictionary) and item.key.contains(wanted) { item.at } else { none }
   })
 }
 
 // How many entries each queue has, in the order of `Queue.all`.
-pub fn sizes(dictionary: Dictionary) -> List<Int> {
-  Queue.all.map(queue => dictionary.standings.count(standing => holds(queue, standing)))
+pub fn Queues.sizes(self, dictionary: Dictionary) -> List<Int> {
+  Queue.all.map(queue => @items.count(item => item.is_in(queue, dictionary)))
 }
