@@ -63,6 +63,10 @@ test "one word that's approved with two cuts is disputed" {
   expect standings_of(["[heims enda]", "[heim senda]"]) == [:disputed, :disputed]
 }
 
+test "two cuts are disputed even if one has a combining accent" {
+  expect standings_of(["[bók a]", "[bo\u{301} ka]"]) == [:disputed, :disputed]
+}
+
 test "an intended difference settles both sides, and is still evidence" {
   var dictionary = dictionary_for("a+b+c+d", ["[[a b] c]", "[x [a [b c]]]"])
   approval = Approval { tree: tree_of("[[a b] c]"), is_intended: true }
