@@ -67,6 +67,28 @@ test "two cuts are disputed even if one has a combining accent" {
   expect standings_of(["[bók a]", "[bo\u{301} ka]"]) == [:disputed, :disputed]
 }
 
+// The standings, and the opponents of each, when these are all approved.
+fn verdicts(analyses: [Text]) -> (List<Standing>, List<List<Size>>) {
+  approved = dictionary_for("x", analyses.map(analysis => analysis[..]))
+  (approved.standings[1..], List.filled_by(analyses.size, at => approved.opponents(at + 1)))
+}
+
+test "how an accent is encoded neither makes a contradiction nor hides one" {
+  shapes = ["[bó kás]", "[bók ás]", "[[bó k] ás]", "[bó [k ás]]", "[bo kás]", "bókás"]
+  first = shapes[each(0..shapes.size)]
+  second = shapes[each(0..shapes.size)]
+  (composed, combined) = each(("ó", "o\u{301}"), ("á", "a\u{301}"))
+  recoded = second.replace(composed, combined)
+  if recoded == second { return }
+  if first == second {
+    expect verdicts([first, recoded]).0 == [:approved, :approved]
+  } else if tree_of(first).parts() == tree_of(second).parts() {
+    expect verdicts([first, recoded]).0 == [:disputed, :disputed]
+  } else {
+    expect verdicts([first, recoded]) == verdicts([first, second])
+  }
+}
+
 test "an intended difference settles both sides, and is still evidence" {
   var dictionary = dictionary_for("a+b+c+d", ["[[a b] c]", "[x [a [b c]]]"])
   approval = Approval { tree: tree_of("[[a b] c]"), is_intended: true }
