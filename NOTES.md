@@ -2,7 +2,7 @@
 
 ## Open questions about the spec
 - **How is support measured?** The spec doesn't say. Each approved pair is one vote, and a vote for a longer group outweighs any number for shorter ones. Otherwise a common two-part word would outvote a settled analysis of the very group in question.
-- **What is a contradiction?** Here, two approved groups of the same parts that are divided in different places, or one word that's approved with two different cuts. A word that holds those parts without grouping them contradicts nothing.
+- **What is a contradiction?** Here, two approved groups of the same parts that are divided in different places, or one word that's approved with two different cuts. A word that holds those parts without grouping them contradicts nothing. Nor do two cuts of words that differ by a capital, such as *Heim+senda* and *heims+enda*, since one may be a name.
 - **Should the export have unapproved words?** It has every listed word, with its standing. A tied word is written without brackets, since it may have thousands of tied groupings.
 
 ## Rules that must always hold
@@ -17,7 +17,7 @@
 - A group is evidence for any other word that has its parts, even one of the same length or shorter, but never for its own word.
 - Disputed and intended entries still vote. An intended one contradicts nothing, and loses its mark if its grouping is changed.
 - A part always counts as its own base word, whether or not the table has it.
-- An accent that's typed as a combining character matches the composed letter as evidence. The spelling keeps the bytes that it came with, so a word and its parts have to encode it the same way.
+- An accent that's typed as a combining character matches the composed letter, as evidence and in contradictions. The spelling keeps the bytes that it came with, so a word and its parts have to encode it the same way.
 - A part can't be empty, or hold a space, a bracket, a `+` or a control character. A word may have just one part, and has to have a visible character.
 - A bad line in any file stops the program at the start, with its file and line, and exit code 1. So does a word that's approved twice with the same cuts.
 - A word that's listed twice with the same cuts is one entry. With other cuts it's another entry.

@@ -1,4 +1,5 @@
 // The lexicon, with all that follows from its approvals kept up to date.
+import unicode { nfc }
 import ./evidence { Evidence }
 import ./forms { Forms }
 import ./lexicon { Decision, Lexicon, first_decision, is_decided }
@@ -19,7 +20,7 @@ pub type Dictionary {
   pub readonly lexicon: Lexicon,
   pub readonly known_forms: Forms,
   pub readonly evidence: Evidence,
-  by_spelling: Map<Text, List<Size>>,           // the entries that spell each word
+  by_spelling: Map<Text, List<Size>>,           // the entries that spell each word, by its NFC
   pub readonly standings: List<Standing> = [],  // one for each entry
 }
 
@@ -30,7 +31,10 @@ pub fn Dictionary.new(take lexicon: Lexicon, take known_forms: Forms) -> Diction
   var evidence = Evidence(Phrases(lexicon.entries, known_forms), count)
   for at, entry in lexicon.entries { _ = evidence.record(at, entry.approval) }
   var by_spelling = Map<Text, List<Size>>()
-  for at, entry in lexicon.entries { by_spelling.get_or_insert(entry.word.spelling, []).push(at) }
+  for at, entry in lexicon.entries {
+    by_spelling.get_or_insert(nfc(entry.word.spelling), []).push(at)
+  }
+
   var dictionary = Dictionary { lexicon, known_forms, evidence, by_spelling }
   dictionary.standings = List.filled_by(count, at => dictionary.work_out_standing(at))
   dictionary
@@ -114,14 +118,17 @@ pub fn Dictionary.leader(self, at: Size) -> Proposal? {
   ranking.leader(@proposals(at, 2))
 }
 
-// The entries with this one's spelling, including itself.
+// The entries with this one's spelling, however their accents are encoded, including itself.
 fn Dictionary.spelled_like(self, at: Size) -> [Size] {
-  @by_spelling[@lexicon.entries[at].word.spelling]
+  @by_spelling[nfc(@lexicon.entries[at].word.spelling)]
 }
 
 // The approved entries that cut this one's word into other parts, and aren't meant to differ.
 pub fn Dictionary.other_cuts(self, at: Size) -> List<Size> {
-  @spelled_like(at).filter(other => other != at and @lexicon.entries[other].must_agree())
+  entries = @lexicon.entries
+  own_cut = nfc(entries[at].word.cut())
+  @spelled_like(at)
+    .filter(other => entries[other].must_agree() and nfc(entries[other].word.cut()) != own_cut)
 }
 
 // The entries that a disputed one contradicts.
