@@ -321,6 +321,22 @@ test "a tie's preview has the evidence for both sides" {
   expect desk.press(enter).contains("Join two parts, or pick a proposal")
 }
 
+// Whether all of the text is on the screen, on one row or wrapped over several.
+fn shows(screen: Str, text: Str) -> Bool {
+  screen.replace("│", "").words().list().join("").contains(text.replace(" ", ""))
+}
+
+const long_word = "Vaðla+heiðar+vega+vinnu+verk+færa+geymslu+skúrs+úti+dyra+lykla+kippu+hringur"
+
+test "a long word's tied groupings are shown to their ends, where they differ" {
+  settled = "[[[[[Vaðla heiðar] [vega vinnu]] [[[verk færa] geymslu] skúrs]] [úti dyra]] lykla]"
+  var desk =
+    Desk(long_word, approved: "Vaðlaheiðarvegavinnuverkfærageymsluskúrsútidyralykla\t{settled}")
+  screen = desk.press("")
+  expect shows(screen, "=1 [[{settled} kippu] hringur]")
+  expect shows(screen, "=1 [{settled} [kippu hringur]]")
+}
+
 const any_keys = [
   enter,
   enter,
