@@ -337,6 +337,21 @@ test "a long word's tied groupings are shown to their ends, where they differ" {
   expect shows(screen, "=1 [{settled} [kippu hringur]]")
 }
 
+test "whatever its evidence, the preview has all of a word's best two groupings, or its approval" {
+  parts = long_word.split('+').list().first_items(each(4..=13))
+  var settled = "{parts[0]}"
+  for part in parts[1..parts.size - 2] { settled = "[{settled} {part}]" }
+  var desk = Desk(parts.join("+"), approved: "{parts[..parts.size - 2].join("")}\t{settled}")
+  desk.session.resize((each(50, 80), 24))
+  screen = desk.press("")
+  best = desk.app.dictionary.proposals(1, 2)
+  expect best.size == 2 and best.all(proposal => shows(screen, proposal.tree.bracketed()))
+  expect shows(
+    desk.press("{enter}{down}{enter}{to_approved}{down}"),
+    "✓ {best[0].tree.bracketed()}",
+  )
+}
+
 const any_keys = [
   enter,
   enter,
