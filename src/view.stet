@@ -9,6 +9,7 @@ import ./dictionary { Dictionary }
 import ./editor { Editor }
 import ./help
 import ./queues { Queue }
+import ./ranking { Proposal }
 
 // How many proposals are shown below the list of words.
 const previewed_proposals = 3
@@ -117,18 +118,29 @@ fn preview(dictionary: Dictionary, open: Editor) {
     details.base_words(dictionary, open.at)
     if entry.approval is some(approval) {
       details.ranked_row("✓", approval.tree.bracketed(), dictionary.standings[open.at].name)
-      details.evidence_rows(dictionary, open.at, approval.tree.pairs())
+      in_spare_rows(() => details.evidence_rows(dictionary, open.at, approval.tree.pairs()))
     } else {
       preview_proposals(dictionary, open)
     }
   })
 }
 
-// In a tie, this gives the evidence for each side.
+// When a column overflows, all that wraps in it is cut short. This keeps its other children whole.
+fn in_spare_rows(children: fn()) { ui.column(height: :fill, children) }
+
+// The best two come first for room, since they may be the two sides of a tie.
 fn preview_proposals(dictionary: Dictionary, open: Editor) {
   shown = open.proposals.first_items(previewed_proposals)
-  for index in 0..shown.size { details.proposal_row(open.proposals, index) }
-  if shown.size < open.proposals.size { details.ranked_row("…", "", "Enter lists the rest.") }
+  for index in 0..min(shown.size, 2) { details.proposal_row(open.proposals, index) }
+  in_spare_rows(() => {
+    for index in 2..shown.size { details.proposal_row(open.proposals, index) }
+    if shown.size < open.proposals.size { details.ranked_row("…", "", "Enter lists the rest.") }
+    best_evidence(dictionary, open.at, shown)
+  })
+}
+
+// In a tie, this gives the evidence for each side.
+fn best_evidence(dictionary: Dictionary, at: Size, shown: [Proposal]) {
   best = shown.filter(proposal => proposal.support == shown[0].support)
   if best.size > 1 {
     ui.label(
@@ -138,7 +150,7 @@ fn preview_proposals(dictionary: Dictionary, open: Editor) {
   }
 
   pairs = Set.of(best.flat_map(proposal => proposal.tree.pairs()))
-  details.evidence_rows(dictionary, open.at, pairs.keys())
+  details.evidence_rows(dictionary, at, pairs.keys())
 }
 
 fn edit_screen(edit app: App) {
