@@ -352,6 +352,13 @@ test "whatever its evidence, the preview has all of a word's best two groupings,
   )
 }
 
+test "a failed save is reported in a short window" {
+  var desk = Desk("a+b+c+d+e+f+g+h")
+  desk.session.resize((80, 12))
+  Fs.free_bytes = 0
+  expect desk.press("{enter}{down}{enter}").contains("Not saved")
+}
+
 const any_keys = [
   enter,
   enter,
