@@ -359,6 +359,14 @@ test "a failed save is reported in a short window" {
   expect desk.press("{enter}{down}{enter}").contains("Not saved")
 }
 
+test "in a window of any height, either screen shows the whole notice" {
+  var desk = Desk(long_word, approved: two_ways)
+  desk.session.resize((each(50, 80), each(6..=24)))
+  io.save("approved.tsv", "")
+  screen = desk.press(each("{to_approved}w", "{enter}{down}{enter}"))
+  expect desk.app.notice is some(:refused(reason)) and shows(screen, reason)
+}
+
 const any_keys = [
   enter,
   enter,
