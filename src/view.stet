@@ -2,7 +2,7 @@
 // changes only inside a handler.
 import extra/term_ui as ui
 import extra/tui { Style }
-import ./app { App }
+import ./app { App, Mode }
 import ./details { muted }
 import ./diagram
 import ./dictionary { Dictionary }
@@ -17,9 +17,11 @@ const previewed_proposals = 3
 // A deeper diagram is cut off, to leave room for the proposals, which show the whole grouping.
 const max_diagram_rows = 7
 
-const browse_hints = "↑↓ word  ←→ queue  Enter edit  a approve  e export  ? all keys  q quit"
-const search_hints = "Type a part of a word.  Enter keep  Esc clear"
-const edit_hints = "←→ gap  Space or 1-9 join/part  ↑↓ proposal  Enter approve  Esc back  ? keys"
+table hints(mode: Mode) -> Str {
+  :browsing  => "↑↓ word  ←→ queue  Enter edit  a approve  e export  ? all keys  q quit"
+  :searching => "Type a part of a word.  Enter keep  Esc clear"
+  :editing   => "←→ gap  Space or 1-9 join/part  ↑↓ proposal  Enter approve  Esc back  ? keys"
+}
 
 pub fn show(edit app: App) {
   // A notice lasts until the next key.
@@ -28,7 +30,12 @@ pub fn show(edit app: App) {
     false
   })
 
-  if app.mode is :editing { edit_screen(edit app) } else { browse_screen(edit app) }
+  // This gets only the rows that the footer leaves, so a notice is never pushed off the screen.
+  ui.with_size((_, rows) => {
+    if app.mode is :editing { edit_screen(edit app, rows) } else { browse_screen(edit app) }
+  })
+
+  footer(app)
   if ui.is_pressed(:char('q')) { ui.quit() }
   if ui.is_pressed(:char('?')) { app.shows_help = true }
   if app.shows_help { help_dialog(edit app) }
@@ -48,7 +55,6 @@ fn browse_screen(edit app: App) {
   if app.mode is :searching { search_input(edit app) } else { browse_keys(edit app) }
   queue_rows(edit app)
   if app.editor is some(open) { preview(app.dictionary, open) }
-  footer(app, if app.mode is :searching { search_hints } else { browse_hints })
 }
 
 fn queue_tabs(edit app: App) {
@@ -114,7 +120,7 @@ fn word_row(dictionary: Dictionary, at: Size) {
 
 fn preview(dictionary: Dictionary, open: Editor) {
   entry = dictionary.lexicon.entries[open.at]
-  ui.panel(entry.word.spelling, height: :percent(50), padding: (1, 0), () => {
+  ui.panel(entry.word.spelling, height: :percent(55), padding: (1, 0), () => {
     details.base_words(dictionary, open.at)
     if entry.approval is some(approval) {
       details.ranked_row("✓", approval.tree.bracketed(), dictionary.standings[open.at].name)
@@ -153,9 +159,9 @@ fn best_evidence(dictionary: Dictionary, at: Size, shown: [Proposal]) {
   details.evidence_rows(dictionary, at, pairs.keys())
 }
 
-fn edit_screen(edit app: App) {
+fn edit_screen(edit app: App, rows: Size) {
   edit open = app.editor else panic("only a selected word can be edited")
-  draft_panel(app.dictionary, open)
+  draft_panel(app.dictionary, open, (rows / 3).clamp(1, max_diagram_rows))
   proposal_list(app.dictionary, edit open)
   ui.panel("Evidence", height: :at_most(7), padding: (1, 0), () => {
     draft = open.draft()
@@ -169,13 +175,12 @@ fn edit_screen(edit app: App) {
   draft_keys(edit open)
   if ui.is_pressed(:enter) { app.approve_draft() }
   if ui.is_pressed(:escape) { app.browse() }
-  footer(app, edit_hints)
 }
 
-fn draft_panel(dictionary: Dictionary, open: Editor) {
+fn draft_panel(dictionary: Dictionary, open: Editor, max_rows: Size) {
   word = dictionary.lexicon.entries[open.at].word
   ui.panel(word.spelling, padding: (1, 0), () => {
-    ui.canvas(height: :fixed(min(word.parts.size, max_diagram_rows)), (edit frame) => {
+    ui.canvas(height: :fixed(min(word.parts.size, max_rows)), (edit frame) => {
       diagram.draw(edit frame, open.draft(), open.gap)
     })
   })
@@ -205,7 +210,7 @@ fn draft_keys(edit open: Editor) {
   }
 }
 
-fn footer(app: App, keys: Str) {
+fn footer(app: App) {
   match app.notice {
     some(:done(message)) => ui.text(message, style: Style { color: :green })
     some(:unconfirmed(warning)) => ui.text(warning, style: Style { color: :yellow, bold: true })
@@ -213,5 +218,5 @@ fn footer(app: App, keys: Str) {
     none => ui.label("")
   }
 
-  ui.label(keys, style: muted)
+  ui.label(hints(app.mode), style: muted)
 }

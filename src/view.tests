@@ -356,7 +356,8 @@ test "a failed save is reported in a short window" {
   var desk = Desk("a+b+c+d+e+f+g+h")
   desk.session.resize((80, 12))
   Fs.free_bytes = 0
-  expect desk.press("{enter}{down}{enter}").contains("Not saved")
+  screen = desk.press("{enter}{down}{enter}")
+  expect screen.contains("Not saved") and screen.contains("=1 [[[[[[[a b] c] d] e] f] g] h]")
 }
 
 test "in a window of any height, either screen shows the whole notice" {
