@@ -60,6 +60,19 @@ pub type App {
     keeps_approvals((old @dictionary).lexicon, @dictionary.lexicon)
   }
 
+  // Nothing else approves a word, so moving about, searching or exporting can't settle a tie.
+  claim every method except [
+    approve_draft,
+    approve_leader,
+    approve_short_words,
+    withdraw,
+    toggle_intended,
+    undo,
+    approve,
+    decide,
+    commit,
+  ] { @dictionary.lexicon == (old @dictionary).lexicon }
+
 spec fn keeps_approvals(before: Lexicon, after: Lexicon) -> Bool {
   after.entries.size == before.entries.size
     and every at, entry in before.entries { entry.approval is none or after.entries[at] == entry }
@@ -180,6 +193,12 @@ fn App.approve(edit self, at: Size, tree: Tree) {
 }
 
 pub fn App.approve_short_words(edit self) {
+  // A longer word has more than one grouping, and those could be tied.
+  claim every at, entry in (old @dictionary).lexicon.entries {
+    @dictionary.lexicon.entries.get(at) == entry
+      or (entry.word.parts.size <= 2 and (old @dictionary).lexicon.listed.has(at))
+  }
+
   decisions = @dictionary.lexicon.short_word_decisions()
   if decisions.is_empty() { return @refuse("No word of one or two parts remains.") }
   @decide(decisions, "Approved {decisions.size.with_noun("word", "words")} of one or two parts.")
@@ -187,6 +206,8 @@ pub fn App.approve_short_words(edit self) {
 
 pub fn App.withdraw(edit self) {
   claim changes_only((old @dictionary).lexicon, @dictionary.lexicon, (old @editor)?.at)
+  claim @dictionary.lexicon == (old @dictionary).lexicon
+    or ((old @editor)?.at is some(at) and @dictionary.lexicon.entries.get(at)?.approval is none)
 
   at = @editor?.at else return
   bracketed = @dictionary.lexicon.entries[at].bracketed() else return @refuse(not_approved)

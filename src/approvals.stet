@@ -49,8 +49,15 @@ pub fn open(path: Path) -> (ApprovalsFile, List<Entry>) {
 pub fn ApprovalsFile.save(edit self, entries: [Entry]) -> io.Error? {
   proved require has_no_repeats(entries)  // or `reads_back` wouldn't apply
   claim @entries == if succeeds { approved_among(entries) } else { old @entries }
-  claim before Snapshot.replace_if_unchanged(seen, _, bytes) {
-    seen == old @seen and bytes == file_text(approved_among(entries))
+  claim before Snapshot.replace_if_unchanged(seen, path, bytes) {
+    seen == old @seen and identical(path, old @path) and bytes == file_text(approved_among(entries))
+  }
+
+  // It never takes someone else's file for its own, which the next save would write over.
+  claim if succeeds {
+    @seen.bytes is some(bytes) and bytes == file_text(approved_among(entries))
+  } else {
+    @seen == old @seen
   }
 
   claim if succeeds {
