@@ -3,6 +3,7 @@
 ## Open questions about the spec
 - **How is support measured?** The spec doesn't say. Each approved pair is one vote, and a vote for a longer group outweighs any number for shorter ones. Otherwise a common two-part word would outvote a settled analysis of the very group in question.
 - **What is a contradiction?** Here, two approved groups of the same parts that are divided in different places, or one word that's approved with two different cuts. A word that holds those parts without grouping them contradicts nothing. Nor do two cuts of words that differ by a capital, such as *Heim+senda* and *heims+enda*, since one may be a name.
+- **Should evidence cross from one way of cutting to another?** Words are matched part by part. So `[barna bók]` is no evidence for *barna+bóka+safn* if the table links only the whole of *barnabóka* to *barnabók*, and `[barnabóka safn]` neither supports nor contradicts a grouping of *barna+bóka+safns+vörður*. Runs of parts could be matched by their joined spelling instead.
 - **Should the export have unapproved words?** It has every listed word, with its standing. A tied word is written without brackets, since it may have thousands of tied groupings.
 
 ## Rules that must always hold
