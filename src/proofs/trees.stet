@@ -76,7 +76,7 @@ proof fn replacing_pads(text: [u8], mark: u8) {
   claim text.replace([mark], [' ', mark, ' ']) == padded(text, mark)
 
   if text.find_bytes([mark]) is some(at) {
-    nothing_to_pad(text[..at], mark)
+    nothing_to_pad(text[..at], mark)  // There is no mark before the first one.
     replacing_pads(text[at + 1..], mark)
   }
 }
