@@ -1,10 +1,7 @@
 # Notes
 
 ## Open questions about the spec
-- **How is support measured?** The spec doesn't say. Each approved pair is one vote, and a vote for a longer group outweighs any number for shorter ones. Otherwise a common two-part word would outvote a settled analysis of the very group in question.
-- **What is a contradiction?** Here, two approved groups of the same parts that are divided in different places, or one word that's approved with two different cuts. A word that holds those parts without grouping them contradicts nothing. Nor do two cuts of words that differ by a capital, such as *Heim+senda* and *heims+enda*, since one may be a name.
-- **Should evidence cross from one way of cutting to another?** Words are matched part by part. So `[barna bók]` is no evidence for *barna+bóka+safn* if the table links only the whole of *barnabóka* to *barnabók*, and `[barnabóka safn]` neither supports nor contradicts a grouping of *barna+bóka+safns+vörður*. Runs of parts could be matched by their joined spelling instead.
-- **Should the export have unapproved words?** It has every listed word, with its standing. A tied word is written without brackets, since it may have thousands of tied groupings.
+None.
 
 ## Rules that must always hold
 1. Reading the parts from left to right spells the original word exactly, accents included.
@@ -15,6 +12,10 @@
 6. What the screen calls approved is saved, and the program never writes over my word list, my table or someone else's approvals.
 
 ## Other rules
+- Each approved pair is one vote, and a vote for a longer group outweighs any number for shorter ones.
+- A contradiction is one group that's divided in two places, or one word that's approved with two cuts. A word that holds a group's parts without grouping them contradicts nothing. Nor do cuts of words that differ by a capital, such as *Heim+senda* and *heims+enda*.
+- Evidence doesn't cross between cuts, since the cuts are my own analysis. Words are matched part by part, and never by what a run of parts spells.
+- The export has every listed word, with its standing.
 - A group is evidence for any other word that has its parts, even one of the same length or shorter, but never for its own word.
 - Disputed and intended entries still vote. An intended one contradicts nothing, and loses its mark if its grouping is changed.
 - A part always counts as its own base word, whether or not the table has it.

@@ -35,6 +35,8 @@ All four are UTF-8, with a tab (shown as →) between the cells.
 ## How proposals are ranked
 Each pair in an approved word is a vote for dividing those parts in that place. Two parts match if they share a base word. Capitals don't count, and accents do. Groupings are compared by their votes for the longest groups first, so a settled `[barna [bóka safn]]` outweighs any number of votes for `[barna bók]`.
 
+Evidence doesn't cross between cuts, since the same letters can be other words, as in *heims+enda* and *heim+senda*. So `[barnabóka safn]` neither supports nor contradicts any grouping of *barna+bóka+safns+vörður*.
+
 ## What's proved, and what isn't
 The proofs are about calls that return. None says that the program can't panic or run out of memory.
 

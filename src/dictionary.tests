@@ -40,6 +40,10 @@ test "a settled analysis isn't outvoted by a common pair that cuts across it" {
   expect proposed("barna+bóka+safns+vörður", analyses) == "[[barna [bóka safns]] vörður]"
 }
 
+test "evidence doesn't cross between cuts" {
+  expect dictionary_for("barna+bóka+safns+vörður", ["[barnabóka safn]"]).standings[0] == :open
+}
+
 test "a word isn't evidence for itself" {
   dictionary = dictionary_for("barna+bók", ["[barna [bóka safn]]"])
   expect dictionary.leader(1) is none
@@ -61,6 +65,10 @@ test "holding a group's parts without grouping them is no contradiction" {
 
 test "one word that's approved with two cuts is disputed" {
   expect standings_of(["[heims enda]", "[heim senda]"]) == [:disputed, :disputed]
+}
+
+test "cuts of words that differ by a capital aren't disputed" {
+  expect standings_of(["[Heim senda]", "[heims enda]"]) == [:approved, :approved]
 }
 
 test "two cuts are disputed even if one has a combining accent" {
