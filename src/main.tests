@@ -1,4 +1,5 @@
 // These tests run the real main on a simulated machine.
+import io
 import extra/tui
 import server/scenarios { CommandResult, HostProcess, becomes_true, run_command, start_command }
 import server/scenarios { power_loss, read_file, write_file }
@@ -140,5 +141,112 @@ test "the export isn't written over another session's approvals" with scenarios 
     press(editor, "", "quit")
     press(editor, "e", "theirs.tsv")
     expect read_file("theirs.tsv") == "bókasafn\t[bóka safn]\n"
+  })
+}
+
+const sample_words: [u8] = embed "../sample/words.tsv"
+const sample_forms: [u8] = embed "../sample/forms.tsv"
+
+fn with_sample(scene: fn()) {
+  files = [("words.tsv", sample_words), ("forms.tsv", sample_forms)]
+  scenarios.run(main, autostart: false, files: files, scene)
+}
+
+const down = "\x1b[B"
+
+const changed_on_disk =
+  "brackets: Not saved: the approvals file has changed on disk. Quit and start again to load it."
+
+// Waits for the exit code, and returns the lines that are printed once the terminal is put back.
+fn last_lines(editor: HostProcess, exit_code: Int) -> List<Text> {
+  expect editor.wait_for_exit(5s) == exit_code
+  var pane = tui.Pane.new(200, 50, 0)
+  _ = pane.push(editor.terminal_output().bytes)
+  pane.frame(0).text().trim_end().lines().map(line => copy line)
+}
+
+// Approves the sample's short words, and then adds a line from outside. Returns the file's text.
+fn approve_and_interfere(editor: HostProcess) -> Text {
+  press(editor, "A", "Approved 8 words")
+  contents = (read_file("approved.tsv") else panic("nothing was saved")) + "x\tx\n"
+  write_file("approved.tsv", contents)
+  contents
+}
+
+test "failed saves stay on the screen whatever is typed, and q reports them" with scenarios {
+  with_sample(() => {
+    editor = start_editor()
+    contents = approve_and_interfere(editor)
+    warning = "Not saved: changes to 2 words."
+    press(editor, "{down}a{down}a{down}", warning)
+    for (keys, sign) in [
+      ("e", "Exported"),
+      ("\r", "Esc back"),
+      ("\x1b", "q quit"),
+      ("\x1b[C", "equal support"),
+    ] {
+      press(editor, keys, sign)
+      expect screen(editor).contains(warning)
+    }
+
+    editor.type_text("q")
+    expect last_lines(editor, 1) == [changed_on_disk, "barnabókahöfundur", "bókasafnsfræði"]
+    expect read_file("approved.tsv") == contents and contents.lines().size == 9
+  })
+}
+
+test "a failed undo makes its words unsaved, and no word is named twice" with scenarios {
+  with_sample(() => {
+    editor = start_editor()
+    approved = approve_and_interfere(editor).lines()[..8].map(line => copy line.cut('\t').0)
+    press(editor, "{down}aau{down}", "Not saved: changes to 9 words.")
+    editor.type_text("q")
+    lines = last_lines(editor, 1)
+    expect lines[..2] == [changed_on_disk, "barnabókahöfundur"]
+    expect lines[2..].sorted() == approved.sorted()
+  })
+}
+
+test "each word is unsaved until a change to it is saved" with scenarios {
+  with_sample(() => {
+    io.make_folders("s")
+    editor = start_command("{arguments} --approved s/a.tsv", has_terminal: true)
+    press(editor, "", "quit")
+    io.rename("s", "t")
+    press(editor, "A", "Not saved: changes to 8 words.")
+    io.rename("t", "s")
+    press(editor, "a", "Approved [barna bók].")
+    expect screen(editor).contains("Not saved: changes to 7 words.")
+    press(editor, "A", "Approved 7 words")
+    expect not screen(editor).contains("Not saved")
+    editor.type_text("q")
+    expect last_lines(editor, 0).is_empty()
+  })
+}
+
+test "Ctrl-C names twenty of the unsaved words, and counts the rest" with scenarios {
+  (count, rest) = each((20, none), (21, "and 1 more"), (25, "and 5 more"))
+  with_files(() => {
+    write_file("words.tsv", List.filled_by(count, n => "orð+{n}\n").join(""))
+    editor = start_editor()
+    write_file("approved.tsv", "x\tx\n")
+    press(editor, "A", "Not saved: changes to {count} words.")
+    editor.type_text("\x03")
+    lines = last_lines(editor, 130)
+    expect lines[0] == changed_on_disk and lines[1..21] == List.filled_by(20, n => "orð{n}")
+    expect lines.get(21) == rest and lines.size <= 22
+  })
+}
+
+test "a key that's refused before any save makes no word unsaved" with scenarios {
+  with_sample(() => {
+    editor = start_editor()
+    for (key, notice) in [("u", "nothing to undo"), ("A", "Approved 8"), ("a", "No grouping")] {
+      press(editor, key, notice)
+      expect not screen(editor).contains("Not saved")
+    }
+
+    editor.type_text("q")
+    expect last_lines(editor, 0).is_empty()
   })
 }
