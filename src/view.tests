@@ -238,13 +238,16 @@ test "whichever calls to the disk fail, what the screen says of a file is true" 
 
   // One call fails, and then so do none, some or all of those that follow.
   Fs.failing_calls = [each(0..40)].list() + List.filled(each(0, 2, 100), 0)
-  _ = desk.press(key)
+  screen = desk.press(key)
   is_changed = Fs.files[name] != before
   match desk.app.notice {
     some(:done(_) | :unconfirmed(_)) => expect is_changed
     some(:refused(reason)) => expect not (is_changed and reason.starts_with("Not "))
     none => panic("the screen says nothing")
   }
+
+  is_taken_back = key != "e" and desk.app.notice is some(:refused(_))
+  expect unsaved_count(screen) == if is_taken_back { 1 } else { 0 }
 }
 
 test "an undo that can't be saved can be tried again" {
@@ -473,6 +476,78 @@ test "on a disk that's sometimes full, undo goes back through the saved states i
     if desk.app.mode is :editing { _ = desk.press(escape) }
     expect desk.matches_file()
     desk.check_queues()
+  }
+}
+
+// The count of unsaved words that's on the screen, or 0 if there's none.
+fn unsaved_count(screen: Str) -> Int {
+  rest = screen.cut_text("Not saved: changes to ").1 else return 0
+  count = rest.cut(' ').0.to_int() else panic("the warning has no count")
+  expect count > 0 and rest.starts_with(if count == 1 { "1 word." } else { "{count} words." })
+  count
+}
+
+// A slow model of which words are unsaved and why. `undoable` has the words of each saved command.
+type Losses { words: List<Size> = [], reason: Text = "", undoable: List<List<Size>> = [] }
+
+// The words that the command would change, if it got as far as saving.
+fn Losses.at_stake(self, command: Command, app: App) -> List<Size> {
+  lexicon = app.dictionary.lexicon
+  match command {
+    :undo => @undoable.last() else []
+    :approve_short => lexicon.listed.filter(at => {
+      lexicon.entries[at].approval is none and lexicon.entries[at].word.parts.size <= 2
+    })
+    else => if app.editor is some(open) { [open.at] } else { [] }
+  }
+}
+
+fn Losses.record(edit self, command: Command, words: [Size], notice: app.Notice?) {
+  match notice {
+    some(:done(_) | :unconfirmed(_)) => {
+      @words.retain(at => not words.has(at))
+      if command is :undo { _ = @undoable.pop() } else { @undoable.push(copy words) }
+    }
+    some(:refused(reason)) if reason.starts_with("Not saved") => {
+      for at in words { @words.push_unique(at) }
+      @reason = reason
+    }
+    else => {}
+  }
+}
+
+type DiskState = working | full | denied | failing_late
+
+fn set_disk(state: DiskState) {
+  Fs.free_bytes = if state is :full { 0 } else { 1 << 20 }
+  Fs.denied = if state is :denied { ["approved.tsv"] } else { [] }
+  Fs.syncs_before_failure = if state is :failing_late { 1 } else { none }
+}
+
+test "whatever is typed and whichever saves fail, the screen counts just the unsaved words" (
+  steps: [(Command, DiskState); 24],
+) {
+  var desk = Desk("a+b\nb+c\na+b+c\nab+c\na+b+c+d", approved: at_odds), losses = Losses {}
+  for (command, disk) in steps {
+    at_stake = losses.at_stake(command, desk.app)
+    set_disk(disk)
+    screen = desk.press(keys_for(command))
+    losses.record(command, at_stake, desk.app.notice)
+    expect unsaved_count(screen) == losses.words.size
+
+    // None of these saves a change, though the export may fail.
+    for keys in [escape, "e", "?", "?", "/", enter, enter, "1", escape] {
+      expect unsaved_count(desk.press(keys)) == losses.words.size
+    }
+  }
+}
+
+test "in a window of any height, every screen shows that a word is unsaved" {
+  var desk = Desk(long_word, approved: two_ways)
+  desk.session.resize((each(50, 80), each(6..=25)))
+  io.save("approved.tsv", "")
+  for keys in ["{enter}{down}{enter}", "?", "?", escape, "?", "?", "/"] {
+    expect unsaved_count(desk.press(keys)) == 1
   }
 }
 
