@@ -10,6 +10,7 @@ None.
 4. Only what I approved is evidence, and it counts for every word that contains the group, in any inflected form.
 5. Approved entries that contradict one another are in the queue, and no others are.
 6. What the screen calls approved is saved, and the program never writes over my word list, my table or someone else's approvals.
+7. A change that wasn't saved never passes in silence: the screen says so until that word is saved, and so does quitting.
 
 ## Other rules
 - Each approved pair is one vote, and a vote for a longer group outweighs any number for shorter ones.
@@ -26,5 +27,7 @@ None.
 - An approval whose word has left the list, or been cut in another way, stays in the file and the queues, and still votes. It isn't exported. Once it's withdrawn it's in no queue, and only undo brings it back.
 - The queues list the words with the fewest parts first. The export keeps the word list's order.
 - A change that can't be saved is taken back, and the screen says so. One that reached the file before the disk reported an error is kept, with a warning that a power cut could undo it. If the file can't be read to find out, the change is taken back on the screen, which says that only a new start will show whether it was saved. If something else has written the approvals file, nothing more is saved until the program is started again.
+- A word is unsaved from the time that a change to it is taken back, even with an unknown outcome, until a later change to it is saved. That goes for `A` and undo too. A change that's kept with a warning counts as saved, and so does approving the same grouping again. A key that's refused before any save, and a failed export, make no word unsaved.
+- Each cut of a word is unsaved on its own, so quitting can name one spelling twice. The words of one command are named in the order in which they were loaded: the approvals file's, and then the list's. A signal or a broken terminal gets the same report as Ctrl-C.
 - The export replaces a file only if each of its lines has an export's three cells. One that's empty or has only `intended` lines is left alone too, since it could be someone's approvals.
 - Undo goes back to the start of the session. A draft that isn't approved is discarded.

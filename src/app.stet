@@ -7,6 +7,7 @@ import ./export
 import ./lexicon { Approval, Decision, Lexicon, approved_among, is_decided }
 import ./queues { Queue, Queues }
 import ./trees { Tree }
+import ./unsaved { Unsaved }
 
 const not_approved = "This word isn't approved."
 
@@ -23,6 +24,7 @@ pub type App {
   file: ApprovalsFile,
   export_path: Path,
   history: List<Undoing> = [],
+  pub readonly unsaved: Unsaved = Unsaved(),
   all_queues: Queues,
   pub readonly queue_sizes: List<Int> = [],
   pub readonly queue: Queue = :to_do,
@@ -276,7 +278,8 @@ fn App.decide(edit self, decisions: [Decision], report: Str) {
 }
 
 // Applies the decisions, saves them, and returns their undoing. If they can't be saved they're
-// taken back, so the screen never shows an approval that the file lacks.
+// taken back, so the screen never shows an approval that the file lacks, and their words are
+// unsaved.
 fn App.commit(edit self, decisions: [Decision], report: Str) -> List<Decision>? {
   claim @history == old @history
   claim (result is not none) == (@notice is some(:done(_) | :unconfirmed(_)))
@@ -290,14 +293,17 @@ fn App.commit(edit self, decisions: [Decision], report: Str) -> List<Decision>? 
   undoing = @dictionary.apply(decisions)
   late_error = @file.save(@dictionary.lexicon.entries) catch e {
     _ = @dictionary.apply(undoing)
-    @refuse(match e {
+    reason = match e {
       io.Error(problem) => save_failure(problem)
       UnknownOutcome(unknown) => "This may not be saved. Start again to see: {unknown.problem}"
-    })
+    }
 
+    @unsaved.add(decisions, reason)
+    @refuse(reason)
     return none
   }
 
+  @unsaved.remove(decisions)
   @notice = if late_error is some(problem) {
     :unconfirmed("{report} A power cut could undo this: {problem}")
   } else {

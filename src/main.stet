@@ -89,6 +89,25 @@ fn run_on_screen(edit app: App) -> ui.Ending {
   ending
 }
 
+fn report_unsaved(app: App) {
+  report = app.unsaved.report(app.dictionary.lexicon) else return
+  io.print_error("brackets: {report}")
+}
+
+// Returns the exit code. However the session ends, it says what wasn't saved.
+fn run(edit app: App) -> u8 {
+  ending = run_on_screen(edit app) catch e {
+    report_unsaved(app)
+    return io.report(1, "brackets: can't use the terminal: {e}")
+  }
+
+  report_unsaved(app)
+  match ending {
+    :quit => if app.unsaved.entries.is_empty() { 0 } else { 1 }
+    :interrupted => 130  // as a shell reports Ctrl-C
+  }
+}
+
 fn main() -> u8 {
   options = cli.read<Options>("brackets") catch e { return cli.report(e) }
   var app = load(options) catch e {
@@ -98,12 +117,5 @@ fn main() -> u8 {
     }
   }
 
-  ending = run_on_screen(edit app) catch e {
-    return io.report(1, "brackets: can't use the terminal: {e}")
-  }
-
-  match ending {
-    :quit => 0
-    :interrupted => 130  // as a shell reports Ctrl-C
-  }
+  run(edit app)
 }

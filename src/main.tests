@@ -202,8 +202,7 @@ test "a failed undo makes its words unsaved, and no word is named twice" with sc
     press(editor, "{down}aau{down}", "Not saved: changes to 9 words.")
     editor.type_text("q")
     lines = last_lines(editor, 1)
-    expect lines[..2] == [changed_on_disk, "barnabókahöfundur"]
-    expect lines[2..].sorted() == approved.sorted()
+    expect lines[..2] == [changed_on_disk, "barnabókahöfundur"] and lines[2..] == approved
   })
 }
 
@@ -235,6 +234,16 @@ test "Ctrl-C names twenty of the unsaved words, and counts the rest" with scenar
     lines = last_lines(editor, 130)
     expect lines[0] == changed_on_disk and lines[1..21] == List.filled_by(20, n => "orð{n}")
     expect lines.get(21) == rest and lines.size <= 22
+  })
+}
+
+test "a signal that stops the program gets the unsaved words reported too" with scenarios {
+  with_files(() => {
+    editor = start_editor()
+    write_file("approved.tsv", "x\tx\n")
+    press(editor, "a", "Not saved: changes to 1 word.")
+    editor.signal(:term)
+    expect last_lines(editor, 143) == [changed_on_disk, "barnabók"]
   })
 }
 

@@ -17,6 +17,8 @@ const previewed_proposals = 3
 // A deeper diagram is cut off, to leave room for the proposals, which show the whole grouping.
 const max_diagram_rows = 7
 
+const alarming = Style { color: :red, bold: true }
+
 table hints(mode: Mode) -> Str {
   :browsing  => "↑↓ word  ←→ queue  Enter edit  a approve  e export  ? all keys  q quit"
   :searching => "Type a part of a word.  Enter keep  Esc clear"
@@ -43,6 +45,7 @@ pub fn show(edit app: App) {
 
 fn help_dialog(edit app: App) {
   ui.dialog("help", "Keys (Esc closes)", width: :fixed(70), () => {
+    unsaved_warning(app)  // since this page may cover the footer
     help.show_keys()
     if ui.is_pressed(:escape) or ui.is_pressed(:char('?')) or ui.is_pressed(:char('q')) {
       app.shows_help = false
@@ -214,9 +217,14 @@ fn footer(app: App) {
   match app.notice {
     some(:done(message)) => ui.text(message, style: Style { color: :green })
     some(:unconfirmed(warning)) => ui.text(warning, style: Style { color: :yellow, bold: true })
-    some(:refused(reason)) => ui.text(reason, style: Style { color: :red, bold: true })
-    none => ui.label("")
+    some(:refused(reason)) => ui.text(reason, style: alarming)
+    none => if app.unsaved.entries.is_empty() { ui.label("") }
   }
 
+  unsaved_warning(app)
   ui.label(hints(app.mode), style: muted)
+}
+
+fn unsaved_warning(app: App) {
+  if app.unsaved.warning() is some(warning) { ui.text(warning, style: alarming) }
 }

@@ -37,6 +37,11 @@ fn Desk.press(edit self, keys: Str) -> Text {
 
 fn saved() -> Text { io.read_text("approved.tsv") }
 
+// Whether a notice says "Not saved", apart from the count of unsaved words.
+fn says_not_saved(screen: Str) -> Bool {
+  screen.replace("Not saved: changes to", "").contains("Not saved")
+}
+
 fn Desk.matches_file(self) -> Bool {
   approvals.open("approved.tsv").1
     == @app.dictionary.lexicon.entries.filter(entry => entry.approval is not none)
@@ -70,7 +75,7 @@ test "Esc leaves an approved analysis as it was" {
 test "an approval that can't be saved is taken back, and can be tried again" {
   var desk = Desk("a+b+c")
   Fs.free_bytes = 0
-  expect desk.press("{enter}12{enter}").contains("Not saved")
+  expect says_not_saved(desk.press("{enter}12{enter}"))
   expect desk.app.dictionary.lexicon.entries[0].approval is none
   Fs.free_bytes = 1 << 20
   expect desk.press(enter).contains("Approved") and saved() == "abc\t[[a b] c]\n"
@@ -207,7 +212,7 @@ test "whichever step of a save fails, the file has what the screen has, and savi
   screen = desk.press("{to_approved}w")
   Fs.failing_changes = []
   Fs.syncs_before_failure = none
-  expect desk.matches_file() and screen.contains("Not saved") == (saved() == two_ways)
+  expect desk.matches_file() and says_not_saved(screen) == (saved() == two_ways)
   expect desk.press("w").contains("Withdrew") and desk.matches_file()
 }
 
@@ -220,13 +225,13 @@ test "a change that reached the file before the disk failed is kept, with a warn
   expect desk.press("u").contains("Undone") and saved() == two_ways
 }
 
-test "a disk that dies once the file is replaced doesn't get the change called unsaved" {
+test "a disk that dies once the file is replaced gets no notice that the save failed" {
   var desk = Desk("a+b+c", approved: two_ways)
   Disk.power_loss_after = each(0..8)
   screen = desk.press("{to_approved}w")
   if Fs.files["approved.tsv"] != two_ways.bytes {
     expect screen.contains("may not be saved") or screen.contains("Withdrew")
-    expect not screen.contains("Not saved")
+    expect not says_not_saved(screen)
   }
 }
 
@@ -254,7 +259,7 @@ test "an undo that can't be saved can be tried again" {
   var desk = Desk("a+b", approved: two_ways)
   _ = desk.press("a")
   Fs.free_bytes = 0
-  expect desk.press("u").contains("Not saved") and desk.listed().is_empty()
+  expect says_not_saved(desk.press("u")) and desk.listed().is_empty()
   Fs.free_bytes = 1 << 20
   expect desk.press("u").contains("Undone") and saved() == two_ways
 }
@@ -360,7 +365,7 @@ test "a failed save is reported in a short window" {
   desk.session.resize((80, 12))
   Fs.free_bytes = 0
   screen = desk.press("{enter}{down}{enter}")
-  expect screen.contains("Not saved") and screen.contains("=1 [[[[[[[a b] c] d] e] f] g] h]")
+  expect says_not_saved(screen) and screen.contains("=1 [[[[[[[a b] c] d] e] f] g] h]")
 }
 
 test "in a window of any height, either screen shows the whole notice" {
@@ -508,8 +513,8 @@ fn Losses.record(edit self, command: Command, words: [Size], notice: app.Notice?
       @words.retain(at => not words.has(at))
       if command is :undo { _ = @undoable.pop() } else { @undoable.push(copy words) }
     }
-    some(:refused(reason)) if reason.starts_with("Not saved") => {
-      for at in words { @words.push_unique(at) }
+    some(:refused(reason)) if reason.contains("Not saved") or reason.contains("not be saved") => {
+      for at in words.sorted() { @words.push_unique(at) }
       @reason = reason
     }
     else => {}
@@ -524,7 +529,7 @@ fn set_disk(state: DiskState) {
   Fs.syncs_before_failure = if state is :failing_late { 1 } else { none }
 }
 
-test "whatever is typed and whichever saves fail, the screen counts just the unsaved words" (
+test "whatever is typed and whichever saves fail, just the unsaved words are reported" (
   steps: [(Command, DiskState); 24],
 ) {
   var desk = Desk("a+b\nb+c\na+b+c\nab+c\na+b+c+d", approved: at_odds), losses = Losses {}
@@ -539,7 +544,19 @@ test "whatever is typed and whichever saves fail, the screen counts just the uns
     for keys in [escape, "e", "?", "?", "/", enter, enter, "1", escape] {
       expect unsaved_count(desk.press(keys)) == losses.words.size
     }
+
+    lexicon = desk.app.dictionary.lexicon
+    lines = [losses.reason] + losses.words.map(at => lexicon.entries[at].word.spelling)
+    expect desk.app.unsaved.report(lexicon) == if lines.size > 1 { lines.join("\n") } else { none }
   }
+}
+
+test "saving one cut of a word leaves another cut unsaved" {
+  var desk = Desk("heims+enda\nheim+senda")
+  set_disk(:full)
+  expect unsaved_count(desk.press("A")) == 2
+  set_disk(:working)
+  expect unsaved_count(desk.press("a")) == 1
 }
 
 test "in a window of any height, every screen shows that a word is unsaved" {
