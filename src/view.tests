@@ -4,12 +4,14 @@ import system { FakeDisk }
 import ./approvals
 import ./forms
 import ./lexicon { Lexicon }
+import ./samples { tree_of }
 import ./word_list
 
 with Fs, Disk, FileInfo, FileControl = FakeDisk.new()
 
 const enter = "\r"
 const escape = "\x1b"
+const up = "\x1b[A"
 const down = "\x1b[B"
 const right = "\x1b[C"
 const left = "\x1b[D"
@@ -381,7 +383,7 @@ const any_keys = [
   enter,
   escape,
   down,
-  "\x1b[A",
+  up,
   left,
   right,
   "\x1b[F",
@@ -589,4 +591,61 @@ test "every word that's evidence is named or counted" {
   screen = desk.press("")
   expect screen.contains("5 votes for 2 parts")
     and screen.contains("a|b as in [a b], [[a b] w], [[a b] x] and 2 more")
+}
+
+// The title of an open word's evidence, and the rows below it.
+fn evidence_on(screen: Str) -> (Text, List<Text>) {
+  panel = screen.cut_text("╭ Evidence").1 else panic("no evidence is shown")
+  lines = panel.cut_text("\n╰").0.lines()
+  (copy lines[0], lines[1..].map(line => line.replace("│", "")))
+}
+
+// Scrolls for as long as the screen says there's more, and returns all the rows that came by.
+fn Desk.read_evidence(edit self) -> Text {
+  var (title, rows) = evidence_on(@press(""))
+  while title.contains("below (press j)") {
+    (next_title, shown) = evidence_on(@press("j"))
+    expect next_title != title and rows.ends_with(shown[..shown.size - 1])
+    rows.push(shown[shown.size - 1])
+    title = next_title
+  }
+
+  rows.join("\n")
+}
+
+// The approvals file that has these analyses.
+fn approving(analyses: [Text]) -> Text {
+  analyses.map(analysis => "{tree_of(analysis).parts().join("")}\t{analysis}\n").join("")
+}
+
+test "a disputed word's evidence can be read to its end, and Enter then approves what it had" {
+  theirs = "[[há skóla] [[bóka safns] vörður]]"
+  approved = approving(["[[[há skóla] [bóka safns]] vörður]", "[aðal {theirs}]", "[yfir {theirs}]"])
+  var desk = Desk("há+skóla+bóka+safns+vörður", approved)
+  _ = desk.press("{to_conflicts}{enter}")
+  expect shows(desk.read_evidence(), "bóka|safns as in [aðal {theirs}], [yfir {theirs}]")
+  expect desk.press(enter).contains("Approved [[[há skóla] [bóka safns]] vörður].")
+  expect saved() == approved
+}
+
+test "each of seven lines of evidence can be read, and the next proposal's start from the top" {
+  witness = "[[[[[Vaðla heiðar] [vega vinnu]] [[verk færa] geymslu]] skúr] lykill]"
+  var desk = Desk("Vaðla+heiðar+vega+vinnu+verk+færa+geymslu+skúr", approving([witness]))
+  desk.session.resize(each((80, 24), (200, 70)))
+  next_from_top = desk.press("{enter}{down}")
+  _ = desk.press(up)
+  evidence = desk.read_evidence()
+  for pair in [
+    "Vaðlaheiðarvegavinnuverkfærageymslu|skúr",
+    "Vaðlaheiðarvegavinnu|verkfærageymslu",
+    "Vaðlaheiðar|vegavinnu",
+    "verkfæra|geymslu",
+    "Vaðla|heiðar",
+    "vega|vinnu",
+    "verk|færa",
+  ] {
+    expect shows(evidence, "{pair} as in {witness}")
+  }
+
+  expect desk.press(down) == next_from_top
 }
