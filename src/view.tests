@@ -649,3 +649,87 @@ test "each of seven lines of evidence can be read, and the next proposal's start
 
   expect desk.press(down) == next_from_top
 }
+
+fn nested_left(parts: [Str]) -> Text {
+  if parts.size == 1 { return parts[0] }
+  "[{nested_left(parts[..parts.size - 1])} {parts[parts.size - 1]}]"
+}
+
+fn nested_right(parts: [Str]) -> Text {
+  if parts.size == 1 { return parts[0] }
+  "[{parts[0]} {nested_right(parts[1..])}]"
+}
+
+// As in "a, b, c and 2 more".
+fn naming(entries: [Text]) -> Text {
+  entries.first_items(3).join(", ")
+    + if entries.size > 3 { " and {entries.size - 3} more" } else { "" }
+}
+
+type PartCount = Int where 3 <= it <= 13
+type WitnessCount = Int where 1 <= it <= 5
+
+table Prefix | text: Str {
+  short      | "ó"
+  accented   | "o\u{301}"
+  wide       | "図書館"
+}
+
+test "in any window of 80 by 24 or more, all of the evidence can be read, in its order" (
+  part_count: PartCount,
+  witnesses: (WitnessCount, WitnessCount),
+  prefix: Prefix,
+  prefix_length: Cells,
+  extra_size: (Cells, Cells)?,
+  has_failed_save: Bool,
+) {
+  // The word is nested to the left. Some longer words agree, some nest it to the right, and one
+  // entry has it in one piece.
+  parts = long_word.split('+').list().first_items(part_count)
+  uncut = parts.join("")
+  long_part = prefix.text.repeat(prefix_length)
+  agreeing = List.filled_by(witnesses.0, n => "[{long_part}a{n} {nested_left(parts)}]")
+  differing = List.filled_by(witnesses.1, n => "[{long_part}d{n} {nested_right(parts)}]")
+  var desk =
+    Desk(parts.join("+"), approving([nested_left(parts), uncut].list() + agreeing + differing))
+  (extra_columns, extra_rows) = extra_size else (0, 0)
+  desk.session.resize((80 + extra_columns, 24 + extra_rows))
+  _ = desk.press("{to_conflicts}{down}{enter}")
+  if has_failed_save {
+    io.save("approved.tsv", "")
+    _ = desk.press(enter)
+  }
+
+  halves = List.filled_by(part_count - 1, n => "{parts[..n + 1].join("")}|{parts[n + 1]}")
+  var expected = "{parts.join("+")} is cut otherwise in {uncut}"
+  expected.add("{halves[part_count - 2]} is divided otherwise in {naming(differing)}")
+  for pair in halves.reversed() { expected.add("{pair} as in {naming(agreeing)}") }
+  expect desk.read_evidence().words().list().join("") == expected.replace(" ", "")
+}
+
+const editing_keys = ["j", "j", "j", "k", up, down, left, right, " ", "1", "3", "\x1b[6~", "\x1b[H"]
+
+test "scrolling changes only the evidence's position, and a new grouping resets that" (
+  choices: [u8; 30],
+) {
+  parts = long_word.split('+').list().first_items(6)
+  approved = approving(["[a {nested_left(parts)}]", "[b {nested_right(parts)}]"])
+
+  // These get the same keys, except that the second never scrolls.
+  var reader = Desk(parts.join("+"), approved), other = Desk(parts.join("+"), approved)
+  _ = reader.press("{enter}{down}")
+  var unscrolled = other.press("{enter}{down}")
+  for choice in choices {
+    key = editing_keys[Int(choice) % editing_keys.size]
+    grouping = reader.app.editor?.draft()
+    screen = reader.press(key)
+    if key is not "j" | "k" { unscrolled = other.press(key) }
+    expect reader.app.editor?.draft() == other.app.editor?.draft()
+    expect reader.app.editor?.row == other.app.editor?.row
+    expect reader.app.editor?.gap == other.app.editor?.gap
+    if reader.app.editor?.draft() != grouping { expect screen == unscrolled }
+  }
+
+  // Scrolling back brings the top.
+  expect reader.press("k".repeat(choices.size)) == unscrolled
+}
