@@ -62,8 +62,12 @@ pub fn ranked_row(rank: Str, grouping: Str, remark: Str) {
   })
 }
 
-// Says who is against each of the pairs, and then who is for it, from the longest pair down.
 pub fn evidence_rows(dictionary: Dictionary, at: Size, pairs: [Pair]) {
+  for line in evidence_lines(dictionary, at, pairs) { ui.styled_text(line) }
+}
+
+// Says who is against each of the pairs, and then who is for it, from the longest pair down.
+pub fn evidence_lines(dictionary: Dictionary, at: Size, pairs: [Pair]) -> List<List<Run>> {
   word = dictionary.lexicon.entries[at].word
   longest_first = pairs.sorted_by(pair => pair.start - pair.end)
   found = longest_first.map(pair => (halves(word, pair), dictionary.evidence.witnesses(at, pair)))
@@ -79,10 +83,11 @@ pub fn evidence_rows(dictionary: Dictionary, at: Size, pairs: [Pair]) {
   }
 
   rows.retain(row => not row.witnesses.is_empty())
-  for row in rows { finding_row(dictionary, row) }
   if rows.is_empty() {
-    ui.label("No other approved word has these groups.", style: muted)
+    return [[Run { text: "No other approved word has these groups.", style: muted }]]
   }
+
+  rows.map(row => finding_line(dictionary, row))
 }
 
 // As in "barnabóka|safn".
@@ -90,13 +95,13 @@ fn halves(word: Word, pair: Pair) -> Text {
   "{word.parts[pair.start..pair.split].join("")}|{word.parts[pair.split..pair.end].join("")}"
 }
 
-fn finding_row(dictionary: Dictionary, finding: Finding) {
+fn finding_line(dictionary: Dictionary, finding: Finding) -> List<Run> {
   entries = dictionary.lexicon.entries
   names = finding.witnesses.first_items(named_witnesses).filter_map(at => entries[at].bracketed())
   unnamed = finding.witnesses.size - names.size
-  ui.styled_text([
+  [
     Run { text: finding.subject },
     Run { text: " {finding.verdict.wording} ", style: Style { color: finding.verdict.color } },
     Run { text: names.join(", ") + if unnamed > 0 { " and {unnamed} more" } else { "" } },
-  ])
+  ]
 }

@@ -18,6 +18,7 @@ pub type Editor {
   pub readonly by_hand: Draft,
   pub readonly gap: Size = 1,  // the cursor, which is before the part with this index
   last_gap: Size,
+  pub readonly evidence_top: Size = 0,  // how many rows of the draft's evidence are scrolled past
 }
 
 // Starts from the approved analysis, or else from the leader. In a tie it starts from loose parts.
@@ -56,6 +57,7 @@ pub fn Editor.draft(self) -> Draft {
 pub fn Editor.may_have_more(self) -> Bool { @proposals.size == @limit }
 
 pub fn Editor.select(edit self, row: Size, dictionary: Dictionary) {
+  if row != @row { @evidence_top = 0 }
   @row = row
   if @may_have_more() and row > @limit - batch_size / 2 {
     @limit += batch_size
@@ -67,6 +69,8 @@ pub fn Editor.move_cursor(edit self, by: Int) {
   if 1 <= @gap + by <= @last_gap { @gap += by }
 }
 
+pub fn Editor.scroll_evidence(edit self, top: Size) { @evidence_top = top }
+
 // Changing a proposal makes it the draft by hand.
 pub fn Editor.toggle(edit self, gap: Size) {
   if not (1 <= gap <= @last_gap) { return }
@@ -74,4 +78,5 @@ pub fn Editor.toggle(edit self, gap: Size) {
   @by_hand.toggle(gap)
   @row = 0
   @gap = gap
+  @evidence_top = 0
 }

@@ -20,6 +20,7 @@ const editor_keys = [
   ("← →  Space", "Choose a gap, and join its neighbors or part them"),
   ("1 to 9", "Join or part at that gap"),
   ("↑ ↓", "Pick a proposal. Those marked = have equal support"),
+  ("j k", "Scroll the evidence down and up"),
   ("Enter  Esc", "Approve the grouping, or go back without it"),
 ]
 

@@ -7,6 +7,7 @@ import ./details { muted }
 import ./diagram
 import ./dictionary { Dictionary }
 import ./editor { Editor }
+import ./evidence_panel
 import ./help
 import ./queues { Queue }
 import ./ranking { Proposal }
@@ -16,6 +17,12 @@ const previewed_proposals = 3
 
 // A deeper diagram is cut off, to leave room for the proposals, which show the whole grouping.
 const max_diagram_rows = 7
+
+// An open word's evidence gets a quarter of the rows if it needs them, or this many if that's more.
+const usual_evidence_rows = 5
+
+// In an open word, these are for the three panels' borders and the selected proposal.
+const reserved_rows = 7
 
 const alarming = Style { color: :red, bold: true }
 
@@ -33,8 +40,12 @@ pub fn show(edit app: App) {
   })
 
   // This gets only the rows that the footer leaves, so a notice is never pushed off the screen.
-  ui.with_size((_, rows) => {
-    if app.mode is :editing { edit_screen(edit app, rows) } else { browse_screen(edit app) }
+  ui.with_size((columns, rows) => {
+    if app.mode is :editing {
+      edit_screen(edit app, columns, rows)
+    } else {
+      browse_screen(edit app)
+    }
   })
 
   footer(app)
@@ -162,28 +173,24 @@ fn best_evidence(dictionary: Dictionary, at: Size, shown: [Proposal]) {
   details.evidence_rows(dictionary, at, pairs.keys())
 }
 
-fn edit_screen(edit app: App, rows: Size) {
+fn edit_screen(edit app: App, columns: Size, rows: Size) {
   edit open = app.editor else panic("only a selected word can be edited")
-  draft_panel(app.dictionary, open, (rows / 3).clamp(1, max_diagram_rows))
-  proposal_list(app.dictionary, edit open)
-  ui.panel("Evidence", height: :at_most(7), padding: (1, 0), () => {
-    draft = open.draft()
-    if draft.pairs().is_empty() and draft.finished() is none {
-      ui.label("Join two parts, or pick a proposal, to see its evidence.", style: muted)
-    } else {
-      details.evidence_rows(app.dictionary, open.at, draft.pairs())
-    }
-  })
+  word = app.dictionary.lexicon.entries[open.at].word
+  diagram_rows = min(word.parts.size, (rows / 3).clamp(1, max_diagram_rows))
+  spare_rows = max(rows - diagram_rows - reserved_rows, 1)
+  evidence_rows = min(max(rows / 4, usual_evidence_rows), spare_rows)
 
+  draft_panel(word.spelling, open, diagram_rows)
+  proposal_list(app.dictionary, edit open)
+  evidence_panel.show(app.dictionary, edit open, columns, evidence_rows)
   draft_keys(edit open)
   if ui.is_pressed(:enter) { app.approve_draft() }
   if ui.is_pressed(:escape) { app.browse() }
 }
 
-fn draft_panel(dictionary: Dictionary, open: Editor, max_rows: Size) {
-  word = dictionary.lexicon.entries[open.at].word
-  ui.panel(word.spelling, padding: (1, 0), () => {
-    ui.canvas(height: :fixed(min(word.parts.size, max_rows)), (edit frame) => {
+fn draft_panel(title: Str, open: Editor, rows: Size) {
+  ui.panel(title, padding: (1, 0), () => {
+    ui.canvas(height: :fixed(rows), (edit frame) => {
       diagram.draw(edit frame, open.draft(), open.gap)
     })
   })

@@ -323,6 +323,13 @@ test "the page of keys takes every key until it's closed" {
   expect not desk.press(escape).contains("Withdraw")
 }
 
+test "the page of keys lists those that scroll, and fits even with a word unsaved" {
+  var desk = Desk("a+b")
+  Fs.free_bytes = 0
+  screen = desk.press("a?")
+  expect shows(screen, "j k Scroll the evidence") and screen.contains("or go back without it")
+}
+
 test "a tie's preview has the evidence for both sides" {
   var desk = Desk("barna+bóka+safn", approved: two_ways)
   screen = desk.press("")
@@ -401,6 +408,8 @@ const any_keys = [
   "e",
   "/",
   "?",
+  "j",
+  "k",
 ]
 
 type Cells = Int where 0 <= it <= 90
@@ -605,8 +614,12 @@ fn Desk.read_evidence(edit self) -> Text {
   var (title, rows) = evidence_on(@press(""))
   while title.contains("below (press j)") {
     (next_title, shown) = evidence_on(@press("j"))
-    expect next_title != title and rows.ends_with(shown[..shown.size - 1])
-    rows.push(shown[shown.size - 1])
+
+    // The panel can grow as well as scroll, since the key clears any notice.
+    above = if next_title.contains("above") { next_title.words().get(1)?.to_int() } else { 0 }
+    top = above else panic("the title has no count")
+    expect top + shown.size > rows.size and shown.starts_with(rows[top..])
+    rows = rows[..top] + shown
     title = next_title
   }
 
@@ -708,6 +721,34 @@ test "in any window of 80 by 24 or more, all of the evidence can be read, in its
 }
 
 const editing_keys = ["j", "j", "j", "k", up, down, left, right, " ", "1", "3", "\x1b[6~", "\x1b[H"]
+
+test "a short window scrolls through the same evidence as a tall one" {
+  parts = long_word.split('+').list().first_items(each(4, 8))
+  var desk = Desk(parts.join("+"), approving(["[a {nested_left(parts)}]"]))
+  _ = desk.press(enter)
+  whole = desk.read_evidence()
+  desk.session.resize((80, each(13..24)))
+  _ = desk.press("{down}{up}")
+  expect desk.read_evidence() == whole
+}
+
+test "the evidence's title says how much is out of sight, even after a resize" {
+  parts = long_word.split('+').list().first_items(8)
+  var desk = Desk(parts.join("+"), approving(["[a {nested_left(parts)}]"]))
+  desk.session.resize((200, 24))
+  for (keys, title) in [
+    ("{enter}k", ": 2 more rows below (press j) ─"),
+    ("j", ": 1 more row above (press k), 1 more row below (press j) ─"),
+    ("jjj", ": 2 more rows above (press k) ─"),
+    ("k{right}", ": 1 more row above (press k), 1 more row below (press j) ─"),
+  ] {
+    expect evidence_on(desk.press(keys)).0.starts_with(title)
+  }
+
+  desk.session.resize((200, 70))
+  (whole_title, rows) = evidence_on(desk.press(""))
+  expect whole_title.starts_with(" ─") and rows.size == 7
+}
 
 test "scrolling changes only the evidence's position, and a new grouping resets that" (
   choices: [u8; 30],
