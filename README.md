@@ -51,6 +51,8 @@ The proofs are about calls that return. None says that the program can't panic o
 - **Approvals.** `a`, Enter, `w` and `i` change no entry but the selected word's. Enter approves nothing but the draft, `w` approves nothing, and `i` changes no grouping. `a` and `A` change no approved analysis, and `A` approves only the list's words of one or two parts. No other command approves or changes anything, apart from undo. Merging the saved approvals with a word list keeps them all and approves nothing new.
 - **Undo.** A command's decisions are carried out in full, or else, if the save fails, every approval in the session is as it was. Each change leaves in the history the decisions that put it back exactly, and undo carries out the latest of those.
 - **Saving.** The session's approvals are always those that it last loaded or knows that it saved. The bytes that are saved read back as the same words, groupings and marks, in the same order. The proof stops at the call that replaces the file if nobody else has changed it. That call and the export are the program's only writes.
+- **Unsaved words.** When a change is taken back, each of its words becomes unsaved, and stays so until a change to that word is saved. Nothing else makes a word unsaved or clears it. A session that ends with a word unsaved prints on standard error, and doesn't exit with 0.
+- **Reading evidence.** Drawing and scrolling an open word's evidence changes neither its grouping, the picked proposal nor the cursor. Joining or parting a gap, or picking another proposal, starts the evidence from its top.
 - **The export.** It has a line for each word of the loaded list, in order. An approved word has its own grouping, any other has its leader, and one with no leader has no brackets.
 
 **Checked as it runs:** that each approval has its word's parts, that the export replaces only a file that looks like an export, and, at the start, that no output is the same file as an input or the other output.
@@ -58,7 +60,8 @@ The proofs are about calls that return. None says that the program can't panic o
 **Only tested:**
 - Matching forms, counting each pair's votes and finding contradictions. These are compared with a slow model that tries every grouping.
 - That each word's standing is kept up to date after a change, and so the queues and the export's last cell.
-- Which command each key runs, that it acts when it should, which word is selected, and what the screen shows, including both sides of a tie.
+- Which command each key runs, that it acts when it should, which word is selected, and what the screen shows, including both sides of a tie, the count of unsaved words and that all of the evidence can be reached.
+- The reason and the words that are printed on quitting, and their order.
 - Reading the word list, the table, and an approvals file that was written by hand, and telling an export from any other file.
 - What the disk does: a full disk, an error or a power cut at each step of a save, and two editors at once.
 

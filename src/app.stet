@@ -75,6 +75,30 @@ pub type App {
     commit,
   ] { @dictionary.lexicon == (old @dictionary).lexicon }
 
+  // A save that fails leaves a word unsaved, and only one that works can clear any. A command that
+  // doesn't try to save leaves them as they are.
+  claim every method {
+    if ApprovalsFile.save failed _ { not @unsaved.entries.is_empty() }
+  }
+
+  claim every method {
+    ApprovalsFile.save returned _ or @unsaved.entries.has_all((old @unsaved).entries)
+  }
+
+  claim every method {
+    ApprovalsFile.save called or identical(@unsaved, old @unsaved)
+  }
+
+  // Saving one word says nothing about another.
+  claim every method except [commit] {
+    every at: Size {
+      @unsaved.entries.has(at) == (old @unsaved).entries.has(at)
+        or any App.commit(_, decisions, _) returned _ {
+          decisions.any(decision => decision.at == at)
+        }
+    }
+  }
+
 spec fn keeps_approvals(before: Lexicon, after: Lexicon) -> Bool {
   after.entries.size == before.entries.size
     and every at, entry in before.entries { entry.approval is none or after.entries[at] == entry }
@@ -281,6 +305,7 @@ fn App.decide(edit self, decisions: [Decision], report: Str) {
 // taken back, so the screen never shows an approval that the file lacks, and their words are
 // unsaved.
 fn App.commit(edit self, decisions: [Decision], report: Str) -> List<Decision>? {
+  require not decisions.is_empty()  // or a failure would have no word to be reported by
   claim @history == old @history
   claim (result is not none) == (@notice is some(:done(_) | :unconfirmed(_)))
   claim if result is some(undoing) {
@@ -288,6 +313,16 @@ fn App.commit(edit self, decisions: [Decision], report: Str) -> List<Decision>? 
       and is_decided(@dictionary.lexicon, undoing, (old @dictionary).lexicon)
   } else {
     @dictionary.lexicon == (old @dictionary).lexicon
+  }
+
+  // These words are now unsaved just if the change was taken back. No other word's state changes.
+  claim every at: Size {
+    @unsaved.entries.has(at)
+      == if decisions.any(decision => decision.at == at) {
+        result is none
+      } else {
+        (old @unsaved).entries.has(at)
+      }
   }
 
   undoing = @dictionary.apply(decisions)

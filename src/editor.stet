@@ -20,6 +20,10 @@ pub type Editor {
   last_gap: Size,
   pub readonly evidence_top: Size = 0,  // how many rows of the draft's evidence are scrolled past
 }
+  // Another grouping's evidence starts from its top.
+  claim every method {
+    (@row == old @row and @by_hand == old @by_hand) or @evidence_top == 0
+  }
 
 // Starts from the approved analysis, or else from the leader. In a tie it starts from loose parts.
 pub fn Editor.new(dictionary: Dictionary, at: Size) -> Editor {

@@ -12,6 +12,10 @@ const frame_rows = 2
 
 // `columns` is the panel's whole width, and `max_rows` is how much evidence it shows at once.
 pub fn show(dictionary: Dictionary, edit open: Editor, columns: Size, max_rows: Size) {
+  // Reading the evidence never changes what Enter would approve, or moves the cursor.
+  claim open.draft() == (old open).draft() and open.at == (old open).at
+  claim open.row == (old open).row and open.gap == (old open).gap
+
   rows = lines(dictionary, open).flat_map(line => tui.wrap(line, max(columns - frame_columns, 1)))
   hidden = max(rows.size - max_rows, 0)
   above = min(open.evidence_top, hidden)  // The window may have grown since it was scrolled.

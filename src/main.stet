@@ -96,6 +96,8 @@ fn report_unsaved(app: App) {
 
 // Returns the exit code. However the session ends, it says what wasn't saved.
 fn run(edit app: App) -> u8 {
+  claim if not app.unsaved.entries.is_empty() { result != 0 and io.print_error called }
+
   ending = run_on_screen(edit app) catch e {
     report_unsaved(app)
     return io.report(1, "brackets: can't use the terminal: {e}")

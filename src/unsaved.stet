@@ -12,11 +12,21 @@ pub fn Unsaved.new() -> Unsaved { Unsaved {} }
 
 // A word that's unsaved already keeps its place. The rest are sorted, since an undo runs backward.
 pub fn Unsaved.add(edit self, taken_back: [Decision], reason: Str) {
+  claim every at: Size {
+    @entries.has(at) == ((old @entries).has(at) or taken_back.any(decision => decision.at == at))
+  }
+
+  claim @entries.keys().starts_with((old @entries).keys()) and @reason == reason
+
   @entries.extend(taken_back.map(decision => decision.at).sorted())
   @reason = reason
 }
 
 pub fn Unsaved.remove(edit self, saved: [Decision]) {
+  claim every at: Size {
+    @entries.has(at) == ((old @entries).has(at) and not saved.any(decision => decision.at == at))
+  }
+
   @entries.remove_all(Set.of(saved.map(decision => decision.at)))
 }
 
