@@ -1,5 +1,8 @@
 #!/usr/bin/env python3
-"""Runs the built program on a dictionary of 200,000 words, and checks the list that it exports."""
+"""Runs the built program on a dictionary of 200,000 words, and checks its export.
+
+It also checks what it reports when a change to very many words can't be saved.
+"""
 import fcntl
 import os
 import pty
@@ -44,28 +47,50 @@ def press(terminal, keys, expected):
     print(f"{keys!r}: {time.monotonic() - started:.2f} s")
 
 
-def main():
-    cuts = write_inputs()
+def run_session(work):
+    """Starts the editor, calls `work` with its terminal, and quits. Returns (exit code, stderr)."""
     terminal, child_end = pty.openpty()
     fcntl.ioctl(child_end, termios.TIOCSWINSZ, struct.pack("HHHH", 24, 80, 0, 0))
     command = [os.environ["PROGRAM"], "words.tsv", "forms.tsv"]
-    editor = subprocess.Popen(command, stdin=child_end, stdout=child_end, stderr=child_end)
+    editor = subprocess.Popen(command, stdin=child_end, stdout=child_end, stderr=subprocess.PIPE)
     try:
         press(terminal, "", "quit")
-        press(terminal, "A", "two parts.")
-        press(terminal, "\r\x1b[B\r", "Approved [")
-        press(terminal, "u", "Undone")
-        press(terminal, "\x1b[F\r", "Proposals")
-        press(terminal, "\x1b[B\r", "Approved [")
-        press(terminal, "e", "Exported")
+        work(terminal)
         os.write(terminal, b"q")
         while editor.poll() is None:
             if select.select([terminal], [], [], 0.1)[0]:
                 os.read(terminal, 1 << 16)
-        assert editor.returncode == 0
+        return editor.returncode, editor.stderr.read().decode()
     finally:
         editor.kill()
 
+
+def fail_to_save(terminal):
+    with open("approved.tsv", "a", encoding="utf-8") as file:
+        file.write("x\tx\n")
+    press(terminal, "A", "Not saved: changes to")
+    press(terminal, "\r", "Proposals")
+
+
+def approve_and_export(terminal):
+    press(terminal, "A", "two parts.")
+    press(terminal, "\r\x1b[B\r", "Approved [")
+    press(terminal, "u", "Undone")
+    press(terminal, "\x1b[F\r", "Proposals")
+    press(terminal, "\x1b[B\r", "Approved [")
+    press(terminal, "e", "Exported")
+
+
+def main():
+    cuts = write_inputs()
+    short = ["".join(cut) for cut in cuts if len(cut) == 2]
+    exit_code, report = run_session(fail_to_save)
+    reason, *unsaved = report.splitlines()
+    assert exit_code == 1 and "has changed on disk" in reason
+    assert unsaved == short[:20] + [f"and {len(short) - 20} more"]
+
+    os.remove("approved.tsv")
+    assert run_session(approve_and_export) == (0, "")
     with open("bracketed.tsv", encoding="utf-8") as file:
         rows = [line.rstrip("\n").split("\t") for line in file]
     assert len(rows) == len(cuts)
