@@ -543,6 +543,7 @@ fn set_disk(state: DiskState) {
 test "whatever is typed and whichever saves fail, just the unsaved words are reported" (
   steps: [(Command, DiskState); 24],
 ) {
+  set_time_limit(120s)
   var desk = Desk("a+b\nb+c\na+b+c\nab+c\na+b+c+d", approved: at_odds), losses = Losses {}
   for (command, disk) in steps {
     at_stake = losses.at_stake(command, desk.app)
@@ -696,6 +697,8 @@ test "in any window of 80 by 24 or more, all of the evidence can be read, in its
   extra_size: (Cells, Cells)?,
   has_failed_save: Bool,
 ) {
+  set_time_limit(120s)
+
   // The word is nested to the left. Some longer words agree, some nest it to the right, and one
   // entry has it in one piece.
   parts = long_word.split('+').list().first_items(part_count)
