@@ -1,17 +1,19 @@
 # Notes
 
 ## Open questions about the spec
-None.
+- Should an unapproved word of one or two parts keep another cut of it from being clear, as *barnabóka+safn* might *barna+bóka+safn*? For now it doesn't. I read "another word that passes 1 and 2" as another listed, unapproved word of three or more parts, since only those can share the sheet. If `A` then approves the short cut, both go to Conflicts.
 
 ## Rules that must always hold
 1. Reading the parts from left to right spells the original word exactly, accents included.
-2. An approved analysis changes only when I change that word myself.
+2. An approved analysis changes only when I change that word myself. Ticking its row on a sheet counts as that.
 3. When two groupings have equal support, both are shown and neither is chosen.
 4. Only what I approved is evidence, and it counts for every word that contains the group, in any inflected form.
 5. Approved entries that contradict one another are in the queue, and no others are.
 6. What the screen calls approved is saved, and the program never writes over my word list, my table or someone else's approvals.
 7. A change that wasn't saved never passes in silence: the screen says so until that word is saved, and so does quitting.
 8. Reading evidence never changes what Enter would approve.
+9. A sheet changes exactly the words that I ticked, to exactly the groupings that it showed, all together or not at all.
+10. Approving clear words never adds an entry to Conflicts.
 
 ## Other rules
 - Each approved pair is one vote, and a vote for a longer group outweighs any number for shorter ones.
@@ -28,8 +30,14 @@ None.
 - An approval whose word has left the list, or been cut in another way, stays in the file and the queues, and still votes. It isn't exported. Once it's withdrawn it's in no queue, and only undo brings it back.
 - The queues list the words with the fewest parts first. The export keeps the word list's order.
 - A change that can't be saved is taken back, and the screen says so. One that reached the file before the disk reported an error is kept, with a warning that a power cut could undo it. If the file can't be read to find out, the change is taken back on the screen, which says that only a new start will show whether it was saved. If something else has written the approvals file, nothing more is saved until the program is started again.
-- A word is unsaved from the time that a change to it is taken back, even with an unknown outcome, until a later change to it is saved. That goes for `A` and undo too. A change that's kept with a warning counts as saved, and so does approving the same grouping again. A key that's refused before any save, and a failed export, make no word unsaved.
+- A word is unsaved from the time that a change to it is taken back, even with an unknown outcome, until a later change to it is saved. That goes for `A`, a sheet and undo too. A change that's kept with a warning counts as saved, and so does approving the same grouping again. A key that's refused before any save, and a failed export, make no word unsaved.
 - Each cut of a word is unsaved on its own, so quitting can name one spelling twice. The words of one command are named in the order in which they were loaded: the approvals file's, and then the list's. A signal or a broken terminal gets the same report as Ctrl-C.
 - The export replaces a file only if each of its lines has an export's three cells. One that's empty or has only `intended` lines is left alone too, since it could be someone's approvals.
 - In a window of 80 by 24 or more, all of an open word's evidence can be read. It starts again from its top when I join or part a gap or pick another row of the proposals, but not when I move the cursor. A line names three entries and counts the rest. The preview below the list may be cut short.
+- Whether a word is clear doesn't depend on the queue or the search. A vote from a disputed or intended entry counts for it and against it, like any other. An intended cut of the same word doesn't keep it from being clear.
+- A sheet has the All queue's order, and is approved as one change. Words that become clear by it wait for the next `b`. A sheet that would be empty isn't opened, and a notice says why.
+- Enter with no tick leaves the sheet open. So does a failed save, which keeps the ticks for another try.
+- After a sheet, the list has the same queue and search, and the same word selected if it's still there.
+- `c` never changes the selected word or an intended entry. If the selected word itself divides one group in two ways, an entry with that group can't agree with it, and is left off.
+- In a window of 80 by 24, all of `?` can be read, and so can a sheet's selected row and the grouping that it would replace, for words of up to ten parts.
 - Undo goes back to the start of the session. A draft that isn't approved is discarded.
