@@ -1,5 +1,6 @@
 // The lexicon, with all that follows from its approvals kept up to date.
 import unicode { nfc }
+import ./contenders { Contenders, has_all_evidence }
 import ./evidence { Evidence }
 import ./forms { Forms }
 import ./lexicon { Decision, Lexicon, first_decision, is_decided }
@@ -20,8 +21,10 @@ pub type Dictionary {
   pub readonly lexicon: Lexicon,
   pub readonly known_forms: Forms,
   pub readonly evidence: Evidence,
-  by_spelling: Map<Text, List<Size>>,           // the entries that spell each word, by its NFC
-  pub readonly standings: List<Standing> = [],  // one for each entry
+  by_spelling: Map<Text, List<Size>>,      // the entries that spell each word, by its NFC
+  is_listed: List<Bool>,                   // for each entry
+  pub readonly standings: List<Standing>,  // one for each entry
+  contenders: Contenders = Contenders(),
 }
 
 pub fn Dictionary.new(take lexicon: Lexicon, take known_forms: Forms) -> Dictionary {
@@ -35,8 +38,11 @@ pub fn Dictionary.new(take lexicon: Lexicon, take known_forms: Forms) -> Diction
     by_spelling.get_or_insert(nfc(entry.word.spelling), []).push(at)
   }
 
-  var dictionary = Dictionary { lexicon, known_forms, evidence, by_spelling }
-  dictionary.standings = List.filled_by(count, at => dictionary.work_out_standing(at))
+  var is_listed = List.filled(count, false)
+  for at in lexicon.listed { is_listed[at] = true }
+  standings = List.filled(count, Standing.open)
+  var dictionary = Dictionary { lexicon, known_forms, evidence, by_spelling, is_listed, standings }
+  for at in 0..count { dictionary.reassess(at) }
   dictionary
 }
 
@@ -75,7 +81,7 @@ pub fn Dictionary.apply(edit self, decisions: [Decision]) -> List<Decision> {
 
   var affected = @evidence.entries_with(changed)
   for decision in decisions { affected.extend(@spelled_like(decision.at)) }
-  for at in affected { @standings[at] = @work_out_standing(at) }
+  for at in affected { @reassess(at) }
   undoing.reversed()
 }
 
@@ -123,12 +129,26 @@ fn Dictionary.spelled_like(self, at: Size) -> [Size] {
   @by_spelling[nfc(@lexicon.entries[at].word.spelling)]
 }
 
-// The approved entries that cut this one's word into other parts, and aren't meant to differ.
-pub fn Dictionary.other_cuts(self, at: Size) -> List<Size> {
+// The entries that cut this one's word into other parts, among those that `counts` accepts.
+fn Dictionary.cut_otherwise(self, at: Size, counts: fn(Size) -> Bool) -> List<Size> {
   entries = @lexicon.entries
   own_cut = nfc(entries[at].word.cut())
-  @spelled_like(at)
-    .filter(other => entries[other].must_agree() and nfc(entries[other].word.cut()) != own_cut)
+  @spelled_like(at).filter(other => counts(other) and nfc(entries[other].word.cut()) != own_cut)
+}
+
+// The approved entries that cut this one's word into other parts, and aren't meant to differ.
+pub fn Dictionary.other_cuts(self, at: Size) -> List<Size> {
+  @cut_otherwise(at, other => @lexicon.entries[other].must_agree())
+}
+
+// Whether a word's leader has all of the evidence, and would contradict neither an approved entry
+// nor another such leader. No approved entry can divide one of a contender's groups elsewhere,
+// since that would be a vote outside its leader.
+pub fn Dictionary.is_clear(self, at: Size) -> Bool {
+  @contenders.has(at)
+    and not @contenders.is_contradicted(at, @evidence.index)
+    and @cut_otherwise(at, other => @lexicon.entries[other].must_agree() or @contenders.has(other))
+      .is_empty()
 }
 
 // The entries that a disputed one contradicts.
@@ -142,21 +162,29 @@ pub fn Dictionary.opponents(self, at: Size) -> List<Size> {
   all
 }
 
-fn Dictionary.work_out_standing(self, at: Size) -> Standing {
+// Brings what's kept about one entry up to date with the evidence.
+fn Dictionary.reassess(edit self, at: Size) {
+  (standing, leader) = @work_out_standing(at)
+  @standings[at] = standing
+  @contenders.remove(at)
+  if leader is some(tree) and @is_listed[at] and has_all_evidence(tree, @poll(at)) {
+    @contenders.add(at, tree, @evidence.index)
+  }
+}
+
+// A proposed word's leader comes with its standing, so that it's ranked only once.
+fn Dictionary.work_out_standing(self, at: Size) -> (Standing, Tree?) {
   require at < @lexicon.entries.size
-  claim (result is :open | :tied | :proposed) == (@lexicon.entries[at].approval is none)
-  claim if @lexicon.entries[at].approval is none { (result is :proposed) == @has_leader(at) }
+  claim (result.0 is :open | :tied | :proposed) == (@lexicon.entries[at].approval is none)
+  claim if @lexicon.entries[at].approval is none { (result.0 is :proposed) == @has_leader(at) }
 
   if @lexicon.entries[at].approval is some(approval) {
-    if approval.is_intended { return :intended }
-    return if @evidence.is_contradicted(at) or not @other_cuts(at).is_empty() {
-      :disputed
-    } else {
-      :approved
-    }
+    if approval.is_intended { return (:intended, none) }
+    is_disputed = @evidence.is_contradicted(at) or not @other_cuts(at).is_empty()
+    return (if is_disputed { :disputed } else { :approved }, none)
   }
 
   best = @proposals(at, 2)
-  if ranking.leader(best) is not none { return :proposed }
-  if best[0].support.is_empty() { :open } else { :tied }
+  if ranking.leader(best) is some(leader) { return (:proposed, take leader.tree) }
+  (if best[0].support.is_empty() { :open } else { :tied }, none)
 }

@@ -3,7 +3,7 @@ import ./samples { tree_of }
 import ./trees { Pair }
 import ./word_list
 
-const links = "barna\tbarn\nbóka\tbók\nsafns\tsafn\n"
+const links = "barna\tbarn\nbóka\tbók\nsafns\tsafn\ná\tær\ná\teiga\n"
 
 // Lists the word first, and then approves the analyses.
 fn dictionary_for(cut: Str, analyses: [Str]) -> Dictionary {
@@ -107,4 +107,54 @@ test "an intended difference settles both sides, and is still evidence" {
 // This takes six parts, which is more than the model's words have.
 test "an entry doesn't contradict itself" {
   expect standings_of(["[[[a b] c] [a [b c]]]"]) == [:approved]
+}
+
+fn is_clear_with(cut: Str, analyses: [Str]) -> Bool { dictionary_for(cut, analyses).is_clear(0) }
+
+test "a word is clear only if each of its leader's inner pairs has a vote" {
+  expect is_clear_with("a+b+c", ["[a b]"]) and is_clear_with("a+b+c+d", ["[[a b] c]"])
+  expect not is_clear_with("a+b+c", []) and not is_clear_with("a+b", ["[[a b] c]"])
+  expect not is_clear_with("a+b+c+d", ["[a b]"])
+}
+
+test "one vote outside the leader keeps a word from being clear, however far ahead that is" {
+  many = List.filled_by(50, n => "[[a b] x{n}]")
+  analyses = many.map(analysis => analysis[..])
+  expect is_clear_with("a+b+c", analyses)
+  expect proposed("a+b+c", analyses + ["[b c]"]) == "[[a b] c]"
+  expect not is_clear_with("a+b+c", analyses + ["[b c]"])
+}
+
+test "another cut that's approved keeps a word from being clear, unless it's intended" {
+  var dictionary = dictionary_for("a+b+c", ["[ab c]", "[a b]"])
+  expect not dictionary.is_clear(0)
+  approval = Approval { tree: tree_of("[ab c]"), is_intended: true }
+  _ = dictionary.apply([Decision { at: 1, approval }])
+  expect dictionary.is_clear(0)
+}
+
+// "á" matches both "ær" and "eiga", which don't match each other. So the first two words match,
+// though neither gets the other's vote.
+test "two leaders that would divide one group in different places are neither of them clear" {
+  listed = Lexicon(word_list.parse("á+x+ær\neiga+x+á\nær+x\nx+eiga"), [])
+  var dictionary = Dictionary(listed, forms.parse(links, listed.all_parts()))
+  _ = dictionary.apply([Decision { at: 2, approval: Approval { tree: tree_of("[ær x]") } }])
+  expect dictionary.is_clear(0)
+  undoing = dictionary.apply([Decision { at: 3, approval: Approval { tree: tree_of("[x eiga]") } }])
+  expect dictionary.standings[..2] == [:proposed, :proposed]
+  expect not dictionary.is_clear(0) and not dictionary.is_clear(1)
+  _ = dictionary.apply(undoing)
+  expect dictionary.is_clear(0)
+}
+
+test "a withdrawn word that has left the list isn't clear, and doesn't stand in another's way" {
+  saved = ["[a b]", "[c d]", "[ab [c d]]"].map(analysis => {
+    tree = tree_of(analysis)
+    lexicon.Entry(samples.word_of(tree.parts().join("+")), Approval { tree })
+  })
+
+  listed = Lexicon(word_list.parse("a+b+cd"), saved)
+  var dictionary = Dictionary(listed, forms.parse(links, listed.all_parts()))
+  _ = dictionary.apply([Decision { at: 2, approval: none }])
+  expect not dictionary.is_clear(2) and dictionary.is_clear(3)
 }

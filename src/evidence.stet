@@ -11,7 +11,7 @@ data Vote { phrase: PhraseId, start: Size, left_size: Size, is_intended: Bool = 
 data Total { all: Size = 0, must_agree: Size = 0 }
 
 pub type Evidence {
-  index: Phrases,
+  pub readonly index: Phrases,
   ballots: List<List<Vote>>,  // each entry's votes
   totals: List<List<Total>>,  // the votes for each phrase, by `left_size`
 }

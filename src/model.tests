@@ -3,7 +3,7 @@ import ./dictionary { Dictionary, Standing }
 import ./forms
 import ./lexicon { Approval, Decision, Entry, Lexicon }
 import ./samples { all_trees }
-import ./trees { Tree }
+import ./trees { Pair, Tree }
 import ./word_list
 
 // With so few parts, words often overlap. "ab" can be cut in two ways, and "á" has two base words.
@@ -80,11 +80,58 @@ fn plain_opponents(entries: [Entry], at: Size) -> List<Size> {
   found
 }
 
-fn check_entry(real: Dictionary, at: Size) {
-  entries = real.lexicon.entries
+// The most support that any grouping of the word has, and the groupings that have it.
+fn plain_best(entries: [Entry], at: Size) -> (List<Int>, List<Tree>) {
   scored = all_trees(entries[at].word.parts).map(tree => (plain_support(entries, at, tree), tree))
   top = scored.map(one => one.0).max() else panic("every word has a grouping")
-  best = scored.filter(one => one.0 == top).map(one => one.1)
+  (top, scored.filter(one => one.0 == top).map(one => one.1))
+}
+
+fn has_vote(entries: [Entry], at: Size, pair: Pair) -> Bool {
+  parts = entries[at].word.parts[pair.start..pair.end].map(part => "{part}")
+  group = Group { parts, left_size: pair.split - pair.start }
+  entries
+    .flat_map(entry => approved_groups(entry))
+    .any(vote => have_same_parts(vote, group) and vote.left_size == group.left_size)
+}
+
+// The entry as its leader would make it, if it meets the first two conditions for being clear.
+fn plain_contender(lexicon: Lexicon, at: Size) -> Entry? {
+  entries = lexicon.entries
+  word = entries[at].word
+  if not lexicon.listed.has(at) or entries[at].approval is not none or word.parts.size < 3 {
+    return none
+  }
+
+  [leader] = plain_best(entries, at).1 else return none
+  for pair in all_trees(word.parts).flat_map(tree => tree.pairs()) {
+    is_in_leader = leader.pairs().has(pair)
+    is_outermost = pair.end - pair.start == word.parts.size
+    if is_in_leader and not is_outermost and not has_vote(entries, at, pair) { return none }
+    if not is_in_leader and has_vote(entries, at, pair) { return none }
+  }
+
+  Entry(word, Approval { tree: leader })
+}
+
+fn plain_clear_words(lexicon: Lexicon) -> List<Size> {
+  foreseen = List.filled_by(
+    lexicon.entries.size,
+    at => plain_contender(lexicon, at) else lexicon.entries[at],
+  )
+  positions(lexicon)
+    .filter(at => foreseen[at] != lexicon.entries[at] and plain_opponents(foreseen, at).is_empty())
+}
+
+fn positions(lexicon: Lexicon) -> List<Size> { List.filled_by(lexicon.entries.size, at => at) }
+
+fn clear_words(real: Dictionary) -> List<Size> {
+  positions(real.lexicon).filter(at => real.is_clear(at))
+}
+
+fn check_entry(real: Dictionary, at: Size) {
+  entries = real.lexicon.entries
+  (top, best) = plain_best(entries, at)
   opponents = plain_opponents(entries, at)
   expected: Standing = match entries[at].approval {
     some(approval) if approval.is_intended => :intended
@@ -124,6 +171,7 @@ fn decision_for(step: Step, entries: [Entry]) -> Decision {
 
 fn check_every_entry(real: Dictionary) {
   for at in 0..real.lexicon.entries.size { check_entry(real, at) }
+  expect clear_words(real) == plain_clear_words(real.lexicon)
 }
 
 fn check_steps(cuts: [Cut], steps: [Step]) {
@@ -161,4 +209,49 @@ test "after a batch of decisions and after its undoing, every word stands where 
   }
 
   expect real.lexicon == dictionary_of(cuts).lexicon
+}
+
+data ShortCut { parts: [Piece; 3], fourth: Piece? }
+
+// Few words are clear among random approvals. Here every word of two pieces is listed as well, so
+// most steps approve one of those, and give a vote to a single pair.
+fn dictionary_with_pairs(cuts: [ShortCut]) -> Dictionary {
+  pairs = Piece.all.flat_map(first => Piece.all.map(second => Cut {
+    first,
+    rest: [second, none, none, none],
+  }))
+
+  dictionary_of(
+    pairs + cuts.map(cut => Cut {
+      first: cut.parts[0],
+      rest: [cut.parts[1], cut.parts[2], cut.fourth, none],
+    })
+  )
+}
+
+test "the clear words are the model's, and approving any of them adds nothing to Conflicts" (
+  cuts: [ShortCut; 12],
+  rounds: [(Step, [Bool; 4]); 5],
+) {
+  set_time_limit(120s)
+  two_cuts = [
+    ShortCut { parts: [:a, :b, :ab], fourth: none },
+    ShortCut { parts: [:ab, :a, :b], fourth: none },
+  ]
+  var real = dictionary_with_pairs(cuts.list() + two_cuts)
+  for (step, is_skipped) in rounds {
+    _ = real.apply([decision_for(step, real.lexicon.entries)])
+    clear = clear_words(real)
+    expect clear == plain_clear_words(real.lexicon)
+
+    before = copy real.standings
+    _ = real.apply(clear.filter(at => not is_skipped[at % 4]).map(at => {
+      tree = real.leader(at)?.tree else panic("a clear word has a leader")
+      Decision { at, approval: Approval { tree } }
+    }))
+
+    for at, standing in real.standings {
+      expect (standing is :disputed) == (before[at] is :disputed)
+    }
+  }
 }

@@ -140,6 +140,13 @@ fn preview(dictionary: Dictionary, open: Editor) {
       details.ranked_row("✓", approval.tree.bracketed(), dictionary.standings[open.at].name)
       in_spare_rows(() => details.evidence_rows(dictionary, open.at, approval.tree.pairs()))
     } else {
+      if dictionary.is_clear(open.at) {
+        ui.label(
+          "This word is clear: all of its evidence is for one grouping.",
+          style: details.standing_style(:proposed),
+        )
+      }
+
       preview_proposals(dictionary, open)
     }
   })

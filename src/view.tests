@@ -96,6 +96,13 @@ test "a leader is shown with its evidence, and one key approves it" {
   expect saved().ends_with("barnabókasafn\t[[barna bóka] safn]\n")
 }
 
+test "the preview says when a word is clear, and its standing stays proposed" {
+  var desk = Desk("barna+bóka+safn\nbarna+bóka+hilla", approved: two_ways)
+  expect not desk.press("").contains("is clear")
+  screen = desk.press(down)
+  expect screen.contains("This word is clear") and screen.contains("proposed  barna+bóka+hilla")
+}
+
 test "a tie shows both groupings, and only a choice approves one" {
   var desk = Desk("barna+bóka+safn", approved: two_ways)
   for keys in ["", "a", enter, enter] {
@@ -428,6 +435,7 @@ fn Desk.check_queues(self) {
 
   fresh = Dictionary(@app.dictionary.lexicon, @app.dictionary.known_forms)
   expect @app.dictionary.standings == fresh.standings
+  for at in 0..fresh.standings.size { expect @app.dictionary.is_clear(at) == fresh.is_clear(at) }
   expect @app.rows == queues.Queues(fresh).rows(fresh, @app.queue, @app.search)
   expect @app.editor?.at == @app.rows.get(@app.selected)
   if @app.editor is some(open) {
