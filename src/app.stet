@@ -6,6 +6,7 @@ import ./editor { Editor }
 import ./export
 import ./lexicon { Approval, Decision, Lexicon, approved_among, is_decided }
 import ./queues { Queue, Queues }
+import ./sheets { Sheet }
 import ./trees { Tree }
 import ./unsaved { Unsaved }
 
@@ -14,7 +15,7 @@ const not_approved = "This word isn't approved."
 // What the last command has to say.
 pub type Notice = done(Text) | unconfirmed(Text) | refused(Text)
 
-pub type Mode = browsing | searching | editing
+pub type Mode = browsing | searching | editing | checking_sheet
 
 // The decisions that undo one command, and what that command reported.
 data Undoing { decisions: List<Decision>, report: Text }
@@ -34,6 +35,7 @@ pub type App {
 
   // For the selected word, if there is one. It's previewed below the list until it's opened.
   pub editor: Editor? = none,
+  pub sheet: Sheet? = none,  // for as long as one is being checked
   pub readonly mode: Mode = :browsing,
   pub shows_help: Bool = false,
   pub notice: Notice? = none,
@@ -52,6 +54,7 @@ pub type App {
   // Only these can change an approved analysis, and each says which one it may change.
   claim every method except [
     approve_draft,
+    approve_sheet,
     withdraw,
     toggle_intended,
     undo,
@@ -67,6 +70,7 @@ pub type App {
     approve_draft,
     approve_leader,
     approve_short_words,
+    approve_sheet,
     withdraw,
     toggle_intended,
     undo,
@@ -157,9 +161,21 @@ pub fn App.open_editor(edit self) {
   if @editor is not none { @mode = :editing }
 }
 
-// Goes back to the list, and discards any draft.
+// Lists the clear words that match the search, whichever queue is shown.
+pub fn App.open_clear_words(edit self) {
+  found = @all_queues.rows(@dictionary, :all_words, @search)
+  among = if @search.is_empty() { "" } else { " among those that match the search" }
+  @open_sheet(Sheet.of_clear_words(@dictionary, found), "No word is clear{among}.")
+}
+
+fn App.open_sheet(edit self, take sheet: Sheet, when_empty: Str) {
+  if sheet.rows.is_empty() { return @refuse(when_empty) }
+  (@sheet, @mode) = (sheet, :checking_sheet)
+}
+
+// Goes back to the list, and discards any draft or sheet.
 pub fn App.browse(edit self) {
-  @mode = :browsing
+  (@sheet, @mode) = (none, :browsing)
   @reset_editor()
 }
 
@@ -228,6 +244,15 @@ pub fn App.approve_short_words(edit self) {
   decisions = @dictionary.lexicon.short_word_decisions()
   if decisions.is_empty() { return @refuse("No word of one or two parts remains.") }
   @decide(decisions, "Approved {decisions.size.with_noun("word", "words")} of one or two parts.")
+}
+
+pub fn App.approve_sheet(edit self) {
+  decisions = @sheet?.decisions() else return
+  if decisions.is_empty() {
+    return @refuse("Nothing is ticked. Space ticks a row, and Esc leaves.")
+  }
+
+  @decide(decisions, "Approved {decisions.size.with_noun("word", "words")} from the sheet.")
 }
 
 pub fn App.withdraw(edit self) {
@@ -345,8 +370,10 @@ fn App.commit(edit self, decisions: [Decision], report: Str) -> List<Decision>? 
     :done(report)
   }
 
-  @mode = :browsing
-  @refresh(decisions.first()?.at)
+  // A sheet goes back to the word that it was opened from.
+  wanted = if @sheet is none { decisions.first()?.at } else { @editor?.at }
+  (@sheet, @mode) = (none, :browsing)
+  @refresh(wanted)
   undoing
 }
 

@@ -11,6 +11,7 @@ import ./evidence_panel
 import ./help
 import ./queues { Queue }
 import ./ranking { Proposal }
+import ./sheet_view
 
 // How many proposals are shown below the list of words.
 const previewed_proposals = 3
@@ -27,9 +28,10 @@ const reserved_rows = 7
 const alarming = Style { color: :red, bold: true }
 
 table hints(mode: Mode) -> Str {
-  :browsing  => "↑↓ word  ←→ queue  Enter edit  a approve  e export  ? all keys  q quit"
-  :searching => "Type a part of a word.  Enter keep  Esc clear"
-  :editing   => "←→ gap  Space or 1-9 join/part  ↑↓ proposal  Enter approve  Esc back  ? keys"
+  :browsing       => "↑↓ word  ←→ queue  Enter edit  a approve  e export  ? all keys  q quit"
+  :searching      => "Type a part of a word.  Enter keep  Esc clear"
+  :editing        => "←→ gap  Space or 1-9 join/part  ↑↓ proposal  Enter approve  Esc back  ? keys"
+  :checking_sheet => "↑↓ row  Space tick  a all/none  Enter approve ticked  Esc back  ? keys"
 }
 
 pub fn show(edit app: App) {
@@ -41,10 +43,13 @@ pub fn show(edit app: App) {
 
   // This gets only the rows that the footer leaves, so a notice is never pushed off the screen.
   ui.with_size((columns, rows) => {
-    if app.mode is :editing {
-      edit_screen(edit app, columns, rows)
-    } else {
-      browse_screen(edit app)
+    match app.mode {
+      :browsing | :searching => browse_screen(edit app)
+      :editing => edit_screen(edit app, columns, rows)
+      :checking_sheet => {
+        _ = queue_tabs(app)  // Their counts stay in sight, but the queue can't be changed.
+        sheet_view.show(edit app)
+      }
     }
   })
 
@@ -65,17 +70,18 @@ fn help_dialog(edit app: App) {
 }
 
 fn browse_screen(edit app: App) {
-  queue_tabs(edit app)
+  app.show_queue(queue_tabs(app))
   if app.mode is :searching { search_input(edit app) } else { browse_keys(edit app) }
   queue_rows(edit app)
   if app.editor is some(open) { preview(app.dictionary, open) }
 }
 
-fn queue_tabs(edit app: App) {
+// Returns the queue that's chosen.
+fn queue_tabs(app: App) -> Queue {
   titles = Queue.all.map(queue => "{queue.title} {app.queue_sizes[Int(queue)]}")
   var tab: Size = Int(app.queue)
   ui.tabs("queues", titles.map(title => title[..]), edit tab, takes_focus: false)
-  app.show_queue(Queue.all[tab])
+  Queue.all[tab]
 }
 
 fn search_input(edit app: App) {
@@ -99,6 +105,7 @@ fn browse_keys(edit app: App) {
   if ui.is_pressed(:char('/')) { app.start_search() }
   if ui.is_pressed(:char('a')) { app.approve_leader() }
   if ui.is_pressed(:char('A')) { app.approve_short_words() }
+  if ui.is_pressed(:char('b')) { app.open_clear_words() }
   if ui.is_pressed(:char('w')) { app.withdraw() }
   if ui.is_pressed(:char('i')) { app.toggle_intended() }
   if ui.is_pressed(:char('u')) { app.undo() }

@@ -18,17 +18,17 @@ const left = "\x1b[D"
 const to_conflicts = right + right
 const to_approved = right + right + right
 
-type Desk { list: Text, app: App, session: ui.Session }
+type Desk { list: Text, links: Text, app: App, session: ui.Session }
 
-fn Desk.new(list: Str, approved: Str = "") -> Desk {
+fn Desk.new(list: Str, approved: Str = "", links: Str = "bóka\tbók") -> Desk {
   io.save("approved.tsv", approved)
-  Desk { list, app: start(list), session: ui.Session.new((80, 24)) }
+  Desk { list, links, app: start(list, links), session: ui.Session.new((80, 24)) }
 }
 
-fn start(list: Str) -> App {
+fn start(list: Str, links: Str) -> App {
   (file, entries) = approvals.open("approved.tsv")
   lexicon = Lexicon(word_list.parse(list), entries)
-  App(Dictionary(lexicon, forms.parse("bóka\tbók", lexicon.all_parts())), file, "bracketed.tsv")
+  App(Dictionary(lexicon, forms.parse(links, lexicon.all_parts())), file, "bracketed.tsv")
 }
 
 // Types the keys, and returns the text on the screen.
@@ -427,7 +427,7 @@ fn cuts_on_screen(session: App) -> List<Text> {
 
 // What's kept up to date key by key has to be what a new session would work out from the files.
 fn Desk.check_queues(self) {
-  var restarted = start(@list)
+  var restarted = start(@list, @links)
   restarted.show_queue(@app.queue)
   restarted.set_search(@app.search)
   expect @app.queue_sizes == restarted.queue_sizes
@@ -784,4 +784,138 @@ test "scrolling changes only the evidence's position, and a new grouping resets 
 
   // Scrolling back brings the top.
   expect reader.press("k".repeat(choices.size)) == unscrolled
+}
+
+const sample_words: Str = embed "../sample/words.tsv"
+const sample_forms: Str = embed "../sample/forms.tsv"
+
+// The sample, once its short words are approved.
+fn sample_desk() -> Desk {
+  var desk = Desk(sample_words, links: sample_forms)
+  expect desk.press("A").contains("Approved 8 words")
+  desk
+}
+
+// The rows of a sheet that are on the screen, with their tick boxes.
+fn sheet_on(screen: Str) -> List<Text> {
+  screen.lines()
+    .map(line => copy line.trim_suffix("┃").trim())
+    .filter(line => line.starts_with("[x] ") or line.starts_with("[ ] "))
+}
+
+fn ticked(groupings: [Text]) -> List<Text> { groupings.map(grouping => "[x] {grouping}") }
+
+// Whether the file has just these lines. Their order is the word list's, and not the sheet's.
+fn has_saved(lines: Str) -> Bool { saved().lines().sorted() == lines.lines().sorted() }
+
+fn Desk.size_of(self, queue: Queue) -> Int { @app.queue_sizes[Int(queue)] }
+
+const first_clear: List<Text> = [
+  "[[barna bóka] höfundur]",
+  "[[bóka safns] fræði]",
+  "[[bóka safns] fræðingur]",
+  "[[há skóla] nemi]",
+  "[[grunn skóla] kennari]",
+  "[[flug vallar] stjóri]",
+  "[[eld fjalla] fræði]",
+  "[[eld fjalla] fræðingur]",
+  "[[járn brautar] stöð]",
+  "[[hæsta réttar] dómari]",
+  "[[há skóla] [bóka safn]]",
+]
+
+const next_clear: List<Text> = [
+  "[[[grunn skóla] kennara] félag]",
+  "[aðal [[járn brautar] stöð]]",
+  "[[[há skóla] [bóka safns]] vörður]",
+]
+
+test "b lists the clear words from any queue, Enter approves them, and one undo takes them back" {
+  var desk = Desk(sample_words, links: sample_forms)
+  expect desk.press("b").contains("No word is clear.") and desk.app.mode is :browsing
+  _ = desk.press("A" + right.repeat(each(0..5)))
+  before = saved()
+  screen = desk.press("b")
+  expect sheet_on(screen) == ticked(first_clear) and screen.contains("11 rows, 11 ticked")
+  expect screen.contains("Space tick") and screen.contains("Enter approve")
+  expect sheet_on(desk.press(escape)).is_empty()
+    and desk.size_of(:approved) == 8
+    and saved() == before
+  expect desk.press("b{enter}").contains("Approved 11 words") and desk.app.mode is :browsing
+  expect desk.size_of(:approved) == 19 and has_saved(before + approving(first_clear))
+  _ = desk.press("u")
+  expect desk.size_of(:approved) == 8 and saved() == before
+}
+
+test "words that become clear wait for the next b" {
+  var desk = sample_desk()
+  expect sheet_on(desk.press("b{enter}b")) == ticked(next_clear)
+  screen = desk.press("{enter}b")
+  expect screen.contains("To do 6") and screen.contains("Conflicts 0")
+  expect screen.contains("No word is clear.")
+  preview = desk.press("/barnabókasafn{enter}")
+  expect preview.contains(" 1 [barna [bóka safn]]") and not preview.contains("is clear")
+}
+
+test "a row that's unticked isn't approved, and with no tick Enter stays on the sheet" {
+  var desk = sample_desk()
+  expect desk.press("b ").contains("11 rows, 10 ticked")
+  screen = desk.press(enter)
+  expect screen.contains("Approved 18") and screen.contains("proposed  barna+bóka+höfundur")
+  expect sheet_on(desk.press("b")) == ticked(first_clear[..1] + next_clear)
+  before = saved()
+  refusal = desk.press("a{enter}")
+  expect refusal.contains("Nothing is ticked") and refusal.contains("4 rows, 0 ticked")
+  expect saved() == before and unsaved_count(refusal) == 0
+  expect desk.press(" a").contains("4 rows, 4 ticked")
+}
+
+test "b keeps to the search, and a sheet that can't be saved is all taken back" {
+  var desk = sample_desk()
+  rows = ticked([first_clear[1], first_clear[2], first_clear[10]])
+  expect sheet_on(desk.press("/safn{enter}b")) == rows
+  changed = saved() + "x\tx\n"
+  io.save("approved.tsv", changed)
+  screen = desk.press(enter)
+  expect screen.contains("Approved 8") and screen.contains("Not saved: changes to 3 words.")
+  expect saved() == changed and sheet_on(screen) == rows
+}
+
+test "a sheet that couldn't be saved keeps its ticks for another try" {
+  var desk = sample_desk()
+  before = saved()
+  set_disk(:full)
+  expect unsaved_count(desk.press("b {enter}")) == 10
+  set_disk(:working)
+  expect unsaved_count(desk.press(enter)) == 0 and has_saved(before + approving(first_clear[1..]))
+}
+
+test "two cuts of one word keep each other from being clear" {
+  list = "heims+enda+spá\nheim+senda+spá\nheims+enda+trú"
+  var desk = Desk(list, approving(["[heims enda]", "[Heim senda]"]), sample_forms)
+  expect desk.app.dictionary.standings[2..] == [:proposed, :proposed, :proposed]
+  expect sheet_on(desk.press("b")) == ["[x] [[heims enda] trú]"]
+  _ = desk.press(escape)
+  expect desk.press("/spá{enter}b").contains("No word is clear among those that match the search.")
+}
+
+test "on a sheet the list's other keys do nothing, and afterward the same word is selected" {
+  var desk = sample_desk()
+  _ = desk.press("{right.repeat(4)}{down}")
+  (before, selected) = (saved(), desk.app.editor?.at)
+  screen = desk.press("b")
+  expect desk.press("Abcwiueo/{left}{right}{right}\t") == screen and saved() == before
+  _ = desk.press(enter)
+  expect desk.app.queue is :all_words and desk.app.editor?.at == selected
+}
+
+test "the keys that move in the list move in a sheet, and its selected row stays in sight" {
+  list = List.filled_by(100, n => "a+b+c{n}\n").join("")
+  var desk = Desk(list, approving(["[a b]"]))
+  _ = desk.press("b")
+  for (keys, row) in [(down, 1), ("\x1b[F", 99), (up, 98), ("\x1b[H", 0)] {
+    expect sheet_on(desk.press("{keys} ")).has("[ ] [[a b] c{row}]")
+  }
+
+  expect desk.press("\x1b[6~ ").contains("100 rows, 95 ticked")
 }

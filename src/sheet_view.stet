@@ -1,0 +1,48 @@
+// What the screen shows of an open sheet, and what its keys do.
+import extra/term_ui as ui
+import extra/tui { Style }
+import ./app { App }
+import ./details { muted }
+import ./lexicon { Lexicon }
+import ./sheets { Row, Sheet }
+
+pub fn show(edit app: App) {
+  edit sheet = app.sheet else panic("only an open sheet can be checked")
+  heading(sheet)
+  sheet.selected = ui.list("sheet", sheet.rows.size, sheet.selected, takes_focus: false, index => {
+    short_row(sheet.rows[index])
+  })
+
+  whole_row(app.dictionary.lexicon, sheet.rows[sheet.selected])
+  if ui.is_pressed(:char(' ')) { sheet.toggle_selected() }
+  if ui.is_pressed(:char('a')) { sheet.toggle_all() }
+  if ui.is_pressed(:enter) { app.approve_sheet() }
+  if ui.is_pressed(:escape) { app.browse() }
+}
+
+// The counts come first, since a long title is cut short.
+fn heading(sheet: Sheet) {
+  counts = "{sheet.rows.size.with_noun("row", "rows")}, {sheet.tick_count()} ticked"
+  ui.label(" {counts}. {sheet.title}", style: Style { bold: true })
+}
+
+fn short_row(row: Row) {
+  ui.row(gap: 1, padding: (1, 0), () => {
+    ui.label(if row.is_ticked { "[x]" } else { "[ ]" }, width: :fixed(3))
+    ui.label(row.tree.bracketed(), width: :fill)
+  })
+}
+
+// This takes as many rows as its groupings need, and the list gets the rest.
+fn whole_row(lexicon: Lexicon, row: Row) {
+  ui.panel(lexicon.entries[row.at].word.spelling, height: :fit, padding: (1, 0), () => {
+    grouping("Gets", row.tree.bracketed())
+  })
+}
+
+fn grouping(caption: Str, bracketed: Str) {
+  ui.row(gap: 1, () => {
+    ui.label(caption, style: muted, width: :fixed(4))
+    ui.text(bracketed, width: :fill)
+  })
+}

@@ -1,0 +1,46 @@
+// A sheet of suggested changes, as it's being checked. Nothing here is kept unless it's approved.
+import ./dictionary { Dictionary }
+import ./lexicon { Approval, Decision }
+import ./trees { Tree }
+
+// `tree` is the grouping that the entry at `at` would get.
+pub data Row { at: Size, tree: Tree, is_ticked: Bool }
+
+pub type Sheet { pub readonly title: Text, pub readonly rows: List<Row>, pub selected: Size = 0 }
+
+// The clear words among these entries, with their leaders.
+pub fn Sheet.of_clear_words(dictionary: Dictionary, entries: [Size]) -> Sheet {
+  var rows = List<Row>()
+  for at in entries {
+    if not dictionary.is_clear(at) { continue }
+    leader = dictionary.leader(at) else panic("a clear word has a leader")
+    rows.push(Row { at, tree: take leader.tree, is_ticked: true })
+  }
+
+  Sheet { title: "Clear words", rows }
+}
+
+pub fn Sheet.tick_count(self) -> Size { @rows.count(row => row.is_ticked) }
+
+pub fn Sheet.toggle_selected(edit self) {
+  edit row = @rows[@selected]
+  row.is_ticked = not row.is_ticked
+}
+
+// Ticks every row, or unticks them if all are ticked.
+pub fn Sheet.toggle_all(edit self) {
+  is_ticked = not @rows.all(row => row.is_ticked)
+  for edit row in @rows { row.is_ticked = is_ticked }
+}
+
+// Approvals for the ticked rows.
+pub fn Sheet.decisions(self) -> List<Decision> {
+  var decisions = List<Decision>()
+  for row in @rows {
+    if row.is_ticked {
+      decisions.push(Decision { at: row.at, approval: Approval { tree: row.tree } })
+    }
+  }
+
+  decisions
+}
