@@ -1,10 +1,12 @@
 // Compares the dictionary with a slow model, which is written from the rules and keeps no index.
+import ./corrections { Correction }
 import ./dictionary { Dictionary, Standing }
 import ./forms
 import ./lexicon { Approval, Decision, Entry, Lexicon }
 import ./samples { all_trees }
 import ./trees { Pair, Tree }
 import ./word_list
+import ./words { Part }
 
 // With so few parts, words often overlap. "ab" can be cut in two ways, and "á" has two base words.
 table Piece | text: Str {
@@ -254,4 +256,52 @@ test "the clear words are the model's, and approving any of them adds nothing to
       expect (standing is :disputed) == (before[at] is :disputed)
     }
   }
+}
+
+fn subtrees(tree: Tree) -> List<Tree> {
+  :pair(left, right) = tree else return []
+  [tree].list() + subtrees(left) + subtrees(right)
+}
+
+// The nesting of `shape`, over other parts.
+fn respelled(shape: Tree, parts: [Part]) -> Tree {
+  :pair(left, right) = shape else return :part(parts[0])
+  split = left.parts().size
+  :pair(respelled(left, parts[..split]), respelled(right, parts[split..]))
+}
+
+fn plain_regrouped(tree: Tree, selected: Tree) -> Tree {
+  :pair(left, right) = tree else return tree
+  whole = groups(tree).last() else panic("a pair is a group")
+  for shape in subtrees(selected) {
+    if groups(shape).last() is some(theirs) and have_same_parts(whole, theirs) {
+      return respelled(shape, tree.parts())
+    }
+  }
+
+  :pair(plain_regrouped(left, selected), plain_regrouped(right, selected))
+}
+
+fn check_correction(real: Dictionary, selected: Size) {
+  entries = real.lexicon.entries
+  source = entries[selected].approval?.tree else return
+  correction = Correction(real, selected)
+  for at in plain_opponents(entries, selected) {
+    before = entries[at].approval?.tree else panic("an opponent is approved")
+    tree = plain_regrouped(before, source)
+    is_left_off = contradict(entries[selected], Entry(entries[at].word, Approval { tree }))
+    expect correction.regrouped(real, at) == if is_left_off { none } else { tree }
+  }
+}
+
+test "each entry that contradicts another is regrouped, or left off, as the model says" (
+  words: [(Cut, u8); 10],
+) {
+  var real = dictionary_of(words.map(word => word.0))
+  for at in 0..real.lexicon.entries.size {
+    step = Step { word: u8(at), grouping: words[at % words.size].1, is_intended: false }
+    _ = real.apply([decision_for(step, real.lexicon.entries)])
+  }
+
+  for at in 0..real.lexicon.entries.size { check_correction(real, at) }
 }
