@@ -168,6 +168,15 @@ pub fn App.open_clear_words(edit self) {
   @open_sheet(Sheet.of_clear_words(@dictionary, found), "No word is clear{among}.")
 }
 
+// Lists the entries that contradict the selected word, whatever the queue and the search.
+pub fn App.open_correction(edit self) {
+  at = @editor?.at else return @refuse("No disputed word is selected.")
+  if @dictionary.standings[at] is not :disputed { return @refuse("This word isn't disputed.") }
+  sheet = Sheet.of_correction(@dictionary, at, @all_queues.rows(@dictionary, :all_words, ""))
+  when_empty = "Nothing can be regrouped. {sheet.left_off_note()}"
+  @open_sheet(sheet, when_empty)
+}
+
 fn App.open_sheet(edit self, take sheet: Sheet, when_empty: Str) {
   if sheet.rows.is_empty() { return @refuse(when_empty) }
   (@sheet, @mode) = (sheet, :checking_sheet)

@@ -24,6 +24,9 @@ pub fn show(edit app: App) {
 fn heading(sheet: Sheet) {
   counts = "{sheet.rows.size.with_noun("row", "rows")}, {sheet.tick_count()} ticked"
   ui.label(" {counts}. {sheet.title}", style: Style { bold: true })
+  if sheet.left_off > 0 {
+    ui.label(" {sheet.left_off_note()}", style: Style { color: :yellow })
+  }
 }
 
 fn short_row(row: Row) {
@@ -35,7 +38,9 @@ fn short_row(row: Row) {
 
 // This takes as many rows as its groupings need, and the list gets the rest.
 fn whole_row(lexicon: Lexicon, row: Row) {
-  ui.panel(lexicon.entries[row.at].word.spelling, height: :fit, padding: (1, 0), () => {
+  entry = lexicon.entries[row.at]
+  ui.panel(entry.word.spelling, height: :fit, padding: (1, 0), () => {
+    if entry.bracketed() is some(replaced) { grouping("Has", replaced) }
     grouping("Gets", row.tree.bracketed())
   })
 }

@@ -1,4 +1,5 @@
 // A sheet of suggested changes, as it's being checked. Nothing here is kept unless it's approved.
+import ./corrections { Correction }
 import ./dictionary { Dictionary }
 import ./lexicon { Approval, Decision }
 import ./trees { Tree }
@@ -6,7 +7,12 @@ import ./trees { Tree }
 // `tree` is the grouping that the entry at `at` would get.
 pub data Row { at: Size, tree: Tree, is_ticked: Bool }
 
-pub type Sheet { pub readonly title: Text, pub readonly rows: List<Row>, pub selected: Size = 0 }
+pub type Sheet {
+  pub readonly title: Text,
+  pub readonly rows: List<Row>,
+  pub readonly left_off: Size = 0,  // how many entries a correction couldn't make agree
+  pub selected: Size = 0,
+}
 
 // The clear words among these entries, with their leaders.
 pub fn Sheet.of_clear_words(dictionary: Dictionary, entries: [Size]) -> Sheet {
@@ -18,6 +24,26 @@ pub fn Sheet.of_clear_words(dictionary: Dictionary, entries: [Size]) -> Sheet {
   }
 
   Sheet { title: "Clear words", rows }
+}
+
+// Those of these entries that contradict the one at `source`, each regrouped to agree with it.
+pub fn Sheet.of_correction(dictionary: Dictionary, source: Size, entries: [Size]) -> Sheet {
+  opponents = Set.of(dictionary.opponents(source))
+  correction = Correction(dictionary, source)
+  var rows = List<Row>()
+  for at in entries {
+    if opponents.has(at) and correction.regrouped(dictionary, at) is some(tree) {
+      rows.push(Row { at, tree, is_ticked: false })
+    }
+  }
+
+  analysis = dictionary.lexicon.entries[source].bracketed() else panic("its source is approved")
+  Sheet { title: "Regrouped to agree with {analysis}", rows, left_off: opponents.size - rows.size }
+}
+
+pub fn Sheet.left_off_note(self) -> Text {
+  count = @left_off.with_noun("entry is", "entries are")
+  "{count} left off, which would still contradict this word."
 }
 
 pub fn Sheet.tick_count(self) -> Size { @rows.count(row => row.is_ticked) }

@@ -106,6 +106,7 @@ fn browse_keys(edit app: App) {
   if ui.is_pressed(:char('a')) { app.approve_leader() }
   if ui.is_pressed(:char('A')) { app.approve_short_words() }
   if ui.is_pressed(:char('b')) { app.open_clear_words() }
+  if ui.is_pressed(:char('c')) { app.open_correction() }
   if ui.is_pressed(:char('w')) { app.withdraw() }
   if ui.is_pressed(:char('i')) { app.toggle_intended() }
   if ui.is_pressed(:char('u')) { app.undo() }

@@ -919,3 +919,97 @@ test "the keys that move in the list move in a sheet, and its selected row stays
 
   expect desk.press("\x1b[6~ ").contains("100 rows, 95 ticked")
 }
+
+fn unticked(groupings: [Text]) -> List<Text> { groupings.map(grouping => "[ ] {grouping}") }
+
+const five_words = "barna+bóka+safn\nbarna+bóka+safns+vörður\naðal+barna+bóka+safn\n"
+  + "barna+bóka+safns+stjóri\nbarnabóka+safn"
+
+const five_approvals = "barnabókasafn\t[[barna bóka] safn]\n"
+  + "barnabókasafnsvörður\t[[barna [bóka safns]] vörður]\n"
+  + "aðalbarnabókasafn\t[aðal [barna [bóka safn]]]\n"
+  + "barnabókasafnsstjóri\t[[barna [bóka safns]] stjóri]\tintended\n"
+  + "barnabókasafn\t[barnabóka safn]\n"
+
+// Selects [[barna bóka] safn] in Conflicts.
+fn disputed_desk() -> Desk {
+  var desk = Desk(five_words, five_approvals, sample_forms)
+  screen = desk.press(to_conflicts + down)
+  expect screen.contains("Conflicts 4") and screen.contains("✓ [[barna bóka] safn]")
+  desk
+}
+
+test "c regroups the entries that contradict a word, and leaves off another cut of it" {
+  var desk = disputed_desk()
+  screen = desk.press("c")
+  expect sheet_on(screen)
+    == unticked(["[[[barna bóka] safns] vörður]", "[aðal [[barna bóka] safn]]"])
+  expect screen.contains("2 rows, 0 ticked") and screen.contains("1 entry is left off")
+  expect screen.contains("Has  [[barna [bóka safns]] vörður]")
+  expect desk.press("a{enter}").contains("Approved 2 words")
+  expect cuts_on_screen(desk.app) == ["barnabóka+safn", "barna+bóka+safn"]
+  expect saved()
+    == five_approvals
+      .replace("[[barna [bóka safns]] vörður]", "[[[barna bóka] safns] vörður]")
+      .replace("[aðal [barna [bóka safn]]]", "[aðal [[barna bóka] safn]]")
+
+  refusal = desk.press("c")
+  expect refusal.contains("1 entry is left off") and refusal.contains("✓ [[barna bóka] safn]")
+  expect desk.app.mode is :browsing
+  _ = desk.press("u")
+  expect saved() == five_approvals
+}
+
+test "c changes only what's ticked, which may then contradict a third entry" {
+  var desk = disputed_desk()
+  expect desk.press("c{down} {enter}").contains("Conflicts 4")
+  expect saved()
+    == five_approvals.replace("[aðal [barna [bóka safn]]]", "[aðal [[barna bóka] safn]]")
+  expect desk.app.dictionary.opponents(2) == [1]
+}
+
+test "c lists entries that have left the list, whatever the search, with the fewest parts first" {
+  source = "[[[há skóla] [bóka safns]] vörður]"
+  approved = approving([
+    source,
+    "[yfir [há [skóla [bóka [safns vörður]]]]]",
+    "[[Há [[skóla bóka] safn]] stjórn]",
+  ])
+  var desk = Desk("há+skóla+bóka+safns+vörður", approved, sample_forms)
+  screen = desk.press(to_approved + each("", "/safnsv{enter}") + "c")
+  expect sheet_on(screen) == unticked(["[[[Há skóla] [bóka safn]] stjórn]", "[yfir {source}]"])
+  expect not screen.contains("left off")
+  expect desk.press("a{enter}").contains("Conflicts 0")
+  expect desk.press("c").contains("This word isn't disputed.")
+}
+
+test "c says so on a word that's unapproved or intended, and with no word selected" {
+  var desk = Desk(five_words + "\nx+y", five_approvals, sample_forms)
+  (keys, notice) = each(
+    ("", "This word isn't disputed."),
+    ("{to_approved}/stjóri{enter}", "This word isn't disputed."),
+    ("/zzz{enter}", "No disputed word is selected."),
+  )
+  expect desk.press("{keys}c").contains(notice) and desk.app.mode is :browsing
+}
+
+type PartLength = Int where 1 <= it <= 25
+
+test "at 80 by 24, a ten-part row and what it replaces can be read, even after a failed save" (
+  lengths: [PartLength; 10],
+  has_failed_save: Bool,
+) {
+  spelled = List.filled_by(10, n => "{"ð".repeat(lengths[n] - 1)}{n}")
+  parts = spelled.map(part => part[..])
+  others = List.filled_by(30, n => "[{nested_right(parts[..9])} {parts[9]}{n}]")
+  var desk = Desk(
+    parts[..9].join("+"),
+    approving([nested_left(parts[..9]), parts[..9].join("")].list() + others),
+  )
+  _ = desk.press("{to_conflicts}{down}c\x1b[F ")
+  if has_failed_save { io.save("approved.tsv", "") }
+  screen = desk.press(if has_failed_save { enter } else { "" })
+  expect shows(screen, "Has {others[29]} Gets [{nested_left(parts[..9])} {parts[9]}29]")
+  expect screen.contains("30 rows, 1 ticked") and screen.contains("1 entry is left off")
+  expect sheet_on(screen).any(row => row.starts_with("[x]"))
+}
