@@ -60,7 +60,7 @@ pub fn show(edit app: App) {
 }
 
 fn help_dialog(edit app: App) {
-  ui.dialog("help", "Keys (Esc closes)", width: :fixed(70), () => {
+  ui.dialog("help", "Keys (Esc closes)", width: :fixed(80), () => {
     unsaved_warning(app)  // since this page may cover the footer
     help.show_keys()
     if ui.is_pressed(:escape) or ui.is_pressed(:char('?')) or ui.is_pressed(:char('q')) {
