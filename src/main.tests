@@ -195,6 +195,33 @@ test "failed saves stay on the screen whatever is typed, and q reports them" wit
   })
 }
 
+test "of two editors that approve a sheet at once, one saves it all and the other none"
+    with scenarios {
+  with_sample(() => {
+    first = start_editor()
+    press(first, "A", "Approved 8 words")
+    second = start_editor()
+    press(first, "b", "11 ticked")
+    press(second, "b ", "10 ticked")
+    first.type_text("\r")
+    second.type_text("\r")
+    expect becomes_true(5s, () => [first, second].any(one => screen(one).contains("has changed")))
+    expect becomes_true(
+      5s,
+      () => [first, second].any(one => screen(one).contains("from the sheet")),
+    )
+    (loser, kept, lost) = if screen(first).contains("from the sheet") {
+      (second, 11, 10)
+    } else {
+      (first, 10, 11)
+    }
+
+    expect read_file("approved.tsv")?.lines().size == 8 + kept
+    loser.type_text("q")
+    expect last_lines(loser, 1).size == 1 + lost
+  })
+}
+
 test "a failed undo makes its words unsaved, and no word is named twice" with scenarios {
   with_sample(() => {
     editor = start_editor()

@@ -5,6 +5,7 @@ import ./approvals
 import ./forms
 import ./lexicon { Lexicon }
 import ./samples { tree_of }
+import ./trees { Tree }
 import ./word_list
 
 with Fs, Disk, FileInfo, FileControl = FakeDisk.new()
@@ -1031,4 +1032,62 @@ test "at 80 by 24, a ten-part row and what it replaces can be read, even after a
   expect shows(screen, "Has {others[29]} Gets [{nested_left(parts[..9])} {parts[9]}29]")
   expect screen.contains("30 rows, 1 ticked") and screen.contains("1 entry is left off")
   expect sheet_on(screen).any(row => row.starts_with("[x]"))
+}
+
+// What's typed on a sheet before it's approved or left.
+type SheetKey = tick | tick_all | next | previous
+
+data Visit {
+  moves: [Command; 2],
+  is_correction: Bool,
+  keys: [SheetKey; 5],
+  is_left: Bool,
+  disk: DiskState,
+}
+
+// The ticked groupings on the screen, which has room for every row.
+fn ticked_on(screen: Str) -> List<Tree> {
+  sheet_on(screen).filter_map(row => row.strip_prefix("[x] ").map(grouping => tree_of(grouping)))
+}
+
+test "a sheet changes just what's ticked to just what it shows, all together or not at all" (
+  visits: [Visit; 5],
+) {
+  set_time_limit(120s)
+  approved = at_odds + approving(["[[a [b c]] y]", "[z [[a b] c]]", "[ab c]", "[d e]", "[f g]"])
+  var desk = Desk("a+b+c\nd+e+f\nd+e+g\nd+e+g+h\nf+g+h\nfg+h\nh+f+g\nx+a+b+c\ng+h", approved)
+  _ = desk.press(to_conflicts)
+  for visit in visits {
+    set_disk(:working)
+    for command in visit.moves { _ = desk.press(keys_for(command)) }
+    _ = desk.press(escape)
+    (before, file) = (copy desk.app.dictionary.lexicon.entries, saved())
+    conflicts = desk.size_of(:conflicts)
+    var screen = desk.press(if visit.is_correction { "c" } else { "b" })
+    if desk.app.mode is :browsing { continue }
+    for key in visit.keys {
+      screen = desk.press(match key {
+        :tick => " "
+        :tick_all => "a"
+        :next => down
+        :previous => up
+      })
+    }
+
+    set_disk(visit.disk)
+    _ = desk.press(if visit.is_left { escape } else { enter })
+    is_kept = not visit.is_left and visit.disk is :working | :failing_late
+    shown = if is_kept { ticked_on(screen) } else { [] }
+    expect desk.app.dictionary.lexicon.entries == before.map(entry => {
+      tree = shown.first_where(tree => tree.parts() == entry.word.parts) else return entry
+      lexicon.Entry(entry.word, lexicon.Approval { tree })
+    })
+
+    set_disk(:working)
+    _ = desk.press(escape)
+    expect desk.matches_file() and (visit.is_correction or desk.size_of(:conflicts) == conflicts)
+    desk.check_queues()
+    if not shown.is_empty() { _ = desk.press("u") }
+    expect saved() == file
+  }
 }
