@@ -1,7 +1,8 @@
 #!/usr/bin/env python3
 """Runs the built program on a dictionary of 200,000 words, and checks its export.
 
-It also checks what it reports when a change to very many words can't be saved.
+It also checks what it reports when a change to very many words can't be saved, and that sheets
+with a row for nearly every word are quick enough.
 """
 import fcntl
 import os
@@ -17,6 +18,7 @@ WORDS = 200_000
 STEMS = 20_000
 TABLE_LINES = 1_000_000
 LONGEST = 60  # parts, which is several times as many as any real word has
+SHEET_SECONDS = 10  # to open a sheet, or to approve it
 
 
 def write_inputs():
@@ -39,12 +41,15 @@ def write_inputs():
 
 
 def press(terminal, keys, expected):
+    """Types the keys, and returns how many seconds it took for the text to be drawn."""
     started, output = time.monotonic(), b""
     os.write(terminal, keys.encode())
     while expected.encode() not in output:
         assert select.select([terminal], [], [], 120)[0], f"it didn't show {expected}"
         output += os.read(terminal, 1 << 16)
-    print(f"{keys!r}: {time.monotonic() - started:.2f} s")
+    seconds = time.monotonic() - started
+    print(f"{keys!r}: {seconds:.2f} s")
+    return seconds
 
 
 def run_session(work):
@@ -74,11 +79,40 @@ def fail_to_save(terminal):
 
 def approve_and_export(terminal):
     press(terminal, "A", "two parts.")
+    assert press(terminal, "b", "Clear words") < SHEET_SECONDS
+    assert press(terminal, "\r", "from the sheet.") < SHEET_SECONDS
+    press(terminal, "u", "Undone")
     press(terminal, "\r\x1b[B\r", "Approved [")
     press(terminal, "u", "Undone")
     press(terminal, "\x1b[F\r", "Proposals")
     press(terminal, "\x1b[B\r", "Approved [")
     press(terminal, "e", "Exported")
+
+
+def settle_and_correct(terminal):
+    press(terminal, "\r12\r", "Approved [")
+    assert press(terminal, "b", "Clear words") < SHEET_SECONDS
+    assert press(terminal, "\x1b[F", f"orð{WORDS - 1}]") < 1
+    assert press(terminal, "\r", "from the sheet.") < SHEET_SECONDS
+    press(terminal, "\x1b[C" * 3 + "\r", "Proposals")
+    press(terminal, "121\r", "Approved [")
+    assert press(terminal, "c", "Regrouped") < SHEET_SECONDS
+    assert press(terminal, "\x1b[F", f"orð{WORDS - 1}]") < 1
+    assert press(terminal, "a\r", "from the sheet.") < SHEET_SECONDS
+
+
+def check_largest_sheets():
+    """Every word holds the first, so all are clear once that's approved, and all follow it."""
+    numbers = range(1, WORDS)
+    with open("words.tsv", "w", encoding="utf-8") as file:
+        file.write("barna+bóka+safn\n")
+        file.writelines(f"barna+bóka+safn+orð{n}\n" for n in numbers)
+    os.remove("approved.tsv")
+    assert run_session(settle_and_correct) == (0, "")
+    with open("approved.tsv", encoding="utf-8") as file:
+        groupings = [line.rstrip("\n").split("\t")[1] for line in file]
+    corrected = "[barna [bóka safn]]"
+    assert groupings == [corrected] + [f"[{corrected} orð{n}]" for n in numbers]
 
 
 def main():
@@ -99,6 +133,8 @@ def main():
         assert grouping.replace("[", "").replace("]", "").split() == list(cut)
         assert (standing == "approved") == (len(cut) in (2, LONGEST))
         assert grouping.count("[") == (0 if standing in ("tied", "open") else len(cut) - 1)
+
+    check_largest_sheets()
 
 
 main()
