@@ -6,7 +6,7 @@ import ./editor { Editor }
 import ./export
 import ./lexicon { Approval, Decision, Lexicon, approved_among, is_decided }
 import ./queues { Queue, Queues }
-import ./sheets { Sheet }
+import ./sheets { Sheet, is_outcome }
 import ./trees { Tree }
 import ./unsaved { Unsaved }
 
@@ -256,6 +256,17 @@ pub fn App.approve_short_words(edit self) {
 }
 
 pub fn App.approve_sheet(edit self) {
+  // Just the ticked words change, each to its row's grouping, or else none does.
+  claim if (old @sheet) is some(sheet) and @notice is some(:done(_) | :unconfirmed(_)) {
+    @dictionary.lexicon.entries.size == (old @dictionary).lexicon.entries.size
+      and every at, entry in (old @dictionary).lexicon.entries {
+        @dictionary.lexicon.entries[at].word == entry.word
+          and is_outcome(entry.approval, at, sheet.rows, @dictionary.lexicon.entries[at].approval)
+      }
+  } else {
+    @dictionary.lexicon == (old @dictionary).lexicon
+  }
+
   decisions = @sheet?.decisions() else return
   if decisions.is_empty() {
     return @refuse("Nothing is ticked. Space ticks a row, and Esc leaves.")
@@ -348,6 +359,9 @@ fn App.commit(edit self, decisions: [Decision], report: Str) -> List<Decision>? 
   } else {
     @dictionary.lexicon == (old @dictionary).lexicon
   }
+
+  // A sheet never outlasts a change, so its rows are always about the approvals as they stand.
+  claim result is none or @sheet is none
 
   // These words are now unsaved just if the change was taken back. No other word's state changes.
   claim every at: Size {

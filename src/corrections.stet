@@ -1,7 +1,7 @@
 // Carries one approved analysis over to the entries that contradict it.
 import ./dictionary { Dictionary }
 import ./phrases { PhraseId }
-import ./trees { Pair, Tree }
+import ./trees { Pair, Tree, leaves }
 
 pub type Correction {
   // For each phrase that matches one of the analysis's groups, the parts in that group's left half.
@@ -30,6 +30,9 @@ fn approved_pairs(dictionary: Dictionary, at: Size) -> List<Pair> {
 
 // An approved entry's grouping once it agrees, or none if it would still contradict the analysis.
 pub fn Correction.regrouped(self, dictionary: Dictionary, at: Size) -> Tree? {
+  require at < dictionary.lexicon.entries.size
+  claim if result is some(tree) { leaves(tree) == dictionary.lexicon.entries[at].word.parts }
+
   if @other_cuts.has(at) { return none }
   part_count = dictionary.lexicon.entries[at].word.parts.size
   @regrouped_run(dictionary, at, approved_pairs(dictionary, at), 0, part_count)
@@ -45,6 +48,12 @@ fn Correction.regrouped_run(
   start: Size,
   end: Size,
 ) -> Tree? {
+  require at < dictionary.lexicon.entries.size
+  require start < end <= dictionary.lexicon.entries[at].word.parts.size
+  claim if result is some(tree) {
+    leaves(tree) == dictionary.lexicon.entries[at].word.parts[start..end]
+  }
+
   if end - start == 1 {
     return :part(dictionary.lexicon.entries[at].word.parts[start])
   }

@@ -145,7 +145,9 @@ pub fn Dictionary.other_cuts(self, at: Size) -> List<Size> {
 // nor another such leader. No approved entry can divide one of a contender's groups elsewhere,
 // since that would be a vote outside its leader.
 pub fn Dictionary.is_clear(self, at: Size) -> Bool {
-  @contenders.has(at)
+  // No contender is approved, but this way the proof of that needn't rely on what's cached.
+  @lexicon.entries[at].approval is none
+    and @contenders.has(at)
     and not @contenders.is_contradicted(at, @evidence.index)
     and @cut_otherwise(at, other => @lexicon.entries[other].must_agree() or @contenders.has(other))
       .is_empty()
@@ -153,9 +155,15 @@ pub fn Dictionary.is_clear(self, at: Size) -> Bool {
 
 // The entries that a disputed one contradicts.
 pub fn Dictionary.opponents(self, at: Size) -> List<Size> {
+  claim every other in result {
+    other != at and other < @lexicon.entries.size and @lexicon.entries[other].must_agree()
+  }
+
   approval = @lexicon.entries[at].approval else return []
   if approval.is_intended { return [] }
   differing = approval.tree.pairs().flat_map(pair => @evidence.witnesses(at, pair).differing)
+  prove not differing.has(at)
+  prove not @other_cuts(at).has(at)
   var all =
     (differing + @other_cuts(at)).filter(other => @lexicon.entries[other].must_agree()).sorted()
   all.dedup()

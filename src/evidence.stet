@@ -83,12 +83,20 @@ fn Evidence.votes_against(self, at: Size, vote: Vote) -> Int {
 
 // The other entries that have a vote on this pair's parts, in the lexicon's order.
 pub fn Evidence.witnesses(self, at: Size, pair: Pair) -> Witnesses {
+  claim not result.differing.has(at)
+
   wanted = @vote_for(at, pair)
   var agreeing = Set<Size>(), differing = Set<Size>()
   for phrase in @index.all[wanted.phrase].matches {
+    invariant not differing.has(at)
+
     for place in @index.all[phrase].places {
+      invariant not differing.has(at)
+
       if place.at == at { continue }
       for vote in @ballots[place.at] {
+        invariant not differing.has(at)
+
         if vote.phrase != phrase or vote.start != place.start { continue }
         if vote.left_size == wanted.left_size {
           agreeing.add(place.at)

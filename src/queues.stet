@@ -33,6 +33,7 @@ fn Item.is_in(self, queue: Queue, dictionary: Dictionary) -> Bool {
 
 // Every entry, with the fewest parts first, since short words are evidence for the long ones.
 pub type Queues { items: List<Item> }
+  claim @items.all_distinct(item => item.at)
 
 pub fn Queues.new(dictionary: Dictionary) -> Queues {
   entries = dictionary.lexicon.entries
@@ -48,6 +49,8 @@ pub fn Queues.new(dictionary: Dictionary) -> Queues {
 
 // The entries of a queue whose words contain the search text.
 pub fn Queues.rows(self, dictionary: Dictionary, queue: Queue, search: Str) -> List<Size> {
+  claim result.all_distinct(at => at)
+
   wanted = forms.key(search.replace("+", ""))
   @items.filter_map(item => {
     if item.is_in(queue, dictionary) and item.key.contains(wanted) { item.at } else { none }

@@ -1,7 +1,7 @@
 // A sheet of suggested changes, as it's being checked. Nothing here is kept unless it's approved.
 import ./corrections { Correction }
 import ./dictionary { Dictionary }
-import ./lexicon { Approval, Decision }
+import ./lexicon { Approval, Decision, approval_after }
 import ./trees { Tree }
 
 // `tree` is the grouping that the entry at `at` would get.
@@ -13,11 +13,36 @@ pub type Sheet {
   pub readonly left_off: Size = 0,  // how many entries a correction couldn't make agree
   pub selected: Size = 0,
 }
+  // No word has two rows, so none can be both ticked and unticked, or shown with two groupings.
+  claim @rows.all_distinct(row => row.at)
+
+  // Ticking changes neither the words nor their groupings.
+  claim every method {
+    @rows.size == (old @rows).size and every index, row in old @rows {
+      @rows[index].at == row.at and @rows[index].tree == row.tree
+    }
+  }
+
+// Whether an entry has the grouping of its row, if that's ticked, and otherwise what it had.
+pub spec fn is_outcome(had: Approval?, at: Int, rows: [Row], has: Approval?) -> Bool {
+  (has == had or rows.any(row => row.at == at and row.is_ticked)) and every row in rows {
+    if row.at == at and row.is_ticked { has == Approval { tree: row.tree } }
+  }
+}
 
 // The clear words among these entries, with their leaders.
 pub fn Sheet.of_clear_words(dictionary: Dictionary, entries: [Size]) -> Sheet {
+  proved require entries.all_distinct(at => at)
+
+  // So approving it can neither settle a tie nor change an approved analysis.
+  claim every row in result.rows {
+    dictionary.leads(row.at, row.tree) and dictionary.lexicon.entries[row.at].approval is none
+  }
+
   var rows = List<Row>()
-  for at in entries {
+  for done, at in entries {
+    invariant rows.all_distinct(row => row.at) and every row in rows { entries[..done].has(row.at) }
+
     if not dictionary.is_clear(at) { continue }
     leader = dictionary.leader(at) else panic("a clear word has a leader")
     rows.push(Row { at, tree: take leader.tree, is_ticked: true })
@@ -28,10 +53,20 @@ pub fn Sheet.of_clear_words(dictionary: Dictionary, entries: [Size]) -> Sheet {
 
 // Those of these entries that contradict the one at `source`, each regrouped to agree with it.
 pub fn Sheet.of_correction(dictionary: Dictionary, source: Size, entries: [Size]) -> Sheet {
+  proved require entries.all_distinct(at => at)
+  claim every row in result.rows {
+    not row.is_ticked
+      and row.at != source
+      and row.at < dictionary.lexicon.entries.size
+      and dictionary.lexicon.entries[row.at].must_agree()
+  }
+
   opponents = Set.of(dictionary.opponents(source))
   correction = Correction(dictionary, source)
   var rows = List<Row>()
-  for at in entries {
+  for done, at in entries {
+    invariant rows.all_distinct(row => row.at) and every row in rows { entries[..done].has(row.at) }
+
     if opponents.has(at) and correction.regrouped(dictionary, at) is some(tree) {
       rows.push(Row { at, tree, is_ticked: false })
     }
@@ -61,8 +96,18 @@ pub fn Sheet.toggle_all(edit self) {
 
 // Approvals for the ticked rows.
 pub fn Sheet.decisions(self) -> List<Decision> {
+  claim result.is_empty() == not @rows.any(row => row.is_ticked)
+  claim every had: Approval?, at: Int {
+    is_outcome(had, at, @rows, approval_after(had, at, result))
+  }
+
   var decisions = List<Decision>()
-  for row in @rows {
+  for done, row in @rows {
+    invariant decisions.is_empty() == not @rows[..done].any(earlier => earlier.is_ticked)
+    invariant every had: Approval?, at: Int {
+      is_outcome(had, at, @rows[..done], approval_after(had, at, decisions))
+    }
+
     if row.is_ticked {
       decisions.push(Decision { at: row.at, approval: Approval { tree: row.tree } })
     }
