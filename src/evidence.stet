@@ -91,12 +91,8 @@ pub fn Evidence.witnesses(self, at: Size, pair: Pair) -> Witnesses {
     invariant not differing.has(at)
 
     for place in @index.all[phrase].places {
-      invariant not differing.has(at)
-
       if place.at == at { continue }
       for vote in @ballots[place.at] {
-        invariant not differing.has(at)
-
         if vote.phrase != phrase or vote.start != place.start { continue }
         if vote.left_size == wanted.left_size {
           agreeing.add(place.at)

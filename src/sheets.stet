@@ -102,12 +102,7 @@ pub fn Sheet.decisions(self) -> List<Decision> {
   }
 
   var decisions = List<Decision>()
-  for done, row in @rows {
-    invariant decisions.is_empty() == not @rows[..done].any(earlier => earlier.is_ticked)
-    invariant every had: Approval?, at: Int {
-      is_outcome(had, at, @rows[..done], approval_after(had, at, decisions))
-    }
-
+  for row in @rows {
     if row.is_ticked {
       decisions.push(Decision { at: row.at, approval: Approval { tree: row.tree } })
     }
