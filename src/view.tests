@@ -1091,3 +1091,13 @@ test "a sheet changes just what's ticked to just what it shows, all together or 
     expect saved() == file
   }
 }
+
+test "a sheet works in a window of any size, and from 6 rows up it reports a failed save" {
+  var desk = disputed_desk()
+  (columns, rows) = (each(0, 3, 50, 80), each(0..=12))
+  desk.session.resize((columns, rows))
+  set_disk(:full)
+  screen = desk.press("c {enter}")
+  expect desk.app.unsaved.entries.size == 1
+  if columns >= 50 and rows >= 6 { expect says_not_saved(screen) and unsaved_count(screen) == 1 }
+}
