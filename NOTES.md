@@ -1,12 +1,13 @@
 # Notes
 
 ## Open questions about the spec
-- Should an unapproved word of one or two parts keep another cut of it from being clear, as *barnabóka+safn* might *barna+bóka+safn*? For now it doesn't. I read "another word that passes 1 and 2" as another listed, unapproved word of three or more parts, since only those can share the sheet. If `A` then approves the short cut, both go to Conflicts.
+- Should known brackets weigh overlapping groups one against one, or together? I read "as in the ranking" as together. So in *a+b+c+d+e*, `[a b]` and `[c d]` with 2 votes each beat `[b c]` with 3, and against 4 votes all three stay loose. One against one, the draft could start with a bracket that the best proposals lack.
+- Should a group keep its outer bracket when its nesting is tied, as in `[a b c] d`? For now it doesn't, since a bracket always holds a pair, and the draft couldn't start that way.
 
 ## Rules that must always hold
-1. Reading the parts from left to right spells the original word exactly, accents included.
+1. Reading the parts from left to right spells the original word exactly, accents included, with known brackets too.
 2. An approved analysis changes only when I change that word myself. Ticking its row on a sheet counts as that.
-3. When two groupings have equal support, both are shown and neither is chosen.
+3. When two groupings have equal support, both are shown and neither is chosen. Known brackets never take a side in a tie.
 4. Only what I approved is evidence, and it counts for every word that contains the group, in any inflected form.
 5. Approved entries that contradict one another are in the queue, and no others are.
 6. What the screen calls approved is saved, and the program never writes over my word list, my table or someone else's approvals.
@@ -14,12 +15,14 @@
 8. Reading evidence never changes what Enter would approve.
 9. A sheet changes exactly the words that I ticked, to exactly the groupings that it showed, all together or not at all.
 10. Approving clear words never adds an entry to Conflicts.
+11. Opening or exporting a word approves nothing. Known brackets aren't saved, and give no votes.
 
 ## Other rules
 - Each approved pair is one vote, and a vote for a longer group outweighs any number for shorter ones.
 - A contradiction is one group that's divided in two places, or one word that's approved with two cuts. A word that holds a group's parts without grouping them contradicts nothing. Nor do cuts of words that differ by a capital, such as *Heim+senda* and *heims+enda*.
 - Evidence doesn't cross between cuts, since the cuts are my own analysis. Words are matched part by part, and never by what a run of parts spells.
 - The export has every listed word, with its standing.
+- A tied word's known brackets are the groups with votes that all of its best groupings have, nested in the same way. Groups that overlap with equal support both stay loose, as does any group around them, so a tied word may have none. A pair inside a group that lost or tied is still known if all the best groupings have it.
 - A group is evidence for any other word that has its parts, even one of the same length or shorter, but never for its own word.
 - Disputed and intended entries still vote. An intended one contradicts nothing, and loses its mark if its grouping is changed.
 - A part always counts as its own base word, whether or not the table has it.
@@ -34,7 +37,7 @@
 - Each cut of a word is unsaved on its own, so quitting can name one spelling twice. The words of one command are named in the order in which they were loaded: the approvals file's, and then the list's. A signal or a broken terminal gets the same report as Ctrl-C.
 - The export replaces a file only if each of its lines has an export's three cells. One that's empty or has only `intended` lines is left alone too, since it could be someone's approvals.
 - In a window of 80 by 24 or more, all of an open word's evidence can be read. It starts again from its top when I join or part a gap or pick another row of the proposals, but not when I move the cursor. A line names three entries and counts the rest. The preview below the list may be cut short.
-- Whether a word is clear doesn't depend on the queue or the search. A vote from a disputed or intended entry counts for it and against it, like any other. An intended cut of the same word doesn't keep it from being clear.
+- Whether a word is clear doesn't depend on the queue or the search. A vote from a disputed or intended entry counts for it and against it, like any other. Neither an intended cut of the same word nor an unapproved one of one or two parts keeps it from being clear.
 - A sheet has the All queue's order, and is approved as one change. Words that become clear by it wait for the next `b`. A sheet that would be empty isn't opened, and a notice says why.
 - Enter with no tick leaves the sheet open. So does a failed save, which keeps the ticks for another try.
 - After a sheet, the list has the same queue and search, and the same word selected if it's still there.
