@@ -110,6 +110,18 @@ pub fn rank(parts: [Part], limit: Size, votes: any Votes) -> List<Proposal> {
   claim every proposal in result { leaves(proposal.tree) == parts }
   claim are_best(result, parts, limit, votes)
 
+  chart = Chart(parts, limit, votes)
+  proposals = chart.proposals(parts)
+
+  proof whole_word_is_ranked(chart.cells, parts, proposals, limit, votes)
+  proposals
+}
+
+// Keeps the best `limit` groupings of each run.
+fn Chart.new(parts: [Part], limit: Size, votes: any Votes) -> Chart {
+  require parts.size > 0 and limit > 0
+  claim is_complete(result.cells, parts, limit, votes)
+
   single = Candidate { split: 0, left_rank: 0, right_rank: 0, support: [] }
   var chart = Chart { cells: [List.filled(parts.size, [single])] }
   for size in 2..parts.size + 1 {
@@ -127,14 +139,15 @@ pub fn rank(parts: [Part], limit: Size, votes: any Votes) -> List<Proposal> {
     chart.cells.push(row)
   }
 
-  best = chart.cell(0, parts.size)
-  proposals = List.filled_by(best.size, at => Proposal {
-    tree: chart.tree(parts, 0, parts.size, at),
+  chart
+}
+
+fn Chart.proposals(self, parts: [Part]) -> List<Proposal> {
+  best = @cell(0, parts.size)
+  List.filled_by(best.size, at => Proposal {
+    tree: @tree(parts, 0, parts.size, at),
     support: best[at].support,
   })
-
-  proof whole_word_is_ranked(chart.cells, parts, proposals, limit, votes)
-  proposals
 }
 
 // Whether this grouping of the parts has more support than every other that there could be.
