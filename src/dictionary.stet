@@ -5,7 +5,7 @@ import ./evidence { Evidence }
 import ./forms { Forms }
 import ./lexicon { Decision, Lexicon, first_decision, is_decided }
 import ./phrases { PhraseId, Phrases }
-import ./ranking { Proposal, Votes, starts_with_tie }
+import ./ranking { Proposal, Ranked, Votes, starts_with_tie }
 import ./trees { Pair, Tree }
 
 // Where a word stands.
@@ -116,6 +116,13 @@ pub fn Dictionary.proposals(self, at: Size, limit: Size) -> List<Proposal> {
 
   proof ranking.best_two_decide(best, parts, limit, @poll(at))
   best
+}
+
+// The same proposals, along with the word's known brackets.
+pub fn Dictionary.ranked(self, at: Size, limit: Size) -> Ranked {
+  require at < @lexicon.entries.size
+
+  ranking.rank_with_brackets(@lexicon.entries[at].word.parts, limit, @poll(at))
 }
 
 pub fn Dictionary.leader(self, at: Size) -> Proposal? {

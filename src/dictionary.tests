@@ -158,3 +158,43 @@ test "a withdrawn word that has left the list isn't clear, and doesn't stand in 
   _ = dictionary.apply([Decision { at: 2, approval: none }])
   expect not dictionary.is_clear(2) and dictionary.is_clear(3)
 }
+
+fn known_brackets(cut: Str, analyses: [Str]) -> Text {
+  dictionary = dictionary_for(cut, analyses)
+  expect dictionary.standings[0] == :tied
+  dictionary.ranked(0, 2).known.map(group => group.bracketed()).join(" ")
+}
+
+test "groups that overlap with equal support both stay loose, and others are still known" {
+  expect known_brackets("a+b+c", ["[a b]", "[b c]"]) == "a b c"
+  expect known_brackets("a+b+c+d+e", ["[a b]", "[b c]", "[d e]"]) == "a b c [d e]"
+  expect known_brackets("a+b+c+d", ["[a [b c]]", "[[b c] d]"]) == "a [b c] d"
+}
+
+test "a group whose nesting is tied stays loose, and so does a group around it" {
+  expect known_brackets("a+b+c+d", ["[[a b] c]", "[x [a [b c]]]"]) == "a b c d"
+  expect known_brackets("a+b+c+d+e+f", ["[[[a b] c] [d e]]", "[x [[a [b c]] [d e]]]"])
+    == "a b c [d e] f"
+}
+
+test "a group that loses an overlap doesn't stand in another's way" {
+  expect known_brackets("a+b+c+d+e+f", ["[[a b] c]", "[c d]", "[[c d] x]", "[d e]"])
+    == "[[a b] c] [d e] f"
+}
+
+test "groups that fit together add up their votes against one that overlaps both" {
+  analyses = ["[a b]", "[x [a b]]", "[c d]", "[x [c d]]", "[b c]", "[x [b c]]", "[y [b c]]"].list()
+  expect known_brackets("a+b+c+d+e", analyses) == "[a b] [c d] e"
+  expect known_brackets("a+b+c+d+e", analyses + ["[z [b c]]"]) == "a b c d e"
+  expect known_brackets("a+b+c+d+e", analyses + ["[z [b c]]", "[w [b c]]"]) == "a [b c] d e"
+}
+
+test "a group is known wherever the word has it, unless it overlaps itself" {
+  expect known_brackets("a+b+x+a+b", ["[a b]"]) == "[a b] x [a b]"
+  expect known_brackets("a+a+a+x", ["[a a]"]) == "a a a x"
+}
+
+test "a tie is seen even if thousands of groupings are listed before its other side" {
+  expect known_brackets("a+b+c+d+e+f+g+h+i+j+k+l+m", ["[a b]", "[k l]", "[l m]"])
+    == "[a b] c d e f g h i j k l m"
+}

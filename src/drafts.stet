@@ -18,6 +18,8 @@ pub fn Draft.flat(parts: [Part]) -> Draft {
 
 pub fn Draft.of(take tree: Tree) -> Draft { Draft { groups: [tree] } }
 
+pub fn Draft.of_groups(take groups: List<Tree>) -> Draft { Draft { groups } }
+
 // Returns the grouping once every part is in it.
 pub fn Draft.finished(self) -> Tree? {
   claim if result is some(tree) { leaves(tree) == all_leaves(@groups) }

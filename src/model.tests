@@ -131,6 +131,33 @@ fn clear_words(real: Dictionary) -> List<Size> {
   positions(real.lexicon).filter(at => real.is_clear(at))
 }
 
+// Each part and each group of a tree that begins at `start`, with its place, outermost first.
+fn placed_groups(tree: Tree, start: Size) -> List<(Size, Tree)> {
+  :pair(left, right) = tree else return [(start, tree)]
+  [(start, tree)].list()
+    + placed_groups(left, start)
+    + placed_groups(right, start + left.parts().size)
+}
+
+// From left to right, the longest groups that have votes, and that none of the best groupings
+// lacks.
+fn plain_known(entries: [Entry], at: Size, best: [Tree]) -> List<Tree> {
+  var known = List<Tree>(), next = 0
+  for (start, group) in placed_groups(best[0], 0) {
+    end = start + group.parts().size
+    if start < next or not best.all(tree => placed_groups(tree, 0).has((start, group))) { continue }
+    if group is :pair(left, _)
+        and not has_vote(entries, at, Pair { start, split: start + left.parts().size, end }) {
+      continue
+    }
+
+    known.push(group)
+    next = end
+  }
+
+  known
+}
+
 fn check_entry(real: Dictionary, at: Size) {
   entries = real.lexicon.entries
   (top, best) = plain_best(entries, at)
@@ -145,6 +172,9 @@ fn check_entry(real: Dictionary, at: Size) {
   expect real.standings[at] == expected and real.opponents(at) == opponents
   expect real.leader(at)?.tree == if best.size == 1 { best[0] } else { none }
   expect real.proposals(at, best.size).all(proposal => best.has(proposal.tree))
+  if expected is :tied {
+    expect real.ranked(at, 2).known == plain_known(entries, at, best)
+  }
 }
 
 data Cut { first: Piece, rest: [Piece?; 4] }

@@ -2,7 +2,7 @@
 //
 // A word of 13 parts has 208,012 groupings, so they aren't all tried. The best groupings of a run
 // of parts are made from the best of its shorter runs, which a chart keeps.
-part proofs/ranking
+part known_brackets, proofs/ranking
 
 import ./support { Support, Tally, is_tidy, plus }
 import ./trees { Pair, Tree, leaves }
@@ -287,14 +287,19 @@ fn Chart.offer(
 
   left = @cell(pair.start, pair.split).get(left_rank) else return
   right = @cell(pair.split, pair.end).get(right_rank) else return
+  total = joined_support(pair, left, right, votes)
+  candidate = Candidate { split: pair.split, left_rank, right_rank, support: total }
+  proof is_valid_order(queue.items() + [candidate])
+  queue.push(candidate, is_before)
+}
+
+fn joined_support(pair: Pair, left: Candidate, right: Candidate, votes: any Votes) -> Support {
   var total = support.of_pair(pair.end - pair.start, votes.for_pair(pair))
   proof support.plus_is_tidy(total, left.support)
   support.add(edit total, left.support)
   proof support.plus_is_tidy(total, right.support)
   support.add(edit total, right.support)
-  candidate = Candidate { split: pair.split, left_rank, right_rank, support: total }
-  proof is_valid_order(queue.items() + [candidate])
-  queue.push(candidate, is_before)
+  total
 }
 
 // Equal candidates get a fixed order, which decides only where they're listed.

@@ -1,3 +1,4 @@
+import ./drafts { Draft }
 import ./samples { all_trees, word_of }
 
 data Voted { pairs: [Pair] }
@@ -61,4 +62,34 @@ test "the chart agrees with sorting every grouping" (
   expect proposals.all(proposal => proposal.tree.parts() == parts)
   expect Set.of(proposals.map(proposal => proposal.tree.bracketed())).size == proposals.size
   expect rank(parts, limit * 2, votes).starts_with(proposals)
+}
+
+// With so few votes, most of these words are tied.
+test "known brackets are the voted groups that all the best groupings have, whatever the limit" (
+  count: PartCount,
+  picks: [(u8, u8, u8); 4],
+) {
+  parts = word_of("a+b+c+d+e+f+g").parts[..count]
+  var voted = List<Pair>()
+  for (place, length, shape) in picks {
+    start = Int(place) % count
+    shapes = all_trees(parts[start..].first_items(2 + Int(length) % 3))
+    _ = shapes[Int(shape) % shapes.size].add_pairs(start, edit voted)
+  }
+
+  votes = Voted { pairs: voted }
+  scored = all_trees(parts).map(tree => (plain_support(tree, votes), tree.pairs()))
+  top = scored.map(one => one.0).max()
+  best = scored.filter(one => one.0 == top).map(one => one.1)
+  unsettled = best[0].filter(pair => not voted.has(pair) or best.any(other => not other.has(pair)))
+  settled = best[0].filter(pair => {
+    not unsettled.any(inner => pair.start <= inner.start and inner.end <= pair.end)
+  })
+
+  for limit in [2, 32] {
+    Ranked { proposals, known } = rank_with_brackets(parts, limit, votes)
+    expect Draft.of_groups(known).pairs() == if best.size > 1 { settled } else { [] }
+    expect known.flat_map(group => group.parts()) == parts
+    expect proposals == rank(parts, limit, votes)
+  }
 }

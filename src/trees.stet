@@ -24,6 +24,13 @@ pub fn Tree.parts(self) -> List<Part> {
   }
 }
 
+pub fn Tree.part_count(self) -> Size {
+  claim result == leaves(self).size
+
+  :pair(left, right) = self else return 1
+  left.part_count() + right.part_count()
+}
+
 // What's left of a bracketed text when its brackets and spaces are taken out.
 pub spec fn unmarked(text: [u8]) -> [u8] { text.filter(byte => not is_mark(byte)) }
 
