@@ -2,6 +2,7 @@
 import io
 import ./dictionary { Dictionary, Standing }
 import ./drafts { Draft }
+import ./ranking { Ranked }
 import ./rows { BadRow }
 import ./trees { Tree, unmarked, written }
 
@@ -48,7 +49,7 @@ fn line(dictionary: Dictionary, at: Size) -> Text {
   "{spelling}\t{grouping(dictionary, at)}\t{dictionary.standings[at].name}\n"
 }
 
-// The approved analysis, or else the leader. With neither, the parts are left without brackets.
+// The approved analysis, or else the leader. With neither, the parts have their known brackets.
 fn grouping(dictionary: Dictionary, at: Size) -> Text {
   require at < dictionary.lexicon.entries.size
   claim unmarked(result.bytes) == dictionary.lexicon.entries[at].word.spelling.bytes
@@ -62,6 +63,7 @@ fn grouping(dictionary: Dictionary, at: Size) -> Text {
 
   entry = dictionary.lexicon.entries[at]
   if entry.bracketed() is some(approved) { return approved }
-  if dictionary.leader(at) is some(leader) { return leader.tree.bracketed() }
-  Draft.flat(entry.word.parts).bracketed()
+  Ranked { proposals, known } = dictionary.ranked(at, 2)
+  if ranking.leader(proposals) is some(leader) { return leader.tree.bracketed() }
+  Draft.of_groups(known).bracketed()
 }

@@ -23,23 +23,49 @@ pub fn rank_with_brackets(parts: [Part], limit: Size, votes: any Votes) -> Ranke
   Ranked { proposals, known }
 }
 
+// What the pairs that have been found in the best groupings come to.
+type Survey {
+  is_group: List<List<Bool>>,  // for each run, by its start and its end
+  longest: List<Size>,         // for each gap, the most parts that a pair there covers
+}
+
+fn Survey.add(edit self, pair: Pair) {
+  @is_group[pair.start][pair.split] = true
+  @is_group[pair.split][pair.end] = true
+  @longest[pair.split] = max(@longest[pair.split], pair.end - pair.start)
+}
+
+// Whether adding the pair would change nothing.
+fn Survey.covers(self, pair: Pair) -> Bool {
+  @is_group[pair.start][pair.split]
+    and @is_group[pair.split][pair.end]
+    and @longest[pair.split] >= pair.end - pair.start
+}
+
 // For each gap, the most parts that a pair at that gap covers in any of the word's best groupings.
 fn Chart.longest_pairs(self, parts: [Part], votes: any Votes) -> List<Size> {
-  var longest: List<Size> = List.filled(parts.size, 0)
+  count = parts.size
+  var survey = Survey {
+    is_group: List.filled(count, List.filled(count + 1, false)),
+    longest: List.filled(count, 0),
+  }
 
-  // The runs that are a group in some best grouping, and those whose halves are still to be found.
-  var pending: List<(Size, Size)> = [(0, parts.size)]
-  var found = Set.of(pending)
-  while pending.pop() is some((start, end)) {
-    for split in start + 1..end {
-      if not @is_best_split(Pair { start, split, end }, votes) { continue }
-      longest[split] = max(longest[split], end - start)
-      if found.add((start, split)) { pending.push((start, split)) }
-      if found.add((split, end)) { pending.push((split, end)) }
+  survey.is_group[0][count] = true
+
+  // Each run comes after all those that hold it.
+  for start in 0..count {
+    for end in reverse start + 1..count + 1 {
+      if not survey.is_group[start][end] { continue }
+      for split in start + 1..end {
+        pair = Pair { start, split, end }
+
+        // Among loose parts every split is a best one, and few of them need their votes counted.
+        if not survey.covers(pair) and @is_best_split(pair, votes) { survey.add(pair) }
+      }
     }
   }
 
-  longest
+  take survey.longest
 }
 
 // Whether one of the best groupings of the pair's run is divided where the pair is.

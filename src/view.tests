@@ -274,7 +274,7 @@ test "an undo that can't be saved can be tried again" {
   expect desk.press("u").contains("Undone") and saved() == two_ways
 }
 
-test "the export has the list's words in order, and brackets none that's tied or open" {
+test "the export has the list's words in order, and brackets neither side of a tie" {
   var desk = Desk("barna+bóka+safn\nx+y+z\na+b+c\nÚt+bóka+safn\nbarna+bók", two_ways + at_odds)
   expect desk.press("e").contains("Exported 5 words to bracketed.tsv.")
   expect io.read_text("bracketed.tsv").lines() == [
@@ -1100,4 +1100,80 @@ test "a sheet works in a window of any size, and from 6 rows up it reports a fai
   screen = desk.press("c {enter}")
   expect desk.app.unsaved.entries.size == 1
   if columns >= 50 and rows >= 6 { expect says_not_saved(screen) and unsaved_count(screen) == 1 }
+}
+
+// Exports the list, and returns its lines.
+fn Desk.export(edit self) -> List<Text> {
+  expect @press("e").contains("Exported")
+  io.read_text("bracketed.tsv").lines().map(line => copy line)
+}
+
+// The sample, once its short words and its first clear words are approved.
+fn settled_desk() -> Desk {
+  var desk = sample_desk()
+  expect desk.press("b{enter}").contains("Approved 11 words")
+  desk
+}
+
+test "the sample's tied words are exported with their known brackets, and nothing is approved" {
+  var desk = settled_desk()
+  before = saved()
+  lines = desk.export()
+  expect lines.filter(line => line.ends_with("\ttied")) == [
+    "Keflavíkurflugvöllur\tKefla víkur [flug völlur]\ttied",
+    "hæstaréttarlögmaður\t[hæsta réttar] lög maður\ttied",
+  ]
+
+  expect lines.has("sjómannadagur\tsjó manna dagur\topen")
+  screen = desk.press(right)
+  expect screen.contains("Ties 2") and screen.contains("tied      Kefla+víkur+flug+völlur")
+  expect saved() == before and before.lines().size == 19
+}
+
+data TiedWord { cut: Text, approved: List<Text>, known: Text }
+
+const tied_words: List<TiedWord> = [
+  TiedWord {
+    cut: "vara+há+skóla+bóka+safns+vörður",
+    approved: ["[[Há skóla] [bóka safn]]"],
+    known: "vara [[há skóla] [bóka safns]] vörður",
+  },
+  TiedWord {
+    cut: "Vaðla+heiðar+vega+vinnu+verk+færa+geymslu+skúr",
+    approved: ["[vega vinnu]", "[verk færa]"],
+    known: "Vaðla heiðar [vega vinnu] [verk færa] geymslu skúr",
+  },
+  TiedWord {
+    cut: "aðal+barna+bóka+safns+vörður",
+    approved: ["[barna bók]", "[bóka safn]", "[[bóka safns] fræði]"],
+    known: "aðal barna [bóka safns] vörður",
+  },
+  TiedWord {
+    cut: "aðal+barna+bóka+safns+vörður",
+    approved: ["[[barna bóka] safn]", "[bóka safn]", "[[bóka safns] fræði]"],
+    known: "aðal [[barna bóka] safns] vörður",
+  },
+  TiedWord {
+    cut: "barna+bóka+safns+flug+vo\u{308}llur",
+    approved: ["[barna bók]", "[bóka safn]", "[flug völlur]"],
+    known: "barna bóka safns [flug vo\u{308}llur]",
+  },
+]
+
+test "a tied word is exported with its better supported groups, in its own spelling" {
+  word = tied_words[each(0..tied_words.size)]
+  var desk = Desk(word.cut, approving(word.approved), sample_forms)
+  expect desk.export() == ["{word.cut.replace("+", "")}\t{word.known}\ttied"]
+}
+
+fn airport_desk() -> Desk {
+  Desk("flug+völlur\nKefla+víkur+flug+völlur", approving(["[flug völlur]"]), sample_forms)
+}
+
+test "the export's known brackets follow a withdrawal and its undoing" {
+  var desk = airport_desk()
+  _ = desk.press("{to_approved}w")
+  expect desk.export()[1] == "Keflavíkurflugvöllur\tKefla víkur flug völlur\topen"
+  _ = desk.press("u")
+  expect desk.export()[1] == "Keflavíkurflugvöllur\tKefla víkur [flug völlur]\ttied"
 }
