@@ -2,7 +2,7 @@
 // approved.
 import ./dictionary { Dictionary }
 import ./drafts { Draft }
-import ./ranking { Proposal }
+import ./ranking { Proposal, Ranked }
 
 // A long word has too many groupings to list at once, so they're worked out in batches, as the
 // selection nears the last.
@@ -25,7 +25,7 @@ pub type Editor {
     (@row == old @row and @by_hand == old @by_hand) or @evidence_top == 0
   }
 
-// Starts from the approved analysis, or else from the leader. In a tie it starts from loose parts.
+// Starts from the approved analysis, or else from the leader, or else from any known brackets.
 pub fn Editor.new(dictionary: Dictionary, at: Size) -> Editor {
   require at < dictionary.lexicon.entries.size
   claim result.at == at
@@ -42,12 +42,8 @@ pub fn Editor.new(dictionary: Dictionary, at: Size) -> Editor {
   }
 
   entry = dictionary.lexicon.entries[at]
-  proposals = dictionary.proposals(at, batch_size)
-  by_hand = if entry.approval is some(approval) {
-    Draft.of(approval.tree)
-  } else {
-    Draft.flat(entry.word.parts)
-  }
+  Ranked { proposals, known } = dictionary.ranked(at, batch_size)
+  by_hand = if entry.approval is some(approval) { Draft.of(approval.tree) } else { known }
 
   row = if entry.approval is none and ranking.leader(proposals) is not none { 1 } else { 0 }
   Editor { at, proposals, row, by_hand, last_gap: entry.word.parts.size - 1 }

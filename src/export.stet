@@ -1,7 +1,6 @@
 // The bracketed list, with a line such as "barnabók<TAB>[barna bók]<TAB>approved" for each word.
 import io
 import ./dictionary { Dictionary, Standing }
-import ./drafts { Draft }
 import ./ranking { Ranked }
 import ./rows { BadRow }
 import ./trees { Tree, unmarked, written }
@@ -65,5 +64,5 @@ fn grouping(dictionary: Dictionary, at: Size) -> Text {
   if entry.bracketed() is some(approved) { return approved }
   Ranked { proposals, known } = dictionary.ranked(at, 2)
   if ranking.leader(proposals) is some(leader) { return leader.tree.bracketed() }
-  Draft.of_groups(known).bracketed()
+  known.bracketed()
 }

@@ -6,7 +6,7 @@
 part of ranking
 
 // `known` is the word's parts in their known brackets. They're all loose unless it's tied.
-pub data Ranked { proposals: List<Proposal>, known: List<Tree> }
+pub data Ranked { proposals: List<Proposal>, known: Draft }
 
 // The known brackets come with the proposals, so that a word is ranked only once.
 pub fn rank_with_brackets(parts: [Part], limit: Size, votes: any Votes) -> Ranked {
@@ -15,9 +15,9 @@ pub fn rank_with_brackets(parts: [Part], limit: Size, votes: any Votes) -> Ranke
   chart = Chart(parts, limit, votes)
   proposals = chart.proposals(parts)
   known = if leader(proposals) is none and not proposals[0].support.is_empty() {
-    shared_groups(proposals[0].tree, 0, chart.longest_pairs(parts, votes), votes)
+    Draft.of_groups(shared_groups(proposals[0].tree, 0, chart.longest_pairs(parts, votes), votes))
   } else {
-    parts.map(part => Tree.part(part))
+    Draft.flat(parts)
   }
 
   Ranked { proposals, known }

@@ -173,7 +173,7 @@ fn check_entry(real: Dictionary, at: Size) {
   expect real.leader(at)?.tree == if best.size == 1 { best[0] } else { none }
   expect real.proposals(at, best.size).all(proposal => best.has(proposal.tree))
   if expected is :tied {
-    expect real.ranked(at, 2).known == plain_known(entries, at, best)
+    expect real.ranked(at, 2).known.groups == plain_known(entries, at, best)
   }
 }
 

@@ -4,6 +4,7 @@
 // of parts are made from the best of its shorter runs, which a chart keeps.
 part known_brackets, proofs/ranking
 
+import ./drafts { Draft }
 import ./support { Support, Tally, is_tidy, plus }
 import ./trees { Pair, Tree, leaves }
 import ./words { Part }

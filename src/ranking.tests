@@ -1,4 +1,3 @@
-import ./drafts { Draft }
 import ./samples { all_trees, word_of }
 
 data Voted { pairs: [Pair] }
@@ -88,8 +87,8 @@ test "known brackets are the voted groups that all the best groupings have, what
 
   for limit in [2, 32] {
     Ranked { proposals, known } = rank_with_brackets(parts, limit, votes)
-    expect Draft.of_groups(known).pairs() == if best.size > 1 { settled } else { [] }
-    expect known.flat_map(group => group.parts()) == parts
+    expect known.pairs() == if best.size > 1 { settled } else { [] }
+    expect known.groups.flat_map(group => group.parts()) == parts
     expect proposals == rank(parts, limit, votes)
   }
 }

@@ -460,6 +460,7 @@ fn Desk.check_queues(self) {
   expect @app.editor?.at == @app.rows.get(@app.selected)
   if @app.editor is some(open) {
     expect open.proposals == fresh.proposals(open.at, open.proposals.size)
+    if @app.mode is not :editing { expect open.by_hand == Editor(fresh, open.at).by_hand }
   }
 }
 
@@ -1176,4 +1177,50 @@ test "the export's known brackets follow a withdrawal and its undoing" {
   expect desk.export()[1] == "Keflavíkurflugvöllur\tKefla víkur flug völlur\topen"
   _ = desk.press("u")
   expect desk.export()[1] == "Keflavíkurflugvöllur\tKefla víkur [flug völlur]\ttied"
+}
+
+// The draft by hand, as an open word's screen shows it.
+fn by_hand_on(screen: Str) -> Text? {
+  line = try screen.lines().first_where(line => line.contains("  by hand"))
+  line.cut_text("  by hand").0.replace("│", "").trim()
+}
+
+test "a tied word opens with its known brackets and their evidence, and Enter waits for the rest" {
+  var desk = settled_desk()
+  before = saved()
+  screen = desk.press("/Kefla{enter}{enter}")
+  expect by_hand_on(screen) == "Kefla víkur [flug völlur]"
+  expect shows(desk.read_evidence(), "flug|völlur as in [flug völlur]")
+  expect desk.press(enter).contains("Join all of the parts") and saved() == before
+  _ = desk.press("12{enter}")
+  expect has_saved(before + approving(["[[Kefla víkur] [flug völlur]]"]))
+}
+
+test "a known bracket can be parted, and is back once the draft is discarded" {
+  var desk = settled_desk()
+  expect by_hand_on(desk.press("/lögmaður{enter}{enter}1")) == "hæsta réttar lög maður"
+  _ = desk.press(escape)
+  expect desk.export().has("hæstaréttarlögmaður\t[hæsta réttar] lög maður\ttied")
+  expect by_hand_on(desk.press(enter)) == "[hæsta réttar] lög maður"
+}
+
+test "a tied word opens as it's exported, and neither a nor Enter approves that" {
+  word = tied_words[each(0..tied_words.size)]
+  var desk = Desk(word.cut, approving(word.approved), sample_forms)
+  expect by_hand_on(desk.press("a{enter}{enter}")) == word.known
+  expect saved() == approving(word.approved)
+}
+
+test "an open word's known brackets follow a withdrawal and its undoing" {
+  var desk = airport_desk()
+  screen = desk.press("{to_approved}w{right}{down}{enter}")
+  expect by_hand_on(screen) == "Kefla víkur flug völlur"
+  _ = desk.press(escape)
+  expect by_hand_on(desk.press("u{down}{enter}")) == "Kefla víkur [flug völlur]"
+}
+
+test "a proposed word opens on its leader, and its draft by hand is loose" {
+  var desk = Desk("a+b+c", approving(["[a b]"]))
+  expect by_hand_on(desk.press(enter)) == "a b c"
+  expect desk.press(enter).contains("Approved [[a b] c].")
 }
