@@ -1,6 +1,7 @@
 // The lexicon, with all that follows from its approvals kept up to date.
 import unicode { nfc }
 import ./contenders { Contenders, has_all_evidence }
+import ./drafts { Draft, all_leaves }
 import ./evidence { Evidence }
 import ./forms { Forms }
 import ./lexicon { Decision, Lexicon, first_decision, is_decided }
@@ -118,11 +119,35 @@ pub fn Dictionary.proposals(self, at: Size, limit: Size) -> List<Proposal> {
   best
 }
 
+// Whether the draft has an entry's parts, in groups that have votes and are in all of its best
+// groupings.
+pub spec fn Dictionary.is_known(self, at: Size, draft: Draft) -> Bool {
+  parts = @lexicon.entries.get(at)?.word.parts else return false
+  all_leaves(draft.groups) == parts and ranking.are_known(draft.groups, 0, parts, @poll(at))
+}
+
+pub spec fn Dictionary.has_evidence(self, at: Size) -> Bool {
+  at < @lexicon.entries.size and ranking.has_evidence(@lexicon.entries[at].word.parts, @poll(at))
+}
+
 // The same proposals, along with the word's known brackets.
 pub fn Dictionary.ranked(self, at: Size, limit: Size) -> Ranked {
   require at < @lexicon.entries.size
+  claim ranking.are_best(result.proposals, @lexicon.entries[at].word.parts, limit, @poll(at))
+  claim if starts_with_tie(result.proposals) {
+    not @has_leader(at) and result.known.groups.size > 1
+  } else {
+    @leads(at, result.proposals[0].tree)
+  }
 
-  ranking.rank_with_brackets(@lexicon.entries[at].word.parts, limit, @poll(at))
+  claim @is_known(at, result.known)
+  claim @has_evidence(at) or result.known.groups.all(group => group is :part(_))
+
+  parts = @lexicon.entries[at].word.parts
+  ranked = ranking.rank_with_brackets(parts, limit, @poll(at))
+
+  proof ranking.best_two_decide(ranked.proposals, parts, limit, @poll(at))
+  ranked
 }
 
 pub fn Dictionary.leader(self, at: Size) -> Proposal? {

@@ -1,5 +1,5 @@
 // A grouping that's being made by hand: a row of trees, whose neighbors can be joined.
-import ./trees { Pair, Tree, leaves, unmarked }
+import ./trees { Pair, Tree, leaves, unmarked, written }
 import ./words { Part, letters }
 
 pub type Draft { pub readonly groups: List<Tree> }
@@ -28,7 +28,15 @@ pub fn Draft.finished(self) -> Tree? {
   tree
 }
 
+// Each group with its brackets, and one space between neighbors.
+pub spec fn all_written(groups: [Tree]) -> [u8] {
+  last = groups.last() else return []
+  if groups.size == 1 { return written(last) }
+  all_written(groups[..groups.size - 1]) + [' '] + written(last)
+}
+
 pub fn Draft.bracketed(self) -> Text {
+  claim result.bytes == all_written(@groups)
   claim if @groups.all(group => group is :part(_)) {
     not result.bytes.has('[') and not result.bytes.has(']')
   }

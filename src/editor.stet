@@ -41,10 +41,13 @@ pub fn Editor.new(dictionary: Dictionary, at: Size) -> Editor {
     }
   }
 
+  claim if dictionary.lexicon.entries[at].approval is none {
+    dictionary.is_known(at, result.by_hand)
+  }
+
   entry = dictionary.lexicon.entries[at]
   Ranked { proposals, known } = dictionary.ranked(at, batch_size)
   by_hand = if entry.approval is some(approval) { Draft.of(approval.tree) } else { known }
-
   row = if entry.approval is none and ranking.leader(proposals) is not none { 1 } else { 0 }
   Editor { at, proposals, row, by_hand, last_gap: entry.word.parts.size - 1 }
 }

@@ -1,6 +1,7 @@
 // The bracketed list, with a line such as "barnabók<TAB>[barna bók]<TAB>approved" for each word.
 import io
 import ./dictionary { Dictionary, Standing }
+import ./drafts { Draft, all_written }
 import ./ranking { Ranked }
 import ./rows { BadRow }
 import ./trees { Tree, unmarked, written }
@@ -56,6 +57,12 @@ fn grouping(dictionary: Dictionary, at: Size) -> Text {
     result.bytes == written(approval.tree)
   } else if dictionary.has_leader(at) {
     any tree: Tree { dictionary.leads(at, tree) and result.bytes == written(tree) }
+  } else if dictionary.has_evidence(at) {
+    any draft: Draft {
+      dictionary.is_known(at, draft)
+        and draft.groups.size > 1
+        and result.bytes == all_written(draft.groups)
+    }
   } else {
     not result.bytes.has('[') and not result.bytes.has(']')
   }
