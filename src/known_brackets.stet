@@ -130,22 +130,9 @@ fn Chart.survey(self, count: Size, votes: any Votes) -> Survey {
 
   // Each run comes after all those that hold it.
   for start in 0..count {
-    invariant is_found(survey, 0, count)
-    invariant every done: Pair {
-      if done.end <= count and done.start < start { is_followed(survey, @cells, done, votes) }
-    }
-
     for end in reverse start + 1..count + 1 {
-      invariant is_found(survey, 0, count)
-      invariant every done: Pair {
-        if done.end <= count and (done.start < start or (done.start == start and done.end >= end)) {
-          is_followed(survey, @cells, done, votes)
-        }
-      }
-
       if not survey.is_group[start][end] { continue }
       for split in start + 1..end {
-        invariant is_found(survey, 0, count)
         invariant every done: Pair {
           if done.end <= count and is_earlier(done, start, split, end) {
             is_followed(survey, @cells, done, votes)

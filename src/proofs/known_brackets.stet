@@ -83,16 +83,12 @@ proof fn a_worse_half_joins_worse(
     or plus(plus(own, left), right) < plus(plus(own, better_left), better_right)
 
   support.plus_is_tidy(own, left)
-  support.plus_is_tidy(own, better_left)
   if left < better_left {
     support.plus_commutes(own, left)
-    support.plus_commutes(own, better_left)
     support.plus_keeps_order(left, better_left, own)
     support.plus_keeps_order(plus(own, left), plus(own, better_left), right)
     better_halves_join_better(own, better_left, right, better_left, better_right)
   } else if right < better_right {
-    support.plus_commutes(plus(own, left), right)
-    support.plus_commutes(plus(own, left), better_right)
     support.plus_keeps_order(right, better_right, plus(own, left))
   }
 }
@@ -120,15 +116,12 @@ proof fn halves_of_the_best_are_best(
 
   best_left = grouping(rows, parts, start, split, 0)
   best_right = grouping(rows, parts, split, end, 0)
-  cell_is_ranked(rows, parts.size, start, split, limit, votes)
-  cell_is_ranked(rows, parts.size, split, end, limit, votes)
   grouping_is_right(rows, parts, start, split, 0, limit, votes)
   grouping_is_right(rows, parts, split, end, 0, limit, votes)
   none_beats_the_first(rows, parts, start, end, :pair(best_left, best_right), limit, votes)
   none_beats_the_first(rows, parts, start, split, left, limit, votes)
   none_beats_the_first(rows, parts, split, end, right, limit, votes)
   support_is_tidy(left, start, votes)
-  support_is_tidy(right, split, votes)
   a_worse_half_joins_worse(
     own_support(start, split, end, votes),
     support_of(left, start, votes),
@@ -160,11 +153,8 @@ proof fn a_best_grouping_fits(
 
   if tree is :pair(left, right) {
     split = start + leaves(left).size
-    prove end == split + leaves(right).size
-    prove leaves(left) == parts[start..split] and leaves(right) == parts[split..end]
     pair = Pair { start, split, end }
     halves_of_the_best_are_best(rows, parts, pair, left, right, limit, votes)
-    prove is_followed(survey, rows, pair, votes)
     a_best_grouping_fits(rows, parts, survey, start, split, left, limit, votes)
     a_best_grouping_fits(rows, parts, survey, split, end, right, limit, votes)
   }
@@ -184,7 +174,6 @@ proof fn every_best_grouping_fits(
 
   claim all_best_fit(survey.longest, parts, votes)
 
-  cell_is_ranked(rows, parts.size, 0, parts.size, limit, votes)
   grouping_is_right(rows, parts, 0, parts.size, 0, limit, votes)
   prove every tree: Tree {
     if is_best(tree, parts, votes) { fits(tree, 0, survey.longest) }
@@ -295,7 +284,6 @@ proof fn shared_groups_are_known(
 
   if tree is :pair(left, right) {
     split = start + leaves(left).size
-    prove leaves(left) == parts[start..split] and leaves(right) == parts[split..end]
     shared_groups_are_known(left, start, longest, parts, votes)
     shared_groups_are_known(right, split, longest, parts, votes)
     first = taken_apart(left, start, longest, votes)
@@ -333,8 +321,8 @@ proof fn a_tie_is_unfinished(
     prove is_listed_or_beaten(tree, proposals, limit, votes)
   }
 
+  // The prover finds this step itself, but it's the contradiction that the lemma rests on.
   if starts_with_tie(proposals) and groups.size == 1 {
-    prove is_best(proposals[0].tree, parts, votes) and is_best(proposals[1].tree, parts, votes)
     prove holds(proposals[0].tree, 0, groups[0], 0) and holds(proposals[1].tree, 0, groups[0], 0)
   }
 }
