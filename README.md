@@ -17,6 +17,11 @@ The evidence for the grouping is at the bottom of an open word. If it doesn't al
 
 If a change can't be saved, it's taken back, and the screen shows `Not saved: changes to 2 words.` until you've saved a change to each of those words. If you quit before then, the latest reason and the first twenty of the words are printed on standard error, and `q` exits with 1.
 
+## Known brackets
+A tied word is often a group that you've approved, with new parts around it. Once `[flug völlur]` is approved, *Keflavíkurflugvöllur* is exported as `Kefla víkur [flug völlur]`, and its draft by hand starts that way too. It's still `tied`, and Enter waits until you've joined the rest.
+
+These *known brackets* go around each group that has votes, with its nesting. Where groups overlap, the ranking decides: a group is bracketed only if all of the word's best groupings have it, nested in the same way. So with one vote each for `[barna bók]` and `[bóka safn]`, `barna bóka safn` stays loose. Known brackets follow your approvals as they stand. They aren't saved, and give no votes.
+
 ## Settling many words at once
 `b` and `c` each open a *sheet* of suggested changes, for you to check first. Space ticks or unticks a row, and `a` ticks them all, or unticks them if all are ticked. Enter approves the ticked rows as one change, which one `u` undoes. Esc leaves with nothing changed.
 
@@ -58,7 +63,7 @@ All four are UTF-8, with a tab (shown as →) between the cells.
 | Standing | Meaning | In the export |
 |-|-|-|
 | `open` | No evidence favors any grouping | the parts, with no brackets |
-| `tied` | The best groupings have equal support | the parts, with no brackets |
+| `tied` | The best groupings have equal support | the parts, with any known brackets and one space between neighbors, as in `Kefla víkur [flug völlur]` |
 | `proposed` | One grouping leads, or is the only one possible | that grouping |
 | `approved` | You approved it | your grouping |
 | `disputed` | You approved it, and it contradicts another approved entry | your grouping |
@@ -73,22 +78,24 @@ Evidence doesn't cross between cuts, since the same letters can be other words, 
 The proofs are about calls that return. None says that the program can't panic or run out of memory.
 
 **Proved:**
-- **Spelling.** Take the brackets and spaces out of an approved analysis, or of a grouping in the export, and what's left is the word, byte for byte. Proposals and joins by hand keep the parts and their order.
+- **Spelling.** Take the brackets and spaces out of an approved analysis, or of a grouping in the export, and what's left is the word, byte for byte. Proposals, known brackets and joins by hand keep the parts and their order.
 - **Ranking.** A word's proposals are different groupings, from the best down, each with the support that its pairs' votes add up to. No grouping that's left out beats one that's listed. More support means more votes for groups of some length, and the same for any longer ones. The proof takes each pair's votes as given.
 - **Ties.** A word has a leader if and only if one grouping has more support than every other that it could have. `a` approves nothing but that leader. With no leader, the first two proposals are a tie, and an unapproved word opens with nothing for Enter to approve.
+- **Known brackets.** Each one, in the export or in the draft that a word opens with, has a vote and is in every one of the word's best groupings, with the same nesting. So they take no side in a tie, and never make a whole grouping.
 - **Approvals.** Outside a sheet, `a`, Enter, `w` and `i` change no entry but the selected word's. Enter approves nothing but the draft, `w` approves nothing, and `i` changes no grouping. `a` and `A` change no approved analysis, and `A` approves only the list's words of one or two parts. No other command approves or changes anything, apart from undo and Enter on a sheet. Merging the saved approvals with a word list keeps them all and approves nothing new.
 - **Sheets.** Approving a sheet gives each ticked word its row's grouping and changes no other entry, or else it changes nothing. No word has two rows, ticking changes no row's word or grouping, and any saved change closes the sheet. `b`'s rows are unapproved words, each with its leader, so it can't settle a tie. `c`'s rows start unticked, and are approved entries other than the word that it's given, none of them intended. Regrouping keeps the parts and their order.
 - **Undo.** A command's decisions are carried out in full, or else, if the save fails, every approval in the session is as it was. Each change leaves in the history the decisions that put it back exactly, and undo carries out the latest of those.
 - **Saving.** The session's approvals are always those that it last loaded or knows that it saved. The bytes that are saved read back as the same words, groupings and marks, in the same order. The proof stops at the call that replaces the file if nobody else has changed it. That call and the export are the program's only writes.
 - **Unsaved words.** When a change is taken back, each of its words becomes unsaved, and stays so until a change to that word is saved. Nothing else makes a word unsaved or clears it. A session that ends with a word unsaved prints on standard error, and doesn't exit with 0.
 - **Reading evidence.** Drawing and scrolling an open word's evidence changes neither its grouping, the picked proposal nor the cursor. Joining or parting a gap, or picking another proposal, starts the evidence from its top.
-- **The export.** It has a line for each word of the loaded list, in order. An approved word has its own grouping, any other has its leader, and one with no leader has no brackets.
+- **The export.** It has a line for each word of the loaded list, in order. An approved word has its own grouping, any other has its leader, and one with no leader has only known brackets, and none at all if it has no votes.
 
 **Checked as it runs:** that each approval has its word's parts, that the export replaces only a file that looks like an export, and, at the start, that no output is the same file as an input or the other output.
 
 **Only tested:**
 - Matching forms, counting each pair's votes and finding contradictions. These are compared with a slow model that tries every grouping.
 - Which words are clear, and that approving them adds nothing to Conflicts. Which entries `c` lists or leaves off, and how it regroups them. These are compared with the slow model too.
+- That a tied word gets all of its known brackets, which is compared with the slow model too, and that it opens with the same ones as it's exported with.
 - That a sheet's screen shows its rows and ticks as they are, and that Space and `a` tick the right ones.
 - That each word's standing is kept up to date after a change, and so the queues and the export's last cell.
 - Which command each key runs, that it acts when it should, which word is selected, and what the screen shows, including both sides of a tie, the count of unsaved words and that all of the evidence can be reached.
@@ -96,4 +103,4 @@ The proofs are about calls that return. None says that the program can't panic o
 - Reading the word list, the table, and an approvals file that was written by hand, and telling an export from any other file.
 - What the disk does: a full disk, an error or a power cut at each step of a save, and two editors at once.
 
-With 200,000 words and a table of a million lines, it starts in about 3 seconds, takes about 500 MB, and saves an approval in under 0.1 seconds. A sheet of 200,000 rows opens, and is approved, in about half a second each, or two to three seconds if every word has ten parts. Ranking a word takes time in proportion to the cube of its parts, which starts to show at a few hundred.
+With 200,000 words and a table of a million lines, it starts in about 3 seconds, takes about 500 MB, and saves an approval in under 0.1 seconds. A sheet of 200,000 rows opens, and is approved, in about half a second each, or two to three seconds if every word has ten parts. Exporting 200,000 tied words takes about half a second, or three to eight seconds if every word has ten parts. Ranking a word takes time in proportion to the cube of its parts, which starts to show at a few hundred.
