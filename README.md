@@ -75,20 +75,23 @@ Each pair in an approved word is a vote for dividing those parts in that place. 
 Evidence doesn't cross between cuts, since the same letters can be other words, as in *heims+enda* and *heim+senda*. So `[barnabóka safn]` neither supports nor contradicts any grouping of *barna+bóka+safns+vörður*.
 
 ## What's proved, and what isn't
-The proofs are about calls that return. None says that the program can't panic or run out of memory.
+The proofs share three limits:
+- They don't rule out a crash, or running out of memory.
+- They take the votes as given. Matching forms and counting the votes are only tested.
+- They say what a command may change. That a key runs the right command on the right word, and that the screen shows the result, is only tested.
 
 **Proved:**
 - **Spelling.** Take the brackets and spaces out of an approved analysis, or of a grouping in the export, and what's left is the word, byte for byte. Proposals, known brackets and joins by hand keep the parts and their order.
-- **Ranking.** A word's proposals are different groupings, from the best down, each with the support that its pairs' votes add up to. No grouping that's left out beats one that's listed. More support means more votes for groups of some length, and the same for any longer ones. The proof takes each pair's votes as given.
-- **Ties.** A word has a leader if and only if one grouping has more support than every other that it could have. `a` approves nothing but that leader. With no leader, the first two proposals are a tie, and an unapproved word opens with nothing for Enter to approve.
+- **Ranking.** A word's proposals are different groupings, from the best down, and none that's left out beats one that's listed. A grouping's support is the votes for its pairs, and a vote for a longer group outweighs any number for shorter ones.
+- **Ties.** A word has a *leader* exactly when one grouping has more support than every other that it could have. `a` approves nothing but that leader. With no leader, the first two proposals have equal support, and an unapproved word opens with nothing for Enter to approve.
 - **Known brackets.** Each one, in the export or in the draft that a word opens with, has a vote and is in every one of the word's best groupings, with the same nesting. So they take no side in a tie, and never make a whole grouping.
-- **Approvals.** Outside a sheet, `a`, Enter, `w` and `i` change no entry but the selected word's. Enter approves nothing but the draft, `w` approves nothing, and `i` changes no grouping. `a` and `A` change no approved analysis, and `A` approves only the list's words of one or two parts. No other command approves or changes anything, apart from undo and Enter on a sheet. Merging the saved approvals with a word list keeps them all and approves nothing new.
-- **Sheets.** Approving a sheet gives each ticked word its row's grouping and changes no other entry, or else it changes nothing. No word has two rows, ticking changes no row's word or grouping, and any saved change closes the sheet. `b`'s rows are unapproved words, each with its leader, so it can't settle a tie. `c`'s rows start unticked, and are approved entries other than the word that it's given, none of them intended. Regrouping keeps the parts and their order.
-- **Undo.** A command's decisions are carried out in full, or else, if the save fails, every approval in the session is as it was. Each change leaves in the history the decisions that put it back exactly, and undo carries out the latest of those.
-- **Saving.** The session's approvals are always those that it last loaded or knows that it saved. The bytes that are saved read back as the same words, groupings and marks, in the same order. The proof stops at the call that replaces the file if nobody else has changed it. That call and the export are the program's only writes.
-- **Unsaved words.** When a change is taken back, each of its words becomes unsaved, and stays so until a change to that word is saved. Nothing else makes a word unsaved or clears it. A session that ends with a word unsaved prints on standard error, and doesn't exit with 0.
-- **Reading evidence.** Drawing and scrolling an open word's evidence changes neither its grouping, the picked proposal nor the cursor. Joining or parting a gap, or picking another proposal, starts the evidence from its top.
-- **The export.** It has a line for each word of the loaded list, in order. An approved word has its own grouping, any other has its leader, and one with no leader has only known brackets, and none at all if it has no votes.
+- **Approvals.** Outside a sheet, `a`, Enter, `w` and `i` change no entry but the selected word's. Enter approves nothing but the draft, `w` approves nothing, and `i` changes no grouping. `a` and `A` change no approved analysis, and `A` approves only the list's words of one or two parts. Nothing else changes an approval, apart from undo and Enter on a sheet. Starting with another word list keeps all of the saved approvals, and adds none.
+- **Sheets.** Approving a sheet gives each ticked word its row's grouping and changes no other entry, or else it changes nothing. No word has two rows, ticking changes no row's word or grouping, and any saved change closes the sheet. `b`'s rows are unapproved words, each with its leader, so it can't settle a tie. `c`'s rows start unticked, and are never the word that you're carrying the correction from, an unapproved word or an intended one. Regrouping keeps the parts and their order.
+- **Undo.** A change is made in full, or, if it can't be saved, taken back in full. Undo puts the approvals back exactly as they were before the latest change that's not yet undone.
+- **Saving.** The approvals that you're working with, and that `e` exports, are always those that this session last loaded or saved. They lack any that another editor has saved since. What's saved reads back as the same words, groupings and marks, in the same order. The program writes only the approvals file and the export. That a save is safe on the disk, and spares another editor's work, is only tested.
+- **Unsaved words.** When a change is taken back, each of its words becomes unsaved, and stays so until a change to that word is saved. Nothing else makes a word unsaved or clears it. If you quit with a word unsaved, the program prints on standard error, and doesn't exit with 0. A crash or `kill -9` gets no such report.
+- **Reading evidence.** Scrolling an open word's evidence doesn't change its grouping, the picked proposal or the cursor. Joining or parting a gap, or picking another proposal, starts the evidence from its top.
+- **The export.** It has a line for each word of the loaded list, in order. An approved word has its own grouping, and any other has its leader. One with no leader has only known brackets, and none at all if it has no votes.
 
 **Checked as it runs:** that each approval has its word's parts, that the export replaces only a file that looks like an export, and, at the start, that no output is the same file as an input or the other output.
 
@@ -97,8 +100,8 @@ The proofs are about calls that return. None says that the program can't panic o
 - Which words are clear, and that approving them adds nothing to Conflicts. Which entries `c` lists or leaves off, and how it regroups them. These are compared with the slow model too.
 - That a tied word gets all of its known brackets, which is compared with the slow model too, and that it opens with the same ones as it's exported with.
 - That a sheet's screen shows its rows and ticks as they are, and that Space and `a` tick the right ones.
-- That each word's standing is kept up to date after a change, and so the queues and the export's last cell.
-- Which command each key runs, that it acts when it should, which word is selected, and what the screen shows, including both sides of a tie, the count of unsaved words and that all of the evidence can be reached.
+- That each word's standing is kept up to date after a change, and so the queues and the export's last cell. Also that the proposals and known brackets on the screen follow the latest change.
+- Which command each key runs, that it acts when it should, which word is selected, and what the screen shows, including the count of unsaved words, and that all of the evidence and every tied grouping can be reached. The preview has at most three groupings, which in a long word may all be on one side of a tie.
 - The reason and the words that are printed on quitting, and their order.
 - Reading the word list, the table, and an approvals file that was written by hand, and telling an export from any other file.
 - What the disk does: a full disk, an error or a power cut at each step of a save, and two editors at once.
