@@ -1,5 +1,6 @@
 // These tests run the real main on a simulated machine.
 import io
+import tasks
 import extra/tui
 import server/scenarios { CommandResult, HostProcess, becomes_true, run_command, start_command }
 import server/scenarios { power_loss, read_file, write_file }
@@ -284,5 +285,49 @@ test "a key that's refused before any save makes no word unsaved" with scenarios
 
     editor.type_text("q")
     expect last_lines(editor, 0).is_empty()
+  })
+}
+
+const enter = "\r"
+const escape = "\x1b"
+const to_approved = "\x1b[C".repeat(3)
+
+// Types each key, and waits a second after it.
+fn type_slowly(editor: HostProcess, keys: [Str]) {
+  for key in keys {
+    editor.type_text(key)
+    _ = tasks.sleep(1s)
+  }
+}
+
+test "Esc, Down and Enter in one write leave an approved analysis as it was" with scenarios {
+  with_sample(() => {
+    approved = "barnabókasafn\t[[barna bóka] safn]\nflugvöllur\t[flug völlur]\n"
+    write_file("words.tsv", "barna+bóka+safn\nflug+völlur\n")
+    write_file("approved.tsv", approved)
+    (slow, fast) = (start_editor(), start_editor())
+    for editor in [slow, fast] {
+      press(editor, "{to_approved}{down}{enter}{down}{down}", "[barna [bóka safn]]")
+    }
+
+    type_slowly(slow, [escape, down, enter])
+    type_slowly(fast, ["\x1b\x1b[B\r"])
+    expect read_file("approved.tsv") == approved and screen(fast) == screen(slow)
+  })
+}
+
+test "Esc closes a sheet, and the keys in the same write then act in the list" with scenarios {
+  with_sample(() => {
+    editor = start_editor()
+    press(editor, "Ab", "11 ticked")
+    if each(true, false) {
+      press(editor, "{escape}{down}{enter}", "barna 1 bóka 2 höfundur")
+    } else {
+      press(editor, "{escape}/flug{enter}", "Find: flug  (Esc clears)")
+      expect screen(editor).lines()[2..5].map(line => line.trim())
+        == ["proposed  flug+vallar+stjóri", "tied      Kefla+víkur+flug+völlur", ""]
+    }
+
+    expect read_file("approved.tsv")?.lines().size == 8
   })
 }
