@@ -331,3 +331,38 @@ test "Esc closes a sheet, and the keys in the same write then act in the list" w
     expect read_file("approved.tsv")?.lines().size == 8
   })
 }
+
+// Gives two editors the same keys, one of them a second apart and the other in a single write.
+fn check_both_speeds(opening: Str, keys: [Str]) {
+  slow = start_command("{arguments} --approved slow.tsv", has_terminal: true)
+  fast = start_command("{arguments} --approved fast.tsv", has_terminal: true)
+  for editor in [slow, fast] { type_slowly(editor, ["", "A{opening}"]) }
+  type_slowly(slow, keys)
+  type_slowly(fast, [keys.join(""), ""])
+  expect read_file("fast.tsv") == read_file("slow.tsv") and screen(fast) == screen(slow)
+}
+
+// From the list, these lead to each screen on which Esc does something.
+const openings: List<Text> = ["/safn", "/safn{enter}", "{enter}{down}", "b", "b?"]
+
+// Both codes for Down are here, with Right, Page Down, the keypad's middle key and Backspace.
+const typed_keys =
+  "\x1b,\x1b,\x1b,\r,\r,\x1b[B,\x1bOB,\x1b[C,\x1b[6~,\x1b[E,\x7f,a,b,c,w,i,u,q,1,2,ð, ,/,?"
+
+test "the same keys give the same approvals and screen, however fast they're typed" (
+  opening: u8,
+  choices: [u8; 12],
+) with scenarios {
+  set_time_limit(120s)
+  all_keys = typed_keys.split(',').list()
+  keys = choices.map(choice => all_keys[Int(choice) % all_keys.size])
+  with_sample(() => check_both_speeds(openings[Int(opening) % openings.size], keys))
+}
+
+// After an Esc, most of these are also how one of the terminal's own codes begins.
+test "on every screen Esc acts, whatever follows it" with scenarios {
+  set_time_limit(120s)
+  opening = openings[each(0..openings.size)]
+  next = each("a", escape, down, "[", "O", "]", "P", "_", "[1", "[;", "O1", "]1", "P1", "_G")
+  with_sample(() => check_both_speeds(opening, [escape, next, enter]))
+}
