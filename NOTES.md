@@ -16,6 +16,7 @@
 9. A sheet changes exactly the words that I ticked, to exactly the groupings that it showed, all together or not at all.
 10. Approving clear words never adds an entry to Conflicts.
 11. Opening or exporting a word approves nothing. Known brackets aren't saved, and give no votes.
+12. The same keys give the same approvals, however fast I type them.
 
 ## Other rules
 - Each approved pair is one vote, and a vote for a longer group outweighs any number for shorter ones.

@@ -17,6 +17,8 @@ The evidence for the grouping is at the bottom of an open word. If it doesn't al
 
 If a change can't be saved, it's taken back, and the screen shows `Not saved: changes to 2 words.` until you've saved a change to each of those words. If you quit before then, the latest reason and the first twenty of the words are printed on standard error, and `q` exits with 1.
 
+Esc acts however soon the next key follows, and so does that key. There are no Alt keys.
+
 ## Known brackets
 A tied word is often a group that you've approved, with new parts around it. Once `[flug völlur]` is approved, *Keflavíkurflugvöllur* is exported as `Kefla víkur [flug völlur]`, and its draft by hand starts that way too. It's still `tied`, and Enter waits until you've joined the rest.
 
@@ -107,3 +109,6 @@ The proofs share three limits:
 - What the disk does: a full disk, an error or a power cut at each step of a save, and two editors at once.
 
 With 200,000 words and a table of a million lines, it starts in about 3 seconds, takes about 500 MB, and saves an approval in under 0.1 seconds. A sheet of 200,000 rows opens, and is approved, in about half a second each, or two to three seconds if every word has ten parts. Exporting 200,000 tied words takes about half a second, or three to eight seconds if every word has ten parts. Ranking a word takes time in proportion to the cube of its parts, which starts to show at a few hundred.
+
+## Limits
+- **Keys.** A terminal's own codes begin with Esc and one of `[`, `O`, `]`, `P` and `_`, none of which is a command here. If you type Esc, one of those and a further character, and they arrive together, they may be read as such a code and not as Esc. Esc, `[` and `A` are exactly what ↑ sends.

@@ -80,8 +80,11 @@ fn load(options: Options) -> App {
 // Takes over the terminal, runs the view until it ends, and then puts the terminal back. `ui.run`
 // would copy the whole dictionary twice for each key.
 fn run_on_screen(edit app: App) -> ui.Ending {
+  options = ui.Options { uses_alt: false }  // or Esc and a quick second key would be read as one
   (ending, received) = terminal.full_screen(time_to_stop, screen => with ScreenIo = screen.io() {
-    ui.run_without_undo((edit provider) => with ui.View = edit provider { view.show(edit app) })
+    ui.run_without_undo(options, (edit provider) => with ui.View = edit provider {
+      view.show(edit app)
+    })
   })
 
   // If a signal stopped the program, it exits by that signal once main has returned.

@@ -360,9 +360,9 @@ test "the same keys give the same approvals and screen, however fast they're typ
 }
 
 // After an Esc, most of these are also how one of the terminal's own codes begins.
-test "on every screen Esc acts, whatever follows it" with scenarios {
+test "on every screen Esc acts, whichever key follows it" with scenarios {
   set_time_limit(120s)
   opening = openings[each(0..openings.size)]
-  next = each("a", escape, down, "[", "O", "]", "P", "_", "[1", "[;", "O1", "]1", "P1", "_G")
-  with_sample(() => check_both_speeds(opening, [escape, next, enter]))
+  next = each("a", escape, down, "[", "O", "]", "P", "_")
+  with_sample(() => check_both_speeds(opening, [escape, next, each("", down), enter]))
 }

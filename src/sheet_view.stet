@@ -17,7 +17,6 @@ pub fn show(edit app: App) {
   if ui.is_pressed(:char(' ')) { sheet.toggle_selected() }
   if ui.is_pressed(:char('a')) { sheet.toggle_all() }
   if ui.is_pressed(:enter) { app.approve_sheet() }
-  if ui.is_pressed(:escape) { app.browse() }
 }
 
 // The counts come first, since a long title is cut short.

@@ -35,10 +35,11 @@ table hints(mode: Mode) -> Str {
 }
 
 pub fn show(edit app: App) {
-  // A notice lasts until the next key.
-  ui.intercept_keys(_ => {
-    app.notice = none
-    false
+  ui.intercept_keys(event => {
+    app.notice = none  // A notice lasts until the next key.
+    if not is_escape(event) { return false }
+    go_back(edit app)
+    true
   })
 
   // This gets only the rows that the footer leaves, so a notice is never pushed off the screen.
@@ -59,13 +60,28 @@ pub fn show(edit app: App) {
   if app.shows_help { help_dialog(edit app) }
 }
 
+// Esc and a quick `[` or `O` begin an arrow's code. If no arrow follows, they arrive as an Alt key,
+// even with `uses_alt` off. Neither character is a command, so only the Esc has to act.
+fn is_escape(event: tui.Event) -> Bool {
+  event is :key(:escape, :plain) | :key(:char('[' | 'O'), :alt)
+}
+
+// What Esc does, on every screen.
+fn go_back(edit app: App) {
+  if app.shows_help {
+    app.shows_help = false
+    return
+  }
+
+  if app.mode is :browsing | :searching { app.set_search("") }
+  app.browse()
+}
+
 fn help_dialog(edit app: App) {
   ui.dialog("help", "Keys (Esc closes)", width: :fixed(80), () => {
     unsaved_warning(app)  // since this page may cover the footer
     help.show_keys()
-    if ui.is_pressed(:escape) or ui.is_pressed(:char('?')) or ui.is_pressed(:char('q')) {
-      app.shows_help = false
-    }
+    if ui.is_pressed(:char('?')) or ui.is_pressed(:char('q')) { app.shows_help = false }
   })
 }
 
@@ -92,16 +108,11 @@ fn search_input(edit app: App) {
   })
 
   app.set_search(typed)
-  if ui.is_pressed(:escape) {
-    app.set_search("")
-    app.browse()
-  }
 }
 
 fn browse_keys(edit app: App) {
   if app.search.is_empty() { ui.separator() } else { ui.label(" Find: {app.search}  (Esc clears)") }
   if ui.is_pressed(:enter) { app.open_editor() }
-  if ui.is_pressed(:escape) { app.set_search("") }
   if ui.is_pressed(:char('/')) { app.start_search() }
   if ui.is_pressed(:char('a')) { app.approve_leader() }
   if ui.is_pressed(:char('A')) { app.approve_short_words() }
@@ -200,7 +211,6 @@ fn edit_screen(edit app: App, columns: Size, rows: Size) {
   evidence_panel.show(app.dictionary, edit open, columns, evidence_rows)
   draft_keys(edit open)
   if ui.is_pressed(:enter) { app.approve_draft() }
-  if ui.is_pressed(:escape) { app.browse() }
 }
 
 fn draft_panel(title: Str, open: Editor, rows: Size) {
