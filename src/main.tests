@@ -366,3 +366,47 @@ test "on every screen Esc acts, whichever key follows it" with scenarios {
   next = each("a", escape, down, "[", "O", "]", "P", "_")
   with_sample(() => check_both_speeds(opening, [escape, next, each("", down), enter]))
 }
+
+const two_ways = "barnabók\t[barna bók]\nbókasafn\t[bóka safn]\n"
+
+fn expect_invisible(name: Str, line: Int, code: Str) {
+  expect run_command(arguments) == CommandResult {
+    exit_code: 1,
+    stderr: "brackets: {name}, line {line}: there's an invisible character, {code}\n",
+  }
+}
+
+test "a byte order mark inside the table stops it, and one at the start doesn't" with scenarios {
+  with_sample(() => {
+    write_file("words.tsv", "barna+bóka+safn\n")
+    write_file("approved.tsv", two_ways)
+    write_file("forms.tsv", "\u{feff}barna\tbarn\n\u{feff}bóka\tbók\n")
+    expect_invisible("forms.tsv", 2, "U+FEFF")
+    write_file("forms.tsv", "\u{feff}barna\tbarn\nbóka\tbók\n")
+    press(start_editor(), "e", "Exported")
+    expect read_file("bracketed.tsv") == "barnabókasafn\tbarna bóka safn\ttied\n"
+  })
+}
+
+test "an invisible character in any of the three files stops it, with its code" with scenarios {
+  (name, line, code) = each(
+    ("words.tsv", "barna\u{ad}+bóka+safn", "U+00AD"),
+    ("forms.tsv", "bóka\tbók\u{200b}", "U+200B"),
+    ("approved.tsv", "barna\u{2060}bók\t[barna\u{2060} bók]", "U+2060"),
+    ("forms.tsv", "flug\t\u{a0}", "U+00A0"),
+  )
+  with_sample(() => {
+    write_file(name, "{line}\n")
+    expect_invisible(name, 1, code)
+  })
+}
+
+test "a combining accent, CR LF and a mark at each file's start leave a tie as it is"
+    with scenarios {
+  with_sample(() => {
+    write_file("words.tsv", "\u{feff}barna+bo\u{301}ka+safn\r\n")
+    write_file("forms.tsv", "\u{feff}bóka\tbo\u{301}k\r\n")
+    write_file("approved.tsv", "\u{feff}{two_ways.replace("\n", "\r\n")}")
+    press(start_editor(), "", "Ties 1")
+  })
+}
