@@ -28,7 +28,8 @@
 - Disputed and intended entries still vote. An intended one contradicts nothing, and loses its mark if its grouping is changed.
 - A part always counts as its own base word, whether or not the table has it.
 - An accent that's typed as a combining character matches the composed letter, as evidence and in contradictions. The spelling keeps the bytes that it came with, so a word and its parts have to encode it the same way.
-- A part can't be empty, or hold a space, a bracket, a `+` or a control character. A word may have just one part, and has to have a visible character.
+- A part can't be empty, or hold a space, a bracket, a `+` or an invisible character. A word may have just one part.
+- A line with nothing but invisible characters is bad, and not blank. An earlier export that has some is still replaced.
 - A bad line in any file stops the program at the start, with its file and line, and exit code 1. So does a word that's approved twice with the same cuts.
 - A word that's listed twice with the same cuts is one entry. With other cuts it's another entry.
 - An approval whose word has left the list, or been cut in another way, stays in the file and the queues, and still votes. It isn't exported. Once it's withdrawn it's in no queue, and only undo brings it back.

@@ -62,6 +62,13 @@ All four are UTF-8, with a tab (shown as →) between the cells.
 | `--approved FILE`, or approved.tsv | `barnabók→[barna bók]` | Read at the start, and saved at each change. A third cell, `intended`, marks an entry that's meant to differ. |
 | `--export FILE`, or bracketed.tsv | `barnabók→[barna bók]→approved` | Written when you press `e`, over an earlier export but no other file. The last cell is the word's standing. |
 
+An invisible character in the words, the forms or the approvals stops the program at the start, with the file, the line and the character's code, such as U+00AD. These are refused:
+- Control and format characters (Unicode's Cc and Cf), such as the soft hyphen, the zero-width space and joiners, direction marks and the byte order mark.
+- The rest of Unicode's default ignorable characters, such as variation selectors and Hangul fillers.
+- Every space but the ordinary one, such as the no-break space, the line and paragraph separators, and the blank symbols U+2800 and U+1D159.
+
+A byte order mark at the very start of a file is fine, and so are tabs between cells, CRLF line ends and combining accents.
+
 | Standing | Meaning | In the export |
 |-|-|-|
 | `open` | No evidence favors any grouping | the parts, with no brackets |

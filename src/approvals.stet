@@ -4,6 +4,7 @@ part proofs/approvals
 
 import file_changes { Snapshot }
 import io
+import ./invisible { is_all_visible, visible_texts_join }
 import ./lexicon { Approval, Entry, approved_among, has_no_repeats }
 import ./rows { BadLine, BadRow }
 import ./trees { Tree, written }
@@ -185,12 +186,16 @@ fn parse_line(line: [u8], number: Int) -> Entry? {
 
   prove every entry: Entry {
     if entry.approval is not none {
-      rows.is_row(line_of(entry)) and line_of(entry).parts('\t') == cells_of(entry)
+      rows.is_row(line_of(entry))
+        and is_all_visible(line_of(entry))
+        and line_of(entry).parts('\t') == cells_of(entry)
     }
   } by {
     line_is_a_row(entry)
+    line_is_visible(entry)
   }
 
+  rows.require_visible(line, number)
   cells = try rows.cells(line, number)
   parse_row(cells) catch problem { fail BadLine { number, reason: problem.reason } }
 }

@@ -3,7 +3,7 @@ import io
 import ./dictionary { Dictionary, Standing }
 import ./drafts { Draft, all_written }
 import ./ranking { Ranked }
-import ./rows { BadRow }
+import ./rows
 import ./trees { Tree, unmarked, written }
 
 // Whether an export to this path would destroy nothing but an earlier export.
@@ -13,14 +13,15 @@ pub fn may_replace(path: Path) -> Bool {
 }
 
 // A file that's empty, or has only `intended` lines, doesn't count, since it could be approvals.
+// This isn't `rows.each_row`, since an export is one even if its words have invisible characters.
 fn is_export(contents: [u8]) -> Bool {
   var is_certain = false
-  rows.each_row(contents, cells => {
-    [_, _, name] = cells else fail BadRow { reason: "expected three cells" }
-    standing = Standing.from_name(name) else fail BadRow { reason: "expected a standing" }
+  for at, line in rows.without_byte_order_mark(contents).split('\n').list() {
+    row = rows.cells(line, at + 1) catch _ { return false }
+    cells = row else continue
+    [_, _, name] = cells else return false
+    standing = Standing.from_name(name) else return false
     if standing is not :intended { is_certain = true }
-  }) catch _ {
-    return false
   }
 
   is_certain

@@ -1,4 +1,5 @@
 // Every input is UTF-8 text, with a row on each line and tabs between its cells.
+import ./invisible { is_all_visible }
 
 // What's wrong with a row. The reader of a row fails with this, and `each_row` adds the line.
 pub data BadRow { reason: Text }
@@ -9,6 +10,7 @@ pub fn each_row(contents: [u8], handle: fn([Str]) fails BadRow) {
   var number = 0
   for line in without_byte_order_mark(contents).split('\n') {
     number += 1
+    require_visible(line, number)
     row = cells(line, number) else continue
     handle(row) catch problem { fail BadLine { number, reason: problem.reason } }
   }
@@ -16,6 +18,17 @@ pub fn each_row(contents: [u8], handle: fn([Str]) fails BadRow) {
 
 pub fn without_byte_order_mark(contents: [u8]) -> [u8] {
   contents.strip_prefix("\u{feff}") else contents
+}
+
+// This goes for a line that looks blank too. Bytes that aren't UTF-8 are left for `cells` to
+// report.
+pub fn require_visible(line: [u8], number: Int) {
+  claim if is_utf8(line) { succeeds == is_all_visible(line.trim_end()) }
+
+  text = line.utf8() else return
+  char = invisible.first_in(text.trim_end()) else return
+  code = Int(char).hex(4).upper_ascii()
+  fail BadLine { number, reason: "there's an invisible character, U+{code}" }
 }
 
 // Whether the text has no tab or line ending, and nothing to trim.

@@ -38,11 +38,11 @@ test "a malformed line is refused" {
   expect parse("x+y\n{line}") fails BadLine { number: 2, .. }
 }
 
-test "a part may be invisible, but a whole word may not" {
-  expect cuts("a+\u{200c}+b") == ["a+\u{200c}+b"]
+test "neither a part nor a whole word may be invisible" {
+  expect parse("a+\u{200c}+b") fails BadLine { number: 1, .. }
   expect parse("\u{200b}+\u{200b}") fails BadLine {
     number: 1,
-    reason: "the word has no visible letters",
+    reason: "there's an invisible character, U+200B",
   }
 }
 

@@ -1,5 +1,5 @@
 // Words that are already cut into parts.
-import unicode
+import ./invisible
 
 // The characters that are put around and between parts when a word is written with its brackets.
 pub fn is_mark(byte: u8) -> Bool { byte is '[' | ']' | ' ' }
@@ -12,13 +12,13 @@ pub type Part = Text
     and not it.contains("\u{feff}")
     and is_plain(it)
 
-// Whether the text has no `+`, no control character and no space at either end.
+// Whether the text has no `+`, and nothing that's invisible or unsafe to print.
 fn is_plain(text: Str) -> Bool {
   for char in text.chars {
     if char == '+' or char.is_unsafe_to_print() { return false }
   }
 
-  unicode.trim(text) == text
+  invisible.first_in(text) is none
 }
 
 // What the parts spell when they're read from left to right.

@@ -43,6 +43,33 @@ proof fn line_is_a_row(entry: Entry) {
   }
 }
 
+proof fn grouping_is_visible(tree: Tree) {
+  claim is_all_visible(letters(trees.leaves(tree))) and is_all_visible(written(tree))
+
+  if tree is :pair(left, right) {
+    grouping_is_visible(left)
+    grouping_is_visible(right)
+    visible_texts_join(letters(trees.leaves(left)), letters(trees.leaves(right)))
+    visible_texts_join(['['], written(left))
+    visible_texts_join(['['] + written(left), [' '])
+    visible_texts_join(['['] + written(left) + [' '], written(right))
+    visible_texts_join(['['] + written(left) + [' '] + written(right), [']'])
+  }
+}
+
+proof fn line_is_visible(entry: Entry) {
+  claim is_all_visible(line_of(entry))
+
+  if entry.approval is some(approval) {
+    spelling = entry.word.spelling.bytes
+    grouping_is_visible(approval.tree)
+    invisible.ascii_is_visible(mark_of(approval))
+    visible_texts_join(spelling, ['\t'])
+    visible_texts_join(spelling + ['\t'], written(approval.tree))
+    visible_texts_join(spelling + ['\t'] + written(approval.tree), mark_of(approval))
+  }
+}
+
 proof fn splits_into_lines(saved: [Entry]) {
   require every entry in saved { entry.approval is not none }
   claim file_text(saved).parts('\n') == saved.map(line_of) + [[]]

@@ -1,0 +1,45 @@
+// Characters that can't be seen. One of them would keep two forms that look alike from matching,
+// and the vote that's lost could settle a tie.
+import unicode
+
+// Whether it's drawn as nothing, or as a space without being the ordinary one or a tab.
+fn is_invisible(char: Char) -> Bool {
+  // These are nearly all of a table's millions, so they aren't looked up.
+  if char is ' '..='~' | '\t' | 'À'..='ÿ' { return false }
+  unicode.is_default_ignorable(char)
+    or char.is_space()
+    or unicode.category(char) is :control | :format
+    or char is '\u{2800}' | '\u{1d159}'  // the blank Braille pattern, and the null notehead
+}
+
+spec fn is_invisible_code(code: Int) -> Bool {
+  0 <= code <= 0x10ffff and Char.of(u32(code)) is some(char) and is_invisible(char)
+}
+
+pub spec fn is_all_visible(text: [u8]) -> Bool {
+  is_utf8(text) and utf8_chars(text).all(code => not is_invisible_code(code))
+}
+
+pub fn first_in(text: Str) -> Char? {
+  claim (result is none) == is_all_visible(text.bytes)
+
+  for char in text.chars {
+    if is_invisible(char) { return char }
+  }
+
+  none
+}
+
+pub proof fn visible_texts_join(first: [u8], second: [u8]) {
+  require is_all_visible(first), is_all_visible(second)
+  claim is_all_visible(first + second)
+
+  utf8_chars_join(first, second)
+}
+
+pub proof fn ascii_is_visible(text: [u8]) {
+  require text.all(byte => byte is ' '..='~' | '\t')
+  claim is_all_visible(text)
+
+  utf8_ascii(text)
+}
