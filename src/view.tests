@@ -367,7 +367,7 @@ test "a tie's preview has the evidence for both sides" {
 
 // Whether all of the text is on the screen, on one row or wrapped over several.
 fn shows(screen: Str, text: Str) -> Bool {
-  screen.replace("│", "").words().list().join("").contains(text.replace(" ", ""))
+  screen.replace("│", "").replace("┃", "").words().list().join("").contains(text.replace(" ", ""))
 }
 
 const long_word = "Vaðla+heiðar+vega+vinnu+verk+færa+geymslu+skúrs+úti+dyra+lykla+kippu+hringur"
@@ -1223,4 +1223,37 @@ test "a proposed word opens on its leader, and its draft by hand is loose" {
   var desk = Desk("a+b+c", approving(["[a b]"]))
   expect by_hand_on(desk.press(enter)) == "a b c"
   expect desk.press(enter).contains("Approved [[a b] c].")
+}
+
+// The rows of the screen that begin one of the best groupings in a tie.
+fn tied_rows(screen: Str) -> List<Str> { screen.lines().filter(line => line.contains("=1 [")) }
+
+test "a long word's preview and its open screen have both sides of its tie, and choose neither" {
+  city = "Reykja+víkur+borgar+barna+bóka+safn"
+  var desk = Desk("{city}\nVaðla+heiðar+vega+vinnu+manna+barna+bóka+safn", two_ways, sample_forms)
+  screen = desk.press("")
+  expect screen.contains("as in [barna bók]") and screen.contains("as in [bóka safn]")
+  for keys in [each("", down), "a", enter, enter] {
+    shown = desk.press(keys)
+    for side in ["[barna bóka]", "[bóka safn]"] {
+      expect tied_rows(shown).any(row => row.contains(side))
+    }
+  }
+
+  _ = desk.press(escape)
+  expect saved() == two_ways
+    and desk.export() == [
+      "Reykjavíkurborgarbarnabókasafn\tReykja víkur borgar barna bóka safn\ttied",
+      "Vaðlaheiðarvegavinnumannabarnabókasafn\tVaðla heiðar vega vinnu manna barna bóka safn\ttied",
+    ]
+}
+
+test "in a small window an open word shows both sides of its tie, and picks neither" {
+  var desk = sample_desk()
+  desk.session.resize(each((60, 14), (80, 12)))
+  for _ in 0..2 {
+    screen = desk.press(enter)
+    expect screen.contains("=1 [[barna bóka] safn]") and screen.contains("=1 [barna [bóka safn]]")
+    expect by_hand_on(screen) == "barna bóka safn" and saved().lines().size == 8
+  }
 }
