@@ -1257,3 +1257,56 @@ test "in a small window an open word shows both sides of its tie, and picks neit
     expect by_hand_on(screen) == "barna bóka safn" and saved().lines().size == 8
   }
 }
+
+// How many sides of a tie these groupings are on. A side is the pairs that its votes come from.
+fn Desk.count_sides(self, at: Size, groupings: [Tree]) -> Int {
+  evidence = @app.dictionary.evidence
+  Set.of(groupings.map(tree => tree.pairs().filter(pair => evidence.votes(at, pair) > 0))).size
+}
+
+type UpToEight = Int where 3 <= it <= 8
+type UpToTwenty = Int where 1 <= it <= 20
+
+// Two groups of one size and shape, which are tied if they overlap.
+data Rivals { size: u8, shape: u8, starts: [u8; 2] }
+
+test "at 80 by 24, whatever is tied, two of its sides are in the preview and in the open word" (
+  count: UpToEight,
+  lengths: [UpToTwenty; 8],
+  rivals: [Rivals; 2],
+  has_unsaved_word: Bool,
+) {
+  set_time_limit(120s)
+  cut = List.filled_by(count, n => "{"ð".repeat(lengths[n] - 1)}{n}").join("+")
+  parts = samples.word_of(cut).parts
+  var approved = List<Text>()
+  for pair in rivals {
+    size = 2 + Int(pair.size) % (count - 2)
+    for start in pair.starts {
+      shapes = samples.all_trees(parts[Int(start) % (count - size + 1)..][..size])
+      approved.push("[{shapes[Int(pair.shape) % shapes.size].bracketed()} x{approved.size}]")
+    }
+  }
+
+  var desk = Desk(cut, approving(approved))
+  if has_unsaved_word {
+    set_disk(:full)
+    _ = desk.press("{to_approved}w{left.repeat(3)}")
+  }
+
+  at = approved.size
+  all = desk.app.dictionary.proposals(at, 429)
+  best = all.filter(one => one.support == all[0].support).map(one => one.tree)
+  if best.size == 1 { return }
+  for keys in ["", "a", enter, enter] {
+    screen = desk.press(keys)
+    shown = best.filter(tree => shows(screen, "=1 {tree.bracketed()}"))
+    expect shown.size >= 2 and desk.count_sides(at, shown) >= min(desk.count_sides(at, best), 2)
+  }
+}
+
+test "from 50 by 12 up, a tie of three parts has both of its sides on either screen" {
+  var desk = Desk("barna+bóka+safn", two_ways)
+  desk.session.resize((each(50, 60, 80, 120), each(12..=24)))
+  for keys in ["", "a", enter, enter] { expect tied_rows(desk.press(keys)).size == 2 }
+}
