@@ -150,6 +150,11 @@ pub fn Dictionary.ranked(self, at: Size, limit: Size) -> Ranked {
   ranked
 }
 
+// Puts an entry's proposals in the order for the screen, where a tie begins with two of its sides.
+pub fn Dictionary.for_showing(self, at: Size, take proposals: List<Proposal>) -> List<Proposal> {
+  ranking.with_rival_second(proposals, @lexicon.entries[at].word.parts, @poll(at))
+}
+
 pub fn Dictionary.leader(self, at: Size) -> Proposal? {
   claim if result is some(chosen) { @leads(at, chosen.tree) } else { not @has_leader(at) }
 

@@ -46,7 +46,8 @@ pub fn Editor.new(dictionary: Dictionary, at: Size) -> Editor {
   }
 
   entry = dictionary.lexicon.entries[at]
-  Ranked { proposals, known } = dictionary.ranked(at, batch_size)
+  Ranked { proposals: best, known } = dictionary.ranked(at, batch_size)
+  proposals = dictionary.for_showing(at, best)
   by_hand = if entry.approval is some(approval) { Draft.of(approval.tree) } else { known }
   row = if entry.approval is none and ranking.leader(proposals) is not none { 1 } else { 0 }
   Editor { at, proposals, row, by_hand, last_gap: entry.word.parts.size - 1 }
@@ -64,7 +65,7 @@ pub fn Editor.select(edit self, row: Size, dictionary: Dictionary) {
   @row = row
   if @may_have_more() and row > @limit - batch_size / 2 {
     @limit += batch_size
-    @proposals = dictionary.proposals(@at, @limit)
+    @proposals = dictionary.for_showing(@at, dictionary.proposals(@at, @limit))
   }
 }
 

@@ -63,19 +63,25 @@ test "the chart agrees with sorting every grouping" (
   expect rank(parts, limit * 2, votes).starts_with(proposals)
 }
 
+// Each pick is an approved group of two to four parts.
+fn pairs_of_picks(parts: [Part], picks: [(u8, u8, u8)]) -> List<Pair> {
+  var voted = List<Pair>()
+  for (place, length, shape) in picks {
+    start = Int(place) % parts.size
+    shapes = all_trees(parts[start..].first_items(2 + Int(length) % 3))
+    _ = shapes[Int(shape) % shapes.size].add_pairs(start, edit voted)
+  }
+
+  voted
+}
+
 // With so few votes, most of these words are tied.
 test "known brackets are the voted groups that all the best groupings have, whatever the limit" (
   count: PartCount,
   picks: [(u8, u8, u8); 4],
 ) {
   parts = word_of("a+b+c+d+e+f+g").parts[..count]
-  var voted = List<Pair>()
-  for (place, length, shape) in picks {
-    start = Int(place) % count
-    shapes = all_trees(parts[start..].first_items(2 + Int(length) % 3))
-    _ = shapes[Int(shape) % shapes.size].add_pairs(start, edit voted)
-  }
-
+  voted = pairs_of_picks(parts, picks)
   votes = Voted { pairs: voted }
   scored = all_trees(parts).map(tree => (plain_support(tree, votes), tree.pairs()))
   top = scored.map(one => one.0).max()
@@ -91,4 +97,31 @@ test "known brackets are the voted groups that all the best groupings have, what
     expect known.groups.flat_map(group => group.parts()) == parts
     expect proposals == rank(parts, limit, votes)
   }
+}
+
+test "if a tie has another side it comes second, and the ranks stay, whatever the limit" (
+  count: PartCount,
+  limit: Limit,
+  picks: [(u8, u8, u8); 4],
+) {
+  parts = word_of("a+b+c+d+e+f+g").parts[..count]
+  voted = pairs_of_picks(parts, picks)
+  votes = Voted { pairs: voted }
+  all = rank(parts, 132, votes)
+  shown = with_rival_second(all, parts, votes)
+  expect shown.map(one => one.support) == all.map(one => one.support)
+  expect all.all(one => shown.has(one))
+  expect with_rival_second(rank(parts, limit, votes), parts, votes) == shown.first_items(limit)
+
+  best = shown.filter(one => one.support == all[0].support)
+  sides = best.map(one => one.tree.pairs().filter(pair => voted.has(pair)))
+  expect if Set.of(sides).size > 1 { sides[1] != sides[0] } else { shown == all }
+}
+
+test "where a word has two ties, the second proposal takes the other side of both" {
+  parts = word_of("a+b+c+d+e+f").parts
+  voted = [0, 1, 3, 4].map(start => Pair { start, split: start + 1, end: start + 2 })
+  votes = Voted { pairs: voted }
+  expect with_rival_second(rank(parts, 2, votes), parts, votes).map(one => one.tree.bracketed())
+    == ["[[[[a b] c] [d e]] f]", "[[[a [b c]] d] [e f]]"]
 }
