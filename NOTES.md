@@ -7,7 +7,7 @@
 ## Rules that must always hold
 1. Reading the parts from left to right spells the original word exactly, accents included, with known brackets too.
 2. An approved analysis changes only when I change that word myself. Ticking its row on a sheet counts as that.
-3. When two groupings have equal support, both are shown and neither is chosen. Known brackets never take a side in a tie.
+3. When two groupings have equal support, both are shown and neither is chosen. If the best get their votes from different groups, two that differ in that way are shown first. Known brackets never take a side in a tie.
 4. Only what I approved is evidence, and it counts for every word that contains the group, in any inflected form.
 5. Approved entries that contradict one another are in the queue, and no others are.
 6. What the screen calls approved is saved, and the program never writes over my word list, my table or someone else's approvals.
@@ -39,6 +39,7 @@
 - Each cut of a word is unsaved on its own, so quitting can name one spelling twice. The words of one command are named in the order in which they were loaded: the approvals file's, and then the list's. A signal or a broken terminal gets the same report as Ctrl-C.
 - The export replaces a file only if each of its lines has an export's three cells. One that's empty or has only `intended` lines is left alone too, since it could be someone's approvals.
 - In a window of 80 by 24 or more, all of an open word's evidence can be read. It starts again from its top when I join or part a gap or pick another row of the proposals, but not when I move the cursor. A line names three entries and counts the rest. The preview below the list may be cut short.
+- A tie's first two groupings get their rows first. The preview takes them from the list of words. An open word takes them from its evidence, then its diagram's border, and then the diagram, but leaves a row of each for the evidence and the parts.
 - Whether a word is clear doesn't depend on the queue or the search. A vote from a disputed or intended entry counts for it and against it, like any other. Neither an intended cut of the same word nor an unapproved one of one or two parts keeps it from being clear.
 - A sheet has the All queue's order, and is approved as one change. Words that become clear by it wait for the next `b`. A sheet that would be empty isn't opened, and a notice says why.
 - Enter with no tick leaves the sheet open. So does a failed save, which keeps the ticks for another try.

@@ -81,6 +81,8 @@ A byte order mark at the very start of a file is fine, and so are tabs between c
 ## How proposals are ranked
 Each pair in an approved word is a vote for dividing those parts in that place. Two parts match if they share a base word. Capitals don't count, and accents do. Groupings are compared by their votes for the longest groups first, so a settled `[barna [bóka safn]]` outweighs any number of votes for `[barna bók]`.
 
+Equal proposals share a rank, such as `=1`. If the best get their votes from different groups, the first two are on different sides of that tie: the second is the one with the most voted groups that the first lacks.
+
 Evidence doesn't cross between cuts, since the same letters can be other words, as in *heims+enda* and *heim+senda*. So `[barnabóka safn]` neither supports nor contradicts any grouping of *barna+bóka+safns+vörður*.
 
 ## What's proved, and what isn't
@@ -110,7 +112,8 @@ The proofs share three limits:
 - That a tied word gets all of its known brackets, which is compared with the slow model too, and that it opens with the same ones as it's exported with.
 - That a sheet's screen shows its rows and ticks as they are, and that Space and `a` tick the right ones.
 - That each word's standing is kept up to date after a change, and so the queues and the export's last cell. Also that the proposals and known brackets on the screen follow the latest change.
-- Which command each key runs, that it acts when it should, which word is selected, and what the screen shows, including the count of unsaved words, and that all of the evidence and every tied grouping can be reached. The preview has at most three groupings, which in a long word may all be on one side of a tie.
+- Which command each key runs, that it acts when it should, which word is selected, and what the screen shows, including the count of unsaved words, and that all of the evidence and every tied grouping can be reached.
+- That a tie's first two proposals are on different sides of it, which is compared with all of the word's groupings, and that both fit on the screen.
 - The reason and the words that are printed on quitting, and their order.
 - Reading the word list, the table, and an approvals file that was written by hand, and telling an export from any other file.
 - What the disk does: a full disk, an error or a power cut at each step of a save, and two editors at once.
@@ -119,3 +122,4 @@ With 200,000 words and a table of a million lines, it starts in about 3 seconds,
 
 ## Limits
 - **Keys.** A terminal's own codes begin with Esc and one of `[`, `O`, `]`, `P` and `_`, none of which is a command here. If you type Esc, one of those and a further character, and they arrive together, they may be read as such a code and not as Esc. Esc, `[` and `A` are exactly what ↑ sends.
+- **Ties.** At 80 by 24, the preview and a newly opened word show two sides without scrolling, for words of up to eight parts with up to 20 letters each. A word as short as *barnabókasafn* needs 50 by 12. A third side, a longer word or a smaller window may need ↓ in the open word. The preview has at most three groupings, and its evidence may be cut short. An approved word's preview has only your grouping.

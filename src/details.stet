@@ -12,6 +12,9 @@ pub const muted = Style { dim: true }
 // How many witnesses are named. The rest are counted.
 const named_witnesses = 3
 
+// The columns for a rank, before the space that sets it apart from its grouping.
+const rank_columns = 4
+
 table Verdict | wording: Str              | color: Color {
   other_cut   | "is cut otherwise in"     | :red
   differing   | "is divided otherwise in" | :red
@@ -57,9 +60,26 @@ pub fn proposal_row(proposals: [Proposal], index: Size) {
 // The grouping wraps, since two long ones may differ only at their ends.
 pub fn ranked_row(rank: Str, grouping: Str, remark: Str) {
   ui.row(gap: 1, () => {
-    ui.label(rank, align: :right, width: :fixed(4))
-    ui.styled_text([Run { text: grouping }, Run { text: "  {remark}", style: muted }], width: :fill)
+    ui.label(rank, align: :right, width: :fixed(rank_columns))
+    ui.styled_text(remarked(grouping, remark), width: :fill)
   })
+}
+
+fn remarked(grouping: Str, remark: Str) -> List<Run> {
+  [Run { text: grouping }, Run { text: "  {remark}", style: muted }]
+}
+
+// The rows that a `ranked_row` of this width takes.
+pub fn ranked_height(grouping: Str, remark: Str, columns: Int) -> Size {
+  tui.wrap(remarked(grouping, remark), max(columns - rank_columns - 1, 1)).size
+}
+
+// The same for the two sides of a tie, or none if the word has a leader.
+pub fn tie_height(proposals: [Proposal], columns: Int) -> Int? {
+  if ranking.leader(proposals) is not none { return none }
+  proposals[..2].sum(
+    side => ranked_height(side.tree.bracketed(), support.describe(side.support), columns)
+  )
 }
 
 pub fn evidence_rows(dictionary: Dictionary, at: Size, pairs: [Pair]) {

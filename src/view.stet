@@ -22,8 +22,16 @@ const max_diagram_rows = 7
 // An open word's evidence gets a quarter of the rows if it needs them, or this many if that's more.
 const usual_evidence_rows = 5
 
-// In an open word, these are for the three panels' borders and the selected proposal.
-const reserved_rows = 7
+// The preview gets this share of the rows, unless a tie needs more.
+const preview_percent = 55
+
+// It always leaves these, for the tabs, the line below them and the selected word.
+const rows_above_preview = 3
+
+// The rows, or the columns, that a panel's border takes.
+const border = 2
+
+const by_hand_remark = "by hand"
 
 const alarming = Style { color: :red, bold: true }
 
@@ -45,7 +53,7 @@ pub fn show(edit app: App) {
   // This gets only the rows that the footer leaves, so a notice is never pushed off the screen.
   ui.with_size((columns, rows) => {
     match app.mode {
-      :browsing | :searching => browse_screen(edit app)
+      :browsing | :searching => browse_screen(edit app, columns, rows)
       :editing => edit_screen(edit app, columns, rows)
       :checking_sheet => {
         _ = queue_tabs(app)  // Their counts stay in sight, but the queue can't be changed.
@@ -85,11 +93,13 @@ fn help_dialog(edit app: App) {
   })
 }
 
-fn browse_screen(edit app: App) {
+fn browse_screen(edit app: App, columns: Size, rows: Size) {
   app.show_queue(queue_tabs(app))
   if app.mode is :searching { search_input(edit app) } else { browse_keys(edit app) }
   queue_rows(edit app)
-  if app.editor is some(open) { preview(app.dictionary, open) }
+  if app.editor is some(open) {
+    preview(app.dictionary, open, preview_height(app.dictionary, open, columns, rows))
+  }
 }
 
 // Returns the queue that's chosen.
@@ -151,9 +161,19 @@ fn word_row(dictionary: Dictionary, at: Size) {
   })
 }
 
-fn preview(dictionary: Dictionary, open: Editor) {
+fn preview_height(dictionary: Dictionary, open: Editor, columns: Size, rows: Size) -> ui.Length {
+  usual: ui.Length = :percent(preview_percent)
+  if dictionary.lexicon.entries[open.at].approval is not none { return usual }
+
+  // The sides have a column of padding to the left and right, and the base words above them.
+  sides = details.tie_height(open.proposals, columns - border - 2) else return usual
+  needed = min(sides + border + 1, rows - rows_above_preview)
+  if needed > rows * preview_percent / 100 { :fixed(needed) } else { usual }
+}
+
+fn preview(dictionary: Dictionary, open: Editor, height: ui.Length) {
   entry = dictionary.lexicon.entries[open.at]
-  ui.panel(entry.word.spelling, height: :percent(55), padding: (1, 0), () => {
+  ui.panel(entry.word.spelling, height: height, padding: (1, 0), () => {
     details.base_words(dictionary, open.at)
     if entry.approval is some(approval) {
       details.ranked_row("✓", approval.tree.bracketed(), dictionary.standings[open.at].name)
@@ -202,31 +222,45 @@ fn best_evidence(dictionary: Dictionary, at: Size, shown: [Proposal]) {
 fn edit_screen(edit app: App, columns: Size, rows: Size) {
   edit open = app.editor else panic("only a selected word can be edited")
   word = app.dictionary.lexicon.entries[open.at].word
-  diagram_rows = min(word.parts.size, (rows / 3).clamp(1, max_diagram_rows))
-  spare_rows = max(rows - diagram_rows - reserved_rows, 1)
-  evidence_rows = min(max(rows / 4, usual_evidence_rows), spare_rows)
 
-  draft_panel(word.spelling, open, diagram_rows)
-  proposal_list(app.dictionary, edit open)
+  // The diagram and the evidence share what the proposals leave, and get at least a row each.
+  var spare_rows = rows - least_list_height(open, columns) - 2 * border
+  var diagram_rows = min(word.parts.size, (rows / 3).clamp(1, max_diagram_rows))
+  has_border = diagram_rows + border < spare_rows
+  if has_border {
+    spare_rows -= border
+    ui.panel(word.spelling, padding: (1, 0), () => draft_diagram(open, diagram_rows))
+  } else {
+    diagram_rows = (spare_rows - 1).clamp(1, diagram_rows)
+    ui.column(padding: (2, 0), () => draft_diagram(open, diagram_rows))
+  }
+
+  evidence_rows = (spare_rows - diagram_rows).clamp(1, max(rows / 4, usual_evidence_rows))
+
+  // Without its border the diagram has no title, so the proposals name the word.
+  proposal_list(app.dictionary, edit open, if has_border { "" } else { " for {word.spelling}" })
   evidence_panel.show(app.dictionary, edit open, columns, evidence_rows)
   draft_keys(edit open)
   if ui.is_pressed(:enter) { app.approve_draft() }
 }
 
-fn draft_panel(title: Str, open: Editor, rows: Size) {
-  ui.panel(title, padding: (1, 0), () => {
-    ui.canvas(height: :fixed(rows), (edit frame) => {
-      diagram.draw(edit frame, open.draft(), open.gap)
-    })
-  })
+// One row for the selection, or in a tie, enough for the draft by hand and both sides.
+fn least_list_height(open: Editor, columns: Size) -> Int {
+  width = columns - border - 1  // A long list has a scroll bar.
+  sides = details.tie_height(open.proposals, width) else return 1
+  details.ranked_height(open.by_hand.bracketed(), by_hand_remark, width) + sides
 }
 
-fn proposal_list(dictionary: Dictionary, edit open: Editor) {
+fn draft_diagram(open: Editor, rows: Size) {
+  ui.canvas(height: :fixed(rows), (edit frame) => diagram.draw(edit frame, open.draft(), open.gap))
+}
+
+fn proposal_list(dictionary: Dictionary, edit open: Editor, after_title: Str) {
   title = if open.may_have_more() { "Proposals" } else { "Proposals ({open.proposals.size})" }
-  ui.panel(title, () => {
+  ui.panel(title + after_title, () => {
     row = ui.list("proposals", open.proposals.size + 1, open.row, row => {
       if row == 0 {
-        details.ranked_row("", open.by_hand.bracketed(), "by hand")
+        details.ranked_row("", open.by_hand.bracketed(), by_hand_remark)
       } else {
         details.proposal_row(open.proposals, row - 1)
       }

@@ -1256,6 +1256,7 @@ test "in a small window an open word shows both sides of its tie, and picks neit
     screen = desk.press(enter)
     expect screen.contains("=1 [[barna bóka] safn]") and screen.contains("=1 [barna [bóka safn]]")
     expect by_hand_on(screen) == "barna bóka safn" and saved().lines().size == 8
+    expect screen.contains("barnabókasafn") and screen.contains("barna 1 bóka 2 safn")
   }
 }
 
@@ -1310,4 +1311,18 @@ test "from 50 by 12 up, a tie of three parts has both of its sides on either scr
   var desk = Desk("barna+bóka+safn", two_ways)
   desk.session.resize((each(50, 60, 80, 120), each(12..=24)))
   for keys in ["", "a", enter, enter] { expect tied_rows(desk.press(keys)).size == 2 }
+}
+
+test "at 80 by 24, the longest tie of eight parts fits, with votes for groups of every length" {
+  spelled = List.filled_by(8, n => "{"ð".repeat(19)}{n}")
+  parts = spelled.map(part => part[..])
+  (first, second) = (nested_left(parts[..7]), nested_right(parts[1..]))
+  approved = [first, second].flat_map(side => List.filled_by(100, n => "[{side} x{n}]"))
+  var desk = Desk(parts.join("+"), approving(approved))
+  set_disk(:full)
+  _ = desk.press("{to_approved}w{left.repeat(3)}")
+  for keys in ["", "a", enter, enter] {
+    screen = desk.press(keys)
+    expect shows(screen, "=1 [{first} {parts[7]}]") and shows(screen, "=1 [{parts[0]} {second}]")
+  }
 }
