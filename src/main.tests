@@ -410,3 +410,31 @@ test "a combining accent, CR LF and a mark at each file's start leave a tie as i
     press(start_editor(), "", "Ties 1")
   })
 }
+
+const old_approval = "barnabókasafn\t[barna [bóka safn]]"
+const new_approval = "barnabókasafn\t[[barna bóka] safn]"
+const correction = "{to_approved}{enter}{down}{enter}"
+
+fn with_two_editors(scene: fn(HostProcess, HostProcess)) {
+  with_sample(() => {
+    write_file("words.tsv", "barna+bóka+safn\n")
+    write_file("approved.tsv", "{old_approval}\n")
+    scene(start_editor(), start_editor())
+  })
+}
+
+test "an outdated editor leaves a newer export alone, but writes one if there's none"
+    with scenarios {
+  with_two_editors((first, second) => {
+    press(first, "{correction}e", "Exported")
+    press(second, "e", "Not exported: the approvals file has changed")
+    expect read_file("bracketed.tsv") == "{new_approval}\tapproved\n"
+    io.rename("bracketed.tsv", "moved.tsv")
+    press(second, "e", "may be out of date")
+    expect read_file("bracketed.tsv") == "{old_approval}\tapproved\n"
+    for editor in [first, second] {
+      editor.type_text("q")
+      expect last_lines(editor, 0).is_empty()
+    }
+  })
+}
