@@ -1326,3 +1326,38 @@ test "at 80 by 24, the longest tie of eight parts fits, with votes for groups of
     expect shows(screen, "=1 [{first} {parts[7]}]") and shows(screen, "=1 [{parts[0]} {second}]")
   }
 }
+
+type Interference = added_to | regrouped | emptied | removed | unreadable
+
+fn interfere(how: Interference) {
+  match how {
+    :added_to => io.save("approved.tsv", saved() + "x\tx\n")
+    :regrouped => io.save("approved.tsv", saved().replace("[[a b] c]", "[a [b c]]"))
+    :emptied => io.save("approved.tsv", "")
+    :removed => io.remove("approved.tsv")
+    :unreadable => set_disk(:denied)
+  }
+}
+
+test "e replaces an export for just as long as the approvals file is as this session left it" (
+  commands: [Command; 4],
+  how: Interference,
+) {
+  var desk = Desk("p+q\nq+r\np+q+r", "abcde\t[[[[a b] c] d] e]\n")
+  _ = desk.press("/q{enter}")
+  for command in commands {
+    _ = desk.press(keys_for(command) + "e")
+    expect desk.app.notice is some(:done(report)) and report.starts_with("Exported")
+  }
+
+  (own, newer) = (io.read_text("bracketed.tsv"), "xy\t[x y]\tapproved\n")
+  interfere(how)
+  io.save("bracketed.tsv", newer)
+  files = copy Fs.files
+  expect desk.press("e").contains("Not exported: the approvals file") and Fs.files == files
+
+  // What it writes to rescue the work isn't replaced either.
+  io.remove("bracketed.tsv")
+  expect shows(desk.press("e"), "may be out of date") and io.read_text("bracketed.tsv") == own
+  expect desk.press("e").contains("Not exported") and desk.app.unsaved.entries.is_empty()
+}
