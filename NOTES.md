@@ -17,6 +17,7 @@
 10. Approving clear words never adds an entry to Conflicts.
 11. Opening or exporting a word approves nothing. Known brackets aren't saved, and give no votes.
 12. The same keys give the same approvals, however fast I type them.
+13. Once something else has written or removed the approvals file, `e` replaces no file.
 
 ## Other rules
 - Each approved pair is one vote, and a vote for a longer group outweighs any number for shorter ones.
@@ -38,6 +39,7 @@
 - A word is unsaved from the time that a change to it is taken back, even with an unknown outcome, until a later change to it is saved. That goes for `A`, a sheet and undo too. A change that's kept with a warning counts as saved, and so does approving the same grouping again. A key that's refused before any save, and a failed export, make no word unsaved.
 - Each cut of a word is unsaved on its own, so quitting can name one spelling twice. The words of one command are named in the order in which they were loaded: the approvals file's, and then the list's. A signal or a broken terminal gets the same report as Ctrl-C.
 - The export replaces a file only if each of its lines has an export's three cells. One that's empty or has only `intended` lines is left alone too, since it could be someone's approvals.
+- The approvals file has changed if its bytes aren't those that this session last read or wrote. `e` treats one that can't be read as changed, and then doesn't replace even its own earlier export.
 - In a window of 80 by 24 or more, all of an open word's evidence can be read. It starts again from its top when I join or part a gap or pick another row of the proposals, but not when I move the cursor. A line names three entries and counts the rest. The preview below the list may be cut short.
 - A tie's first two groupings get their rows first. The preview takes them from the list of words. An open word takes them from its evidence, then its diagram's border, and then the diagram, but leaves a row of each for the evidence and the parts.
 - Whether a word is clear doesn't depend on the queue or the search. A vote from a disputed or intended entry counts for it and against it, like any other. Neither an intended cut of the same word nor an unapproved one of one or two parts keeps it from being clear.

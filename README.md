@@ -62,6 +62,8 @@ All four are UTF-8, with a tab (shown as →) between the cells.
 | `--approved FILE`, or approved.tsv | `barnabók→[barna bók]` | Read at the start, and saved at each change. A third cell, `intended`, marks an entry that's meant to differ. |
 | `--export FILE`, or bracketed.tsv | `barnabók→[barna bók]→approved` | Written when you press `e`, over an earlier export but no other file. The last cell is the word's standing. |
 
+Once something else has written or removed the approvals file, `e` replaces no file, and says why. If there's no export yet it still writes one, so that you can rescue your work, and warns that its approvals may be out of date.
+
 An invisible character in the words, the forms or the approvals stops the program at the start, with the file, the line and the character's code, such as U+00AD. These are refused:
 - Control and format characters (Unicode's Cc and Cf), such as the soft hyphen, the zero-width space and joiners, direction marks and the byte order mark.
 - The rest of Unicode's default ignorable characters, such as variation selectors and Hangul fillers.
@@ -104,7 +106,7 @@ The proofs share three limits:
 - **Reading evidence.** Scrolling an open word's evidence doesn't change its grouping, the picked proposal or the cursor. Joining or parting a gap, or picking another proposal, starts the evidence from its top.
 - **The export.** It has a line for each word of the loaded list, in order. An approved word has its own grouping, and any other has its leader. One with no leader has only known brackets, and none at all if it has no votes.
 
-**Checked as it runs:** that each approval has its word's parts, that the export replaces only a file that looks like an export, and, at the start, that no output is the same file as an input or the other output.
+**Checked as it runs:** that each approval has its word's parts, that the export replaces only a file that looks like an export, and only once the approvals file has been found unchanged, and, at the start, that no output is the same file as an input or the other output.
 
 **Only tested:**
 - Matching forms, counting each pair's votes and finding contradictions. These are compared with a slow model that tries every grouping.

@@ -312,28 +312,55 @@ pub fn App.undo(edit self) {
 }
 
 pub fn App.export_list(edit self) {
-  claim never uses files except [files.read, io.save]
+  claim never uses files except [files.read, io.save, io.save_new]
   claim before io.save(path, bytes, _) {
     identical(path, old @export_path)
       and export.may_replace(path) returned true
       and bytes == export.bracketed_list(old @dictionary).bytes
   }
 
+  // Outdated approvals replace nothing, since `io.save_new` can't.
+  claim before io.save(_, _, _) { last ApprovalsFile.require_unchanged returned _ }
+  claim before io.save_new(path, bytes, _) {
+    identical(path, old @export_path) and bytes == export.bracketed_list(old @dictionary).bytes
+  }
+
   claim if @notice is some(:done(_)) { io.save returned _ }
 
+  // Another editor could save and export while this is worked out, so the files are checked after.
+  text = export.bracketed_list(@dictionary)
+  @file.require_unchanged() catch e { return @export_outdated(text, e) }
   may_replace = export.may_replace(@export_path) catch e { return @refuse("Not exported: {e}") }
   if not may_replace {
     return @refuse("Not exported: {@export_path.display()} may not be an export. Move it first.")
   }
 
-  // A save can fail even after it has replaced the file.
-  io.save(@export_path, export.bracketed_list(@dictionary)) catch e {
-    return @refuse("Couldn't finish the export: {e}")
+  io.save(@export_path, text) catch e { return @refuse(export_failure(e)) }
+  @notice = :done(@export_report())
+}
+
+// This session may have the only copy of its approvals, so it still gets an export if there's none.
+fn App.export_outdated(edit self, text: Str, problem: io.Error) {
+  why = if problem.reason is :changed {
+    "the approvals file has changed on disk"
+  } else {
+    "the approvals file can't be read ({problem})"
   }
 
-  count = @dictionary.lexicon.listed.size.with_noun("word", "words")
-  @notice = :done("Exported {count} to {@export_path.display()}.")
+  io.save_new(@export_path, text) catch e {
+    if e.reason is not :exists { return @refuse(export_failure(e)) }
+    return @refuse("Not exported: {why}. To export anyway, move {@export_path.display()} first.")
+  }
+
+  @notice = :unconfirmed("{@export_report()} Its approvals may be out of date: {why}.")
 }
+
+fn App.export_report(self) -> Text {
+  "Exported {@dictionary.lexicon.listed.size.with_noun("word", "words")} to {@export_path.display()}."
+}
+
+// A save can fail even after it has replaced the file.
+fn export_failure(problem: io.Error) -> Text { "Couldn't finish the export: {problem}" }
 
 fn App.decide(edit self, decisions: [Decision], report: Str) {
   claim if @notice is some(:done(_) | :unconfirmed(_)) {

@@ -44,6 +44,15 @@ pub fn open(path: Path) -> (ApprovalsFile, List<Entry>) {
   (file, entries)
 }
 
+// Fails with `changed` if someone else has written or removed the file.
+pub fn ApprovalsFile.require_unchanged(self) {
+  claim if succeeds {
+    any file_changes.snapshot(path, _) returned now { identical(path, @path) and now == @seen }
+  }
+
+  if file_changes.snapshot(@path) != @seen { fail io.error(@path, :changed) }
+}
+
 // Fails with `changed` if someone else has written the file, whose work would otherwise be lost.
 // A disk can also report an error after the file has been replaced. The file then has the entries,
 // so that error is returned and isn't a failure. After an io.Error, it has changed nothing.

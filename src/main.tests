@@ -438,3 +438,13 @@ test "an outdated editor leaves a newer export alone, but writes one if there's 
     }
   })
 }
+
+test "if one editor corrects and exports just as another exports, the correction stays"
+    with scenarios {
+  with_two_editors((first, second) => {
+    second.type_text("e".repeat(each(1..5)))
+    press(first, "{correction}e", "Exported")
+    _ = tasks.sleep(1s)
+    expect read_file("bracketed.tsv") == "{new_approval}\tapproved\n"
+  })
+}
