@@ -448,3 +448,39 @@ test "if one editor corrects and exports just as another exports, the correction
     expect read_file("bracketed.tsv") == "{new_approval}\tapproved\n"
   })
 }
+
+// Leaves barnabók unsaved, and sends SIGTERM while the keys' command waits for the disk.
+fn report_after_stall(keys: Str, stall: Duration) -> List<Text> {
+  editor = start_editor()
+  write_file("approved.tsv", "x\tx\n")
+  press(editor, "a", "Not saved: changes to 1 word.")
+  write_file("approved.tsv", "")
+  expect scenarios.main_host().edit_disk(disk => disk.stall("approved.tsv"))
+  type_slowly(editor, [keys])
+  editor.signal(:term)
+  _ = tasks.sleep(stall)
+  _ = scenarios.main_host().edit_disk(disk => disk.stall(none))
+  last_lines(editor, 143)
+}
+
+test "a signal during an export gets the usual report, however slow the disk is" with scenarios {
+  with_files(() => {
+    expect report_after_stall("e", each(1s, 20s)) == [changed_on_disk, "barnabók"]
+    expect read_file("bracketed.tsv")?.lines().size is none | some(2)
+  })
+}
+
+test "a signal lets a save finish, and gets the usual report" with scenarios {
+  with_files(() => {
+    expect report_after_stall("{down}{enter}12{enter}", 1s) == [changed_on_disk, "barnabók"]
+    expect read_file("approved.tsv") == "{new_approval}\n"
+  })
+}
+
+test "a save that's still stuck long after a signal has its word reported too" with scenarios {
+  with_files(() => {
+    expect report_after_stall("{down}{enter}12{enter}", 20s).last_items(2)
+      == ["barnabók", "barnabókasafn"]
+    expect read_file("approved.tsv") == ""
+  })
+}

@@ -3,6 +3,7 @@
 
 A simulated machine can't show this, since its clock stands still during a computation.
 """
+import concurrent.futures
 import fcntl
 import os
 import pathlib
@@ -77,4 +78,22 @@ def check_export():
     assert not export.exists() or export.read_text().count("\n") == 2 + LONG_WORDS
 
 
-check_export()
+def check_approval(kind, can_be_saved):
+    """Approving p0p1 has every long word ranked again. It ends as it would with no signal."""
+    editor = Editor()
+    approvals = editor.folder / "approved.tsv"
+    if can_be_saved:
+        approvals.write_text("")
+    editor.signal_during("\x1b[Ba", kind)
+    ending = editor.ending()
+    assert ending == (-kind, [REASON, "xy"] + ([] if can_be_saved else ["p0p1"])), ending
+    assert approvals.read_text() == ("p0p1\t[p0 p1]\n" if can_be_saved else "z\tz\n")
+
+
+with concurrent.futures.ThreadPoolExecutor() as pool:
+    for check in [
+        pool.submit(check_export),
+        pool.submit(check_approval, signal.SIGTERM, can_be_saved=False),
+        pool.submit(check_approval, signal.SIGHUP, can_be_saved=True),
+    ]:
+        check.result()
