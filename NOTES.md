@@ -37,7 +37,7 @@
 - The queues list the words with the fewest parts first. The export keeps the word list's order.
 - A change that can't be saved is taken back, and the screen says so. One that reached the file before the disk reported an error is kept, with a warning that a power cut could undo it. If the file can't be read to find out, the change is taken back on the screen, which says that only a new start will show whether it was saved. If something else has written the approvals file, nothing more is saved until the program is started again.
 - A word is unsaved from the time that a change to it is taken back, even with an unknown outcome, until a later change to it is saved. That goes for `A`, a sheet and undo too. A change that's kept with a warning counts as saved, and so does approving the same grouping again. A key that's refused before any save, and a failed export, make no word unsaved.
-- Each cut of a word is unsaved on its own, so quitting can name one spelling twice. The words of one command are named in the order in which they were loaded: the approvals file's, and then the list's. A signal or a broken terminal gets the same report as Ctrl-C.
+- Each cut of a word is unsaved on its own, so quitting can name one spelling twice. The words of one command are named in the order in which they were loaded: the approvals file's, and then the list's. A signal or a broken terminal gets the same report as Ctrl-C, whatever the program is busy with.
 - The export replaces a file only if each of its lines has an export's three cells. One that's empty or has only `intended` lines is left alone too, since it could be someone's approvals.
 - The approvals file has changed if its bytes aren't those that this session last read or wrote. `e` treats one that can't be read as changed, and then doesn't replace even its own earlier export.
 - In a window of 80 by 24 or more, all of an open word's evidence can be read. It starts again from its top when I join or part a gap or pick another row of the proposals, but not when I move the cursor. A line names three entries and counts the rest. The preview below the list may be cut short.

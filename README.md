@@ -15,7 +15,7 @@ To nest a word by hand, open it and press the number of a gap, or Space at the c
 
 The evidence for the grouping is at the bottom of an open word. If it doesn't all fit, its title says so, and `j` and `k` scroll it.
 
-If a change can't be saved, it's taken back, and the screen shows `Not saved: changes to 2 words.` until you've saved a change to each of those words. If you quit before then, the latest reason and the first twenty of the words are printed on standard error, and `q` exits with 1.
+If a change can't be saved, it's taken back, and the screen shows `Not saved: changes to 2 words.` until you've saved a change to each of those words. If you quit before then, the latest reason and the first twenty of the words are printed on standard error, and `q` exits with 1. A signal such as SIGTERM gets the same report. It stops an export, which is then whole or not written, and waits for any other command to finish.
 
 Esc acts however soon the next key follows, and so does that key. There are no Alt keys.
 

@@ -316,19 +316,19 @@ pub fn App.export_list(edit self) {
   claim before io.save(path, bytes, _) {
     identical(path, old @export_path)
       and export.may_replace(path) returned true
-      and bytes == export.bracketed_list(old @dictionary).bytes
+      and bytes == export.all_lines(old @dictionary)
   }
 
   // Outdated approvals replace nothing, since `io.save_new` can't.
   claim before io.save(_, _, _) { last ApprovalsFile.require_unchanged returned _ }
   claim before io.save_new(path, bytes, _) {
-    identical(path, old @export_path) and bytes == export.bracketed_list(old @dictionary).bytes
+    identical(path, old @export_path) and bytes == export.all_lines(old @dictionary)
   }
 
   claim if @notice is some(:done(_)) { io.save returned _ }
 
   // Another editor could save and export while this is worked out, so the files are checked after.
-  text = export.bracketed_list(@dictionary)
+  text = export.bracketed_list(@dictionary) else return @refuse("Not exported: it was stopped.")
   @file.require_unchanged() catch e { return @export_outdated(text, e) }
   may_replace = export.may_replace(@export_path) catch e { return @refuse("Not exported: {e}") }
   if not may_replace {
@@ -401,7 +401,9 @@ fn App.commit(edit self, decisions: [Decision], report: Str) -> List<Decision>? 
   }
 
   undoing = @dictionary.apply(decisions)
-  late_error = @file.save(@dictionary.lexicon.entries) catch e {
+
+  // A signal that came during this command mustn't cancel its save.
+  late_error = as_cleanup(() => @file.save(@dictionary.lexicon.entries)) catch e {
     _ = @dictionary.apply(undoing)
     reason = match e {
       io.Error(problem) => save_failure(problem)

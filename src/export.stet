@@ -1,5 +1,6 @@
 // The bracketed list, with a line such as "barnabók<TAB>[barna bók]<TAB>approved" for each word.
 import io
+import tasks
 import ./dictionary { Dictionary, Standing }
 import ./drafts { Draft, all_written }
 import ./ranking { Ranked }
@@ -27,12 +28,20 @@ fn is_export(contents: [u8]) -> Bool {
   is_certain
 }
 
-// Has the word list's words, in its order.
-pub fn bracketed_list(dictionary: Dictionary) -> Text {
-  claim result.bytes == dictionary.lexicon.listed.flat_map(at => line(dictionary, at).bytes)
+pub spec fn all_lines(dictionary: Dictionary) -> [u8] {
+  dictionary.lexicon.listed.flat_map(at => line(dictionary, at).bytes)
+}
+
+// Has the word list's words, in its order. Returns none if a signal cancels it.
+pub fn bracketed_list(dictionary: Dictionary) -> Text? {
+  claim if result is some(text) { text.bytes == all_lines(dictionary) }
 
   var text = ""
-  for at in dictionary.lexicon.listed { text.add(line(dictionary, at)) }
+  for at in dictionary.lexicon.listed {
+    if not tasks.yield_now() { return none }
+    text.add(line(dictionary, at))
+  }
+
   text
 }
 

@@ -37,8 +37,9 @@ claim never uses files except [
 
 claim never uses file_changes.Snapshot.replace_if_unchanged except [approvals.ApprovalsFile.save]
 
-// How long the program has to finish after a signal such as SIGTERM.
-const time_to_stop = 5s
+// How long the program has to finish after a signal such as SIGTERM. A command takes as long as the
+// list needs, and any limit could end the program before it has reported the unsaved words.
+const time_to_stop: Duration = forever
 
 type Failure { message: Text }
 

@@ -472,15 +472,8 @@ test "a signal during an export gets the usual report, however slow the disk is"
 
 test "a signal lets a save finish, and gets the usual report" with scenarios {
   with_files(() => {
-    expect report_after_stall("{down}{enter}12{enter}", 1s) == [changed_on_disk, "barnabók"]
+    expect report_after_stall("{down}{enter}12{enter}", each(1s, 20s))
+      == [changed_on_disk, "barnabók"]
     expect read_file("approved.tsv") == "{new_approval}\n"
-  })
-}
-
-test "a save that's still stuck long after a signal has its word reported too" with scenarios {
-  with_files(() => {
-    expect report_after_stall("{down}{enter}12{enter}", 20s).last_items(2)
-      == ["barnabók", "barnabókasafn"]
-    expect read_file("approved.tsv") == ""
   })
 }
