@@ -202,6 +202,7 @@ def main():
             assert grouping.count("[") == (0 if standing == "open" else len(cut) - 1)
 
     check_largest_sheets()
+    check_tied_export()
 
 
 main()
