@@ -95,7 +95,7 @@ The proofs share three limits:
 
 **Proved:**
 - **Spelling.** Take the brackets and spaces out of an approved analysis, or of a grouping in the export, and what's left is the word, byte for byte. Proposals, known brackets and joins by hand keep the parts and their order.
-- **Ranking.** A word's proposals are different groupings, from the best down, and none that's left out beats one that's listed. A grouping's support is the votes for its pairs, and a vote for a longer group outweighs any number for shorter ones.
+- **Ranking.** A word's proposals are different groupings, from the best down, and none that's left out beats one that's listed. That stays so when a tie's other side is listed second, which changes no rank. A grouping's support is the votes for its pairs, and a vote for a longer group outweighs any number for shorter ones.
 - **Ties.** A word has a *leader* exactly when one grouping has more support than every other that it could have. `a` approves nothing but that leader. With no leader, the first two proposals have equal support, and an unapproved word opens with nothing for Enter to approve.
 - **Known brackets.** Each one, in the export or in the draft that a word opens with, has a vote and is in every one of the word's best groupings, with the same nesting. So they take no side in a tie, and never make a whole grouping.
 - **Approvals.** Outside a sheet, `a`, Enter, `w` and `i` change no entry but the selected word's. Enter approves nothing but the draft, `w` approves nothing, and `i` changes no grouping. `a` and `A` change no approved analysis, and `A` approves only the list's words of one or two parts. Nothing else changes an approval, apart from undo and Enter on a sheet. Starting with another word list keeps all of the saved approvals, and adds none.

@@ -151,7 +151,7 @@ pub fn Dictionary.ranked(self, at: Size, limit: Size) -> Ranked {
 }
 
 // Puts an entry's proposals in the order for the screen, where a tie begins with two of its sides.
-pub fn Dictionary.for_showing(self, at: Size, take proposals: List<Proposal>) -> List<Proposal> {
+pub fn Dictionary.for_showing(self, at: Size, proposals: [Proposal]) -> List<Proposal> {
   ranking.with_rival_second(proposals, @lexicon.entries[at].word.parts, @poll(at))
 }
 

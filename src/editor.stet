@@ -29,6 +29,12 @@ pub type Editor {
 pub fn Editor.new(dictionary: Dictionary, at: Size) -> Editor {
   require at < dictionary.lexicon.entries.size
   claim result.at == at
+  claim ranking.are_best(
+    result.proposals,
+    dictionary.lexicon.entries[at].word.parts,
+    batch_size,
+    dictionary.poll(at),
+  )
 
   // In a tie, both sides are listed, and Enter has nothing to approve until the editor has chosen.
   claim if not dictionary.has_leader(at) { ranking.starts_with_tie(result.proposals) }

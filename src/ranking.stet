@@ -2,7 +2,7 @@
 //
 // A word of 13 parts has 208,012 groupings, so they aren't all tried. The best groupings of a run
 // of parts are made from the best of its shorter runs, which a chart keeps.
-part known_brackets, rivals, proofs/known_brackets, proofs/ranking
+part known_brackets, rivals, proofs/known_brackets, proofs/ranking, proofs/rivals
 
 import ./drafts { Draft, all_leaves }
 import ./support { Support, Tally, is_tidy, plus }

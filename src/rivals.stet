@@ -8,32 +8,55 @@ data Departure { split: Size = 0, new_pairs: Size = 0 }
 // For each run, by its start and its end.
 type Departures = List<List<Departure>>
 
+pub spec fn has_same_ranks(shown: [Proposal], ranked: [Proposal]) -> Bool {
+  shown.size == ranked.size
+    and shown.first() == ranked.first()
+    and every at, proposal in shown { proposal.support == ranked[at].support }
+}
+
 // Only equal proposals change places. If the rival wasn't among them, the last makes room for it.
-pub fn with_rival_second(
-  take proposals: List<Proposal>,
-  parts: [Part],
-  votes: any Votes,
-) -> List<Proposal> {
+pub fn with_rival_second(proposals: [Proposal], parts: [Part], votes: any Votes) -> List<Proposal> {
+  claim every limit: Int {
+    if are_best(proposals, parts, limit, votes) {
+      are_best(result, parts, limit, votes) and has_same_ranks(result, proposals)
+    }
+  }
+
   [first, second, ..] = proposals else return proposals
   if second.support != first.support or first.support.is_empty() { return proposals }
-  departures = Chart(parts, 1, votes).departures(parts.size, first.tree.pairs(), votes)
-  if departures[0][parts.size].new_pairs == 0 { return proposals }
+  chart = Chart(parts, 1, votes)
+  departures = chart.departures(parts.size, first.tree.pairs(), votes)
   rival = Proposal {
     tree: departing_tree(departures, parts, 0, parts.size),
     support: first.support,
   }
 
-  place_second(edit proposals, rival)
-  proposals
-}
+  at = proposals.find(rival) else (proposals.size - 1)
+  if at == 0 { return proposals }  // All of the best have their votes from the same groups.
 
-fn place_second(edit proposals: List<Proposal>, rival: Proposal) {
-  _ = proposals.remove(proposals.find(rival) else (proposals.size - 1))
-  proposals.insert(1, rival)
+  spec shown = [first, rival] + proposals[1..at] + proposals[at + 1..]
+  prove every limit: Int {
+    if are_best(proposals, parts, limit, votes) {
+      are_best(shown, parts, limit, votes) and has_same_ranks(shown, proposals)
+    }
+  } by {
+    departing_tree_is_best(chart.cells, departures, parts, rival.tree, 0, votes)
+    none_beats_the_first(chart.cells, parts, 0, parts.size, first.tree, 1, votes)
+    prove is_listed_or_beaten(rival.tree, proposals, limit, votes)
+    prove support_of(rival.tree, 0, votes) == best_support(chart.cells, 0, parts.size)
+    prove support_of(rival.tree, 0, votes) <= first.support
+    prove support_of(rival.tree, 0, votes) == first.support
+    rival_takes_its_place(proposals, shown, rival, at, parts, limit, votes)
+  }
+
+  [first, rival].list() + proposals[1..at] + proposals[at + 1..]
 }
 
 // Among the best groupings of each run, finds the one with the most voted pairs outside `usual`.
+// Of equal ones it takes the last split, as `is_before` does.
 fn Chart.departures(self, count: Size, usual: [Pair], votes: any Votes) -> Departures {
+  claim are_best_splits(@cells, result, votes)
+
   var found = List.filled(count, List.filled(count + 1, Departure {}))
 
   // Each run comes after all those that it holds.
@@ -55,6 +78,9 @@ fn Chart.departures(self, count: Size, usual: [Pair], votes: any Votes) -> Depar
 }
 
 fn departing_tree(departures: Departures, parts: [Part], start: Size, end: Size) -> Tree {
+  require start < end <= parts.size
+  claim leaves(result) == parts[start..end] and follows(result, start, departures)
+
   if end - start == 1 { return :part(parts[start]) }
   split = departures[start][end].split
   :pair(

@@ -1,0 +1,89 @@
+// Why listing a tie's other side second changes no rank.
+part of ranking
+
+// Where a run is divided, or 0 if that hasn't been found.
+spec fn split_of(departures: Departures, start: Int, end: Int) -> Int {
+  if 0 <= start < departures.size and 0 <= end < departures[start].size {
+    departures[start][end].split
+  } else {
+    0
+  }
+}
+
+spec fn are_best_splits(rows: Rows, departures: Departures, votes: any Votes) -> Bool {
+  every start: Int, end: Int {
+    split_of(departures, start, end) == 0
+      or divides_best(rows, start, split_of(departures, start, end), end, votes)
+  }
+}
+
+// Whether each pair of a tree that begins at part `start` is divided as its run's departure is.
+spec fn follows(tree: Tree, start: Int, departures: Departures) -> Bool {
+  :pair(left, right) = tree else return true
+  split = start + leaves(left).size
+  split == split_of(departures, start, split + leaves(right).size)
+    and follows(left, start, departures)
+    and follows(right, split, departures)
+}
+
+proof fn departing_tree_is_best(
+  rows: Rows,
+  departures: Departures,
+  parts: [Part],
+  tree: Tree,
+  start: Int,
+  votes: any Votes,
+) {
+  require is_complete(rows, parts, 1, votes), are_best_splits(rows, departures, votes)
+  require follows(tree, start, departures), 0 <= start <= parts.size - leaves(tree).size
+  claim support_of(tree, start, votes) == best_support(rows, start, start + leaves(tree).size)
+
+  if tree is :pair(left, right) {
+    departing_tree_is_best(rows, departures, parts, left, start, votes)
+    departing_tree_is_best(rows, departures, parts, right, start + leaves(left).size, votes)
+  } else {
+    grouping_is_right(rows, parts, start, start + 1, 0, 1, votes)
+  }
+}
+
+proof fn rival_takes_its_place(
+  proposals: [Proposal],
+  shown: [Proposal],
+  rival: Proposal,
+  at: Int,
+  parts: [Part],
+  limit: Int,
+  votes: any Votes,
+) {
+  require are_best(proposals, parts, limit, votes), 1 <= at < proposals.size
+  require leaves(rival.tree) == parts, rival.support == support_of(rival.tree, 0, votes)
+  require rival.support == proposals[0].support
+  require proposals[at] == rival or (at == proposals.size - 1 and not proposals.has(rival))
+  require shown == [proposals[0], rival] + proposals[1..at] + proposals[at + 1..]
+  claim has_same_ranks(shown, proposals)
+  claim are_best(shown, parts, limit, votes)
+
+  prove is_listed_or_beaten(rival.tree, proposals, limit, votes)
+  prove proposals[at].support == rival.support
+  prove every rank in 0..=at { proposals[rank].support == rival.support }
+  prove shown.size == proposals.size
+  prove every rank in 0..shown.size {
+    shown[rank]
+      == if rank == 1 {
+        rival
+      } else if 1 < rank <= at {
+        proposals[rank - 1]
+      } else {
+        proposals[rank]
+      }
+  }
+
+  prove has_same_ranks(shown, proposals)
+  prove every rank in 0..shown.size { rank == at or proposals[rank].tree != rival.tree }
+  prove every rank in 0..shown.size { rank == at or shown.has(proposals[rank]) }
+  prove every tree: Tree {
+    if leaves(tree) == parts { is_listed_or_beaten(tree, shown, limit, votes) }
+  } by {
+    prove is_listed_or_beaten(tree, proposals, limit, votes)
+  }
+}
