@@ -33,13 +33,9 @@ pub fn first_in(text: Str) -> Char? {
 pub proof fn visible_texts_join(first: [u8], second: [u8]) {
   require is_all_visible(first), is_all_visible(second)
   claim is_all_visible(first + second)
-
-  utf8_chars_join(first, second)
 }
 
 pub proof fn ascii_is_visible(text: [u8]) {
   require text.all(byte => byte is ' '..='~' | '\t')
   claim is_all_visible(text)
-
-  utf8_ascii(text)
 }

@@ -45,7 +45,6 @@ pub fn with_rival_second(proposals: [Proposal], parts: [Part], votes: any Votes)
     prove is_listed_or_beaten(rival.tree, proposals, limit, votes)
     prove support_of(rival.tree, 0, votes) == best_support(chart.cells, 0, parts.size)
     prove support_of(rival.tree, 0, votes) <= first.support
-    prove support_of(rival.tree, 0, votes) == first.support
     rival_takes_its_place(proposals, shown, rival, at, parts, limit, votes)
   }
 

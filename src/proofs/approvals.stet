@@ -49,11 +49,8 @@ proof fn grouping_is_visible(tree: Tree) {
   if tree is :pair(left, right) {
     grouping_is_visible(left)
     grouping_is_visible(right)
-    visible_texts_join(letters(trees.leaves(left)), letters(trees.leaves(right)))
     visible_texts_join(['['], written(left))
-    visible_texts_join(['['] + written(left), [' '])
     visible_texts_join(['['] + written(left) + [' '], written(right))
-    visible_texts_join(['['] + written(left) + [' '] + written(right), [']'])
   }
 }
 
@@ -65,8 +62,6 @@ proof fn line_is_visible(entry: Entry) {
     grouping_is_visible(approval.tree)
     invisible.ascii_is_visible(mark_of(approval))
     visible_texts_join(spelling, ['\t'])
-    visible_texts_join(spelling + ['\t'], written(approval.tree))
-    visible_texts_join(spelling + ['\t'] + written(approval.tree), mark_of(approval))
   }
 }
 
@@ -91,6 +86,5 @@ proof fn has_no_byte_order_mark(saved: [Entry]) {
     prove file_text(saved) == line_of(saved[0]) + ['\n'] + file_text(saved[1..])
     prove file_text(saved).starts_with(first.bytes)
     prove not first.bytes.starts_with("\u{feff}".bytes)
-    prove first.bytes[0] != 0xef or first.size >= 3
   }
 }

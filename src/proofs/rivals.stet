@@ -41,8 +41,6 @@ proof fn departing_tree_is_best(
   if tree is :pair(left, right) {
     departing_tree_is_best(rows, departures, parts, left, start, votes)
     departing_tree_is_best(rows, departures, parts, right, start + leaves(left).size, votes)
-  } else {
-    grouping_is_right(rows, parts, start, start + 1, 0, 1, votes)
   }
 }
 
@@ -63,27 +61,5 @@ proof fn rival_takes_its_place(
   claim has_same_ranks(shown, proposals)
   claim are_best(shown, parts, limit, votes)
 
-  prove is_listed_or_beaten(rival.tree, proposals, limit, votes)
   prove proposals[at].support == rival.support
-  prove every rank in 0..=at { proposals[rank].support == rival.support }
-  prove shown.size == proposals.size
-  prove every rank in 0..shown.size {
-    shown[rank]
-      == if rank == 1 {
-        rival
-      } else if 1 < rank <= at {
-        proposals[rank - 1]
-      } else {
-        proposals[rank]
-      }
-  }
-
-  prove has_same_ranks(shown, proposals)
-  prove every rank in 0..shown.size { rank == at or proposals[rank].tree != rival.tree }
-  prove every rank in 0..shown.size { rank == at or shown.has(proposals[rank]) }
-  prove every tree: Tree {
-    if leaves(tree) == parts { is_listed_or_beaten(tree, shown, limit, votes) }
-  } by {
-    prove is_listed_or_beaten(tree, proposals, limit, votes)
-  }
 }
