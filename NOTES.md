@@ -1,8 +1,7 @@
 # Notes
 
 ## Open questions about the spec
-- Should known brackets weigh overlapping groups one against one, or together? I read "as in the ranking" as together. So in *a+b+c+d+e*, `[a b]` and `[c d]` with 2 votes each beat `[b c]` with 3, and against 4 votes all three stay loose. One against one, the draft could start with a bracket that the best proposals lack.
-- Should a group keep its outer bracket when its nesting is tied, as in `[a b c] d`? For now it doesn't, since a bracket always holds a pair, and the draft couldn't start that way.
+- Should a no-break space beside visible letters count as invisible? For now it does, since it can't be told from an ordinary space. So a table with one after a base word, which used to load, is refused.
 
 ## Rules that must always hold
 1. Reading the parts from left to right spells the original word exactly, accents included, with known brackets too.
@@ -25,6 +24,7 @@
 - Evidence doesn't cross between cuts, since the cuts are my own analysis. Words are matched part by part, and never by what a run of parts spells.
 - The export has every listed word, with its standing.
 - A tied word's known brackets are the groups with votes that all of its best groupings have, nested in the same way. Groups that overlap with equal support both stay loose, as does any group around them, so a tied word may have none. A pair inside a group that lost or tied is still known if all the best groupings have it.
+- Groups that fit together add up their votes. So in *a+b+c+d+e*, `[a b]` and `[c d]` with 2 votes each beat `[b c]` with 3. A group whose nesting is tied gets no outer bracket.
 - A group is evidence for any other word that has its parts, even one of the same length or shorter, but never for its own word.
 - Disputed and intended entries still vote. An intended one contradicts nothing, and loses its mark if its grouping is changed.
 - A part always counts as its own base word, whether or not the table has it.

@@ -101,12 +101,12 @@ The proofs share three limits:
 - **Approvals.** Outside a sheet, `a`, Enter, `w` and `i` change no entry but the selected word's. Enter approves nothing but the draft, `w` approves nothing, and `i` changes no grouping. `a` and `A` change no approved analysis, and `A` approves only the list's words of one or two parts. Nothing else changes an approval, apart from undo and Enter on a sheet. Starting with another word list keeps all of the saved approvals, and adds none.
 - **Sheets.** Approving a sheet gives each ticked word its row's grouping and changes no other entry, or else it changes nothing. No word has two rows, ticking changes no row's word or grouping, and any saved change closes the sheet. `b`'s rows are unapproved words, each with its leader, so it can't settle a tie. `c`'s rows start unticked, and are never the word that you're carrying the correction from, an unapproved word or an intended one. Regrouping keeps the parts and their order.
 - **Undo.** A change is made in full, or, if it can't be saved, taken back in full. Undo puts the approvals back exactly as they were before the latest change that's not yet undone.
-- **Saving.** The approvals that you're working with, and that `e` exports, are always those that this session last loaded or saved. They lack any that another editor has saved since. What's saved reads back as the same words, groupings and marks, in the same order. The program writes only the approvals file and the export. That a save is safe on the disk, and spares another editor's work, is only tested.
+- **Saving.** The approvals that you're working with, and that `e` exports, are always those that this session last loaded or saved. They lack any that another editor has saved since, and `e` then replaces no file, which is checked on each export. What's saved reads back as the same words, groupings and marks, in the same order. The program writes only the approvals file and the export. That a save is safe on the disk, and spares another editor's work, is only tested.
 - **Unsaved words.** When a change is taken back, each of its words becomes unsaved, and stays so until a change to that word is saved. Nothing else makes a word unsaved or clears it. If you quit with a word unsaved, the program prints on standard error, and doesn't exit with 0. A crash or `kill -9` gets no such report.
 - **Reading evidence.** Scrolling an open word's evidence doesn't change its grouping, the picked proposal or the cursor. Joining or parting a gap, or picking another proposal, starts the evidence from its top.
 - **The export.** It has a line for each word of the loaded list, in order. An approved word has its own grouping, and any other has its leader. One with no leader has only known brackets, and none at all if it has no votes.
 
-**Checked as it runs:** that each approval has its word's parts, that the export replaces only a file that looks like an export, and only once the approvals file has been found unchanged, and, at the start, that no output is the same file as an input or the other output.
+**Checked as it runs:** that each approval has its word's parts, that the export replaces only a file that looks like an export, that the approvals file is unchanged just before it does, and, at the start, that no output is the same file as an input or the other output.
 
 **Only tested:**
 - Matching forms, counting each pair's votes and finding contradictions. These are compared with a slow model that tries every grouping.
@@ -116,8 +116,9 @@ The proofs share three limits:
 - That each word's standing is kept up to date after a change, and so the queues and the export's last cell. Also that the proposals and known brackets on the screen follow the latest change.
 - Which command each key runs, that it acts when it should, which word is selected, and what the screen shows, including the count of unsaved words, and that all of the evidence and every tied grouping can be reached.
 - That a tie's first two proposals are on different sides of it, which is compared with all of the word's groupings, and that both fit on the screen.
-- The reason and the words that are printed on quitting, and their order.
-- Reading the word list, the table, and an approvals file that was written by hand, and telling an export from any other file.
+- That keys do the same however fast they're typed.
+- The reason and the words that are printed on quitting, and their order. That a signal gets that report while the program is busy.
+- Reading the word list, the table, and an approvals file that was written by hand, which characters count as invisible, and telling an export from any other file.
 - What the disk does: a full disk, an error or a power cut at each step of a save, and two editors at once.
 
 With 200,000 words and a table of a million lines, it starts in about 3 seconds, takes about 500 MB, and saves an approval in under 0.1 seconds. A sheet of 200,000 rows opens, and is approved, in about half a second each, or two to three seconds if every word has ten parts. Exporting 200,000 tied words takes about half a second, or three to eight seconds if every word has ten parts. Ranking a word takes time in proportion to the cube of its parts, which starts to show at a few hundred.
@@ -125,3 +126,11 @@ With 200,000 words and a table of a million lines, it starts in about 3 seconds,
 ## Limits
 - **Keys.** A terminal's own codes begin with Esc and one of `[`, `O`, `]`, `P` and `_`, none of which is a command here. If you type Esc, one of those and a further character, and they arrive together, they may be read as such a code and not as Esc. Esc, `[` and `A` are exactly what ↑ sends.
 - **Ties.** At 80 by 24, the preview and a newly opened word show two sides without scrolling, for words of up to eight parts with up to 20 letters each. A word as short as *barnabókasafn* needs 50 by 12. A third side, a longer word or a smaller window may need ↓ in the open word. The preview has at most three groupings, and its evidence may be cut short. An approved word's preview has only your grouping.
+- **Signals.** If the terminal has stopped taking output, a signal ends the program only once it resumes or closes, since the report comes after the screen is put back.
+- **An export that you've edited by hand** is replaced by `e` without a warning, if it still looks like an export.
+- **If the approvals file is removed,** the screen says to start again, but the session has the only copy. Export first, with any earlier export moved away. An export can't be loaded as approvals.
+- **One word in both encodings of an accent** is two entries, and votes twice.
+- **Commas don't separate cells.** `barnabók,barna+bók` loads as one word, whose first part is `barnabók,barna`.
+- **A placeholder in the table,** such as `<unknown>`, is a base word like any other, so all of its forms match. With 8,000 of them in the list, the start takes 25 seconds.
+- **`o`** may go to and fro between two entries without reaching the others that contradict them. Conflicts lists them all.
+- **Very long words are slower.** With 200,000 tied words of twelve parts, the start can take 40 seconds and nearly 4 GB, and the export 11 seconds. Many forms of each stem slow the start too.
