@@ -15,7 +15,7 @@
 9. A sheet changes exactly the words that I ticked, to exactly the groupings that it showed, all together or not at all.
 10. Approving clear words never adds an entry to Conflicts.
 11. Opening or exporting a word approves nothing. Known brackets aren't saved, and give no votes.
-12. The same keys give the same approvals, however fast I type them.
+12. The same keys give the same approvals, however fast I type them. README.md's limits have the one exception, for keys that spell a terminal's own code.
 13. Once something else has written or removed the approvals file, `e` replaces no file.
 
 ## Other rules
