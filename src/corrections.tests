@@ -1,14 +1,8 @@
-import ./forms
-import ./lexicon { Approval, Entry, Lexicon }
-import ./samples { tree_of, word_of }
+import ./samples { approved_entry, dictionary_of }
 
 // What `other` becomes, to agree with `selected`.
 fn carried(selected: Str, other: Str) -> Text? {
-  saved = [tree_of(selected), tree_of(other)].map(
-    tree => Entry(word_of(tree.parts().join("+")), Approval { tree })
-  )
-  approved = Lexicon([], saved)
-  dictionary = Dictionary(approved, forms.parse("safns\tsafn", approved.all_parts()))
+  dictionary = dictionary_of("", "safns\tsafn", [approved_entry(selected), approved_entry(other)])
   expect dictionary.opponents(0) == [1]
   Correction(dictionary, 0).regrouped(dictionary, 1)?.bracketed()
 }

@@ -1,15 +1,13 @@
 import ./lexicon { Approval }
-import ./samples { tree_of }
+import ./samples { approved_entry, dictionary_of, tree_of }
 import ./trees { Pair }
-import ./word_list
 
 const links = "barna\tbarn\nbóka\tbók\nsafns\tsafn\ná\tær\ná\teiga\n"
 
 // Lists the word first, and then approves the analyses.
 fn dictionary_for(cut: Str, analyses: [Str]) -> Dictionary {
   cuts = analyses.map(analysis => tree_of(analysis).parts().join("+"))
-  listed = Lexicon.new(word_list.parse("{cut}\n{cuts.join("\n")}"), [])
-  var dictionary = Dictionary(listed, forms.parse(links, listed.all_parts()))
+  var dictionary = dictionary_of("{cut}\n{cuts.join("\n")}", links)
   for at, analysis in analyses {
     _ = dictionary.apply([Decision { at: at + 1, approval: Approval { tree: tree_of(analysis) } }])
   }
@@ -136,8 +134,7 @@ test "another cut that's approved keeps a word from being clear, unless it's int
 // "á" matches both "ær" and "eiga", which don't match each other. So the first two words match,
 // though neither gets the other's vote.
 test "two leaders that would divide one group in different places are neither of them clear" {
-  listed = Lexicon(word_list.parse("á+x+ær\neiga+x+á\nær+x\nx+eiga"), [])
-  var dictionary = Dictionary(listed, forms.parse(links, listed.all_parts()))
+  var dictionary = dictionary_of("á+x+ær\neiga+x+á\nær+x\nx+eiga", links)
   _ = dictionary.apply([Decision { at: 2, approval: Approval { tree: tree_of("[ær x]") } }])
   expect dictionary.is_clear(0)
   undoing = dictionary.apply([Decision { at: 3, approval: Approval { tree: tree_of("[x eiga]") } }])
@@ -148,13 +145,8 @@ test "two leaders that would divide one group in different places are neither of
 }
 
 test "a withdrawn word that has left the list isn't clear, and doesn't stand in another's way" {
-  saved = ["[a b]", "[c d]", "[ab [c d]]"].map(analysis => {
-    tree = tree_of(analysis)
-    lexicon.Entry(samples.word_of(tree.parts().join("+")), Approval { tree })
-  })
-
-  listed = Lexicon(word_list.parse("a+b+cd"), saved)
-  var dictionary = Dictionary(listed, forms.parse(links, listed.all_parts()))
+  saved = ["[a b]", "[c d]", "[ab [c d]]"].map(analysis => approved_entry(analysis))
+  var dictionary = dictionary_of("a+b+cd", links, saved)
   _ = dictionary.apply([Decision { at: 2, approval: none }])
   expect not dictionary.is_clear(2) and dictionary.is_clear(3)
 }

@@ -1,11 +1,9 @@
 // Compares the dictionary with a slow model, which is written from the rules and keeps no index.
 import ./corrections { Correction }
 import ./dictionary { Dictionary, Standing }
-import ./forms
 import ./lexicon { Approval, Decision, Entry, Lexicon }
-import ./samples { all_trees }
+import ./samples { all_trees, dictionary_of }
 import ./trees { Pair, Tree }
-import ./word_list
 import ./words { Part }
 
 // With so few parts, words often overlap. "ab" can be cut in two ways, and "á" has two base words.
@@ -180,14 +178,13 @@ fn check_entry(real: Dictionary, at: Size) {
 data Cut { first: Piece, rest: [Piece?; 4] }
 data Step { word: u8, grouping: u8?, is_intended: Bool }
 
-fn dictionary_of(cuts: [Cut]) -> Dictionary {
+fn dictionary_listing(cuts: [Cut]) -> Dictionary {
   lines = cuts.map(
     cut => ([cut.first].list() + cut.rest.filter_map(piece => piece))
       .map(piece => "{piece.text}")
       .join("+")
   )
-  listed = Lexicon(word_list.parse("a+b+a\n" + lines.join("\n")), [])
-  Dictionary(listed, forms.parse(links, listed.all_parts()))
+  dictionary_of("a+b+a\n" + lines.join("\n"), links)
 }
 
 fn decision_for(step: Step, entries: [Entry]) -> Decision {
@@ -207,7 +204,7 @@ fn check_every_entry(real: Dictionary) {
 }
 
 fn check_steps(cuts: [Cut], steps: [Step]) {
-  var real = dictionary_of(cuts)
+  var real = dictionary_listing(cuts)
   for step in steps {
     _ = real.apply([decision_for(step, real.lexicon.entries)])
     check_every_entry(real)
@@ -229,7 +226,7 @@ test "after a batch of decisions and after its undoing, every word stands where 
   cuts: [Cut; 6],
   batches: [[Step; 8]; 2],
 ) {
-  var real = dictionary_of(cuts), history = List<List<Decision>>()
+  var real = dictionary_listing(cuts), history = List<List<Decision>>()
   for steps in batches {
     history.push(real.apply(steps.map(step => decision_for(step, real.lexicon.entries))))
     check_every_entry(real)
@@ -240,7 +237,7 @@ test "after a batch of decisions and after its undoing, every word stands where 
     check_every_entry(real)
   }
 
-  expect real.lexicon == dictionary_of(cuts).lexicon
+  expect real.lexicon == dictionary_listing(cuts).lexicon
 }
 
 data ShortCut { parts: [Piece; 3], fourth: Piece? }
@@ -253,7 +250,7 @@ fn dictionary_with_pairs(cuts: [ShortCut]) -> Dictionary {
     rest: [second, none, none, none],
   }))
 
-  dictionary_of(
+  dictionary_listing(
     pairs + cuts.map(cut => Cut {
       first: cut.parts[0],
       rest: [cut.parts[1], cut.parts[2], cut.fourth, none],
@@ -327,7 +324,7 @@ fn check_correction(real: Dictionary, selected: Size) {
 test "each entry that contradicts another is regrouped, or left off, as the model says" (
   words: [(Cut, u8); 10],
 ) {
-  var real = dictionary_of(words.map(word => word.0))
+  var real = dictionary_listing(words.map(word => word.0))
   for at in 0..real.lexicon.entries.size {
     step = Step { word: u8(at), grouping: words[at % words.size].1, is_intended: false }
     _ = real.apply([decision_for(step, real.lexicon.entries)])

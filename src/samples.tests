@@ -1,4 +1,7 @@
 // Helpers that the tests share.
+import ./dictionary { Dictionary }
+import ./forms
+import ./lexicon { Approval, Entry, Lexicon }
 import ./trees { Tree }
 import ./word_list
 import ./words { Part, Word }
@@ -8,6 +11,17 @@ pub fn tree_of(bracketed: Str) -> Tree {
 }
 
 pub fn word_of(cut: Str) -> Word { word_list.parse(cut)[0] }
+
+pub fn approved_entry(bracketed: Str) -> Entry {
+  tree = tree_of(bracketed)
+  Entry(word_of(tree.parts().join("+")), Approval { tree })
+}
+
+// `list` and `links` are the texts of a word list and a table of forms.
+pub fn dictionary_of(list: Str, links: Str, saved: [Entry] = []) -> Dictionary {
+  merged = Lexicon(word_list.parse(list), saved)
+  Dictionary(merged, forms.parse(links, merged.all_parts()))
+}
 
 // Every grouping of the parts.
 pub fn all_trees(parts: [Part]) -> List<Tree> {

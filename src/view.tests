@@ -2,11 +2,9 @@
 import io
 import system { FakeDisk }
 import ./approvals
-import ./forms
-import ./lexicon { Lexicon }
-import ./samples { tree_of }
+import ./lexicon
+import ./samples { dictionary_of, tree_of }
 import ./trees { Tree }
-import ./word_list
 
 with Fs, Disk, FileInfo, FileControl = FakeDisk.new()
 
@@ -28,8 +26,7 @@ fn Desk.new(list: Str, approved: Str = "", links: Str = "bóka\tbók") -> Desk {
 
 fn start(list: Str, links: Str) -> App {
   (file, entries) = approvals.open("approved.tsv")
-  lexicon = Lexicon(word_list.parse(list), entries)
-  App(Dictionary(lexicon, forms.parse(links, lexicon.all_parts())), file, "bracketed.tsv")
+  App(dictionary_of(list, links, entries), file, "bracketed.tsv")
 }
 
 // Types the keys, and returns the text on the screen.
