@@ -4,17 +4,14 @@ import tasks
 import extra/tui
 import server/scenarios { CommandResult, HostProcess, becomes_true, run_command, start_command }
 import server/scenarios { power_loss, read_file, write_file }
+import ./samples { sample_forms, sample_words, two_ways }
+import ./tests/keys { down, enter, escape, right, to_approved }
 
-const list = "barna+bók\nbarna+bóka+safn\n"
+const two_words = "barna+bók\nbarna+bóka+safn\n"
 const arguments = "words.tsv forms.tsv"
 
-fn with_files(scene: fn()) {
-  scenarios.run(
-    main,
-    autostart: false,
-    files: [("words.tsv", list), ("forms.tsv", "bóka\tbók\n")],
-    scene,
-  )
+fn with_files(list: Str = two_words, links: Str = "bóka\tbók\n", scene: fn()) {
+  scenarios.run(main, autostart: false, files: [("words.tsv", list), ("forms.tsv", links)], scene)
 }
 
 fn screen(editor: HostProcess) -> Text {
@@ -29,8 +26,8 @@ fn press(editor: HostProcess, keys: Str, expected: Str) {
   expect becomes_true(5s, () => screen(editor).contains(expected))
 }
 
-fn start_editor() -> HostProcess {
-  editor = start_command(arguments, has_terminal: true)
+fn start_editor(options: Str = "") -> HostProcess {
+  editor = start_command("{arguments} {options}", has_terminal: true)
   press(editor, "", "quit")
   editor
 }
@@ -71,14 +68,13 @@ test "a mistake in the table or the approvals stops it, and the file is left alo
 
 test "each option's file gets its own output, and the inputs stay as they were" with scenarios {
   with_files(() => {
-    editor = start_command("{arguments} --approved mine.tsv --export out.tsv", has_terminal: true)
-    press(editor, "", "quit")
+    editor = start_editor("--approved mine.tsv --export out.tsv")
     press(editor, "a", "Approved [barna bók].")
     press(editor, "e", "Exported 2 words")
     expect read_file("mine.tsv") == "barnabók\t[barna bók]\n"
     expect read_file("out.tsv")
       == "barnabók\t[barna bók]\tapproved\nbarnabókasafn\t[[barna bóka] safn]\tproposed\n"
-    expect read_file("words.tsv") == list and read_file("forms.tsv") == "bóka\tbók\n"
+    expect read_file("words.tsv") == two_words and read_file("forms.tsv") == "bóka\tbók\n"
     expect read_file("approved.tsv") is none and read_file("bracketed.tsv") is none
   })
 }
@@ -93,9 +89,9 @@ test "it says so if there's no terminal" with scenarios {
 test "an approval outlasts a kill" with scenarios {
   with_files(() => {
     editor = start_editor()
-    press(editor, "\x1b[B\r12\r", "Approved [[barna bóka] safn].")
+    press(editor, "{down}{enter}12{enter}", "Approved [[barna bóka] safn].")
     editor.signal(:kill)
-    press(start_editor(), "\x1b[C".repeat(3), "[[barna bóka] safn]")
+    press(start_editor(), to_approved, "[[barna bóka] safn]")
   })
 }
 
@@ -103,8 +99,8 @@ test "of two editors that approve at once, one is saved and the other is told" w
   with_files(() => {
     first = start_editor()
     second = start_editor()
-    first.type_text("\x1b[B\r12\r")
-    second.type_text("\x1b[B\r21\r")
+    first.type_text("{down}{enter}12{enter}")
+    second.type_text("{down}{enter}21{enter}")
     expect becomes_true(5s, () => [first, second].any(one => screen(one).contains("has changed")))
     expect becomes_true(5s, () => [first, second].any(one => screen(one).contains("Approved [")))
     is_first = screen(first).contains("Approved [")
@@ -138,22 +134,11 @@ test "an approval that was reported outlasts a power cut" with scenarios {
 test "the export isn't written over another session's approvals" with scenarios {
   with_files(() => {
     write_file("theirs.tsv", "bókasafn\t[bóka safn]\n")
-    editor = start_command("{arguments} --export theirs.tsv", has_terminal: true)
-    press(editor, "", "quit")
+    editor = start_editor("--export theirs.tsv")
     press(editor, "e", "theirs.tsv")
     expect read_file("theirs.tsv") == "bókasafn\t[bóka safn]\n"
   })
 }
-
-const sample_words: [u8] = embed "../sample/words.tsv"
-const sample_forms: [u8] = embed "../sample/forms.tsv"
-
-fn with_sample(scene: fn()) {
-  files = [("words.tsv", sample_words), ("forms.tsv", sample_forms)]
-  scenarios.run(main, autostart: false, files: files, scene)
-}
-
-const down = "\x1b[B"
 
 const changed_on_disk =
   "brackets: Not saved: the approvals file has changed on disk. Quit and start again to load it."
@@ -175,16 +160,16 @@ fn approve_and_interfere(editor: HostProcess) -> Text {
 }
 
 test "failed saves stay on the screen whatever is typed, and q reports them" with scenarios {
-  with_sample(() => {
+  with_files(sample_words, sample_forms, () => {
     editor = start_editor()
     contents = approve_and_interfere(editor)
     warning = "Not saved: changes to 2 words."
     press(editor, "{down}a{down}a{down}", warning)
     for (keys, sign) in [
       ("e", "Exported"),
-      ("\r", "Esc back"),
-      ("\x1b", "q quit"),
-      ("\x1b[C", "equal support"),
+      (enter, "Esc back"),
+      (escape, "q quit"),
+      (right, "equal support"),
     ] {
       press(editor, keys, sign)
       expect screen(editor).contains(warning)
@@ -198,7 +183,7 @@ test "failed saves stay on the screen whatever is typed, and q reports them" wit
 
 test "of two editors that approve a sheet at once, one saves it all and the other none"
     with scenarios {
-  with_sample(() => {
+  with_files(sample_words, sample_forms, () => {
     first = start_editor()
     press(first, "A", "Approved 8 words")
     second = start_editor()
@@ -224,7 +209,7 @@ test "of two editors that approve a sheet at once, one saves it all and the othe
 }
 
 test "a failed undo makes its words unsaved, and no word is named twice" with scenarios {
-  with_sample(() => {
+  with_files(sample_words, sample_forms, () => {
     editor = start_editor()
     approved = approve_and_interfere(editor).lines()[..8].map(line => copy line.cut('\t').0)
     press(editor, "{down}aau{down}", "Not saved: changes to 9 words.")
@@ -235,10 +220,9 @@ test "a failed undo makes its words unsaved, and no word is named twice" with sc
 }
 
 test "each word is unsaved until a change to it is saved" with scenarios {
-  with_sample(() => {
+  with_files(sample_words, sample_forms, () => {
     io.make_folders("s")
-    editor = start_command("{arguments} --approved s/a.tsv", has_terminal: true)
-    press(editor, "", "quit")
+    editor = start_editor("--approved s/a.tsv")
     io.rename("s", "t")
     press(editor, "A", "Not saved: changes to 8 words.")
     io.rename("t", "s")
@@ -276,7 +260,7 @@ test "a signal that stops the program gets the unsaved words reported too" with 
 }
 
 test "a key that's refused before any save makes no word unsaved" with scenarios {
-  with_sample(() => {
+  with_files(sample_words, sample_forms, () => {
     editor = start_editor()
     for (key, notice) in [("u", "nothing to undo"), ("A", "Approved 8"), ("a", "No grouping")] {
       press(editor, key, notice)
@@ -288,10 +272,6 @@ test "a key that's refused before any save makes no word unsaved" with scenarios
   })
 }
 
-const enter = "\r"
-const escape = "\x1b"
-const to_approved = "\x1b[C".repeat(3)
-
 // Types each key, and waits a second after it.
 fn type_slowly(editor: HostProcess, keys: [Str]) {
   for key in keys {
@@ -301,9 +281,8 @@ fn type_slowly(editor: HostProcess, keys: [Str]) {
 }
 
 test "Esc, Down and Enter in one write leave an approved analysis as it was" with scenarios {
-  with_sample(() => {
+  with_files("barna+bóka+safn\nflug+völlur\n", sample_forms, () => {
     approved = "barnabókasafn\t[[barna bóka] safn]\nflugvöllur\t[flug völlur]\n"
-    write_file("words.tsv", "barna+bóka+safn\nflug+völlur\n")
     write_file("approved.tsv", approved)
     (slow, fast) = (start_editor(), start_editor())
     for editor in [slow, fast] {
@@ -317,7 +296,7 @@ test "Esc, Down and Enter in one write leave an approved analysis as it was" wit
 }
 
 test "Esc closes a sheet, and the keys in the same write then act in the list" with scenarios {
-  with_sample(() => {
+  with_files(sample_words, sample_forms, () => {
     editor = start_editor()
     press(editor, "Ab", "11 ticked")
     if each(true, false) {
@@ -356,7 +335,11 @@ test "the same keys give the same approvals and screen, however fast they're typ
   set_time_limit(120s)
   all_keys = typed_keys.split(',').list()
   keys = choices.map(choice => all_keys[Int(choice) % all_keys.size])
-  with_sample(() => check_both_speeds(openings[Int(opening) % openings.size], keys))
+  with_files(
+    sample_words,
+    sample_forms,
+    () => check_both_speeds(openings[Int(opening) % openings.size], keys),
+  )
 }
 
 // After an Esc, most of these are also how one of the terminal's own codes begins.
@@ -364,10 +347,13 @@ test "on every screen Esc acts, whichever key follows it" with scenarios {
   set_time_limit(120s)
   opening = openings[each(0..openings.size)]
   next = each("a", escape, down, "[", "O", "]", "P", "_")
-  with_sample(() => check_both_speeds(opening, [escape, next, each("", down), enter]))
+  with_files(sample_words, sample_forms, () => check_both_speeds(opening, [
+    escape,
+    next,
+    each("", down),
+    enter,
+  ]))
 }
-
-const two_ways = "barnabók\t[barna bók]\nbókasafn\t[bóka safn]\n"
 
 fn expect_invisible(name: Str, line: Int, code: Str) {
   expect run_command(arguments) == CommandResult {
@@ -377,8 +363,7 @@ fn expect_invisible(name: Str, line: Int, code: Str) {
 }
 
 test "a byte order mark inside the table stops it, and one at the start doesn't" with scenarios {
-  with_sample(() => {
-    write_file("words.tsv", "barna+bóka+safn\n")
+  with_files("barna+bóka+safn\n", sample_forms, () => {
     write_file("approved.tsv", two_ways)
     write_file("forms.tsv", "\u{feff}barna\tbarn\n\u{feff}bóka\tbók\n")
     expect_invisible("forms.tsv", 2, "U+FEFF")
@@ -395,7 +380,7 @@ test "an invisible character in any of the three files stops it, with its code" 
     ("approved.tsv", "barna\u{2060}bók\t[barna\u{2060} bók]", "U+2060"),
     ("forms.tsv", "flug\t\u{a0}", "U+00A0"),
   )
-  with_sample(() => {
+  with_files(sample_words, sample_forms, () => {
     write_file(name, "{line}\n")
     expect_invisible(name, 1, code)
   })
@@ -403,8 +388,7 @@ test "an invisible character in any of the three files stops it, with its code" 
 
 test "a combining accent, CR LF and a mark at each file's start leave a tie as it is"
     with scenarios {
-  with_sample(() => {
-    write_file("words.tsv", "\u{feff}barna+bo\u{301}ka+safn\r\n")
+  with_files("\u{feff}barna+bo\u{301}ka+safn\r\n", sample_forms, () => {
     write_file("forms.tsv", "\u{feff}bóka\tbo\u{301}k\r\n")
     write_file("approved.tsv", "\u{feff}{two_ways.replace("\n", "\r\n")}")
     press(start_editor(), "", "Ties 1")
@@ -416,8 +400,7 @@ const new_approval = "barnabókasafn\t[[barna bóka] safn]"
 const correction = "{to_approved}{enter}{down}{enter}"
 
 fn with_two_editors(scene: fn(HostProcess, HostProcess)) {
-  with_sample(() => {
-    write_file("words.tsv", "barna+bóka+safn\n")
+  with_files("barna+bóka+safn\n", sample_forms, () => {
     write_file("approved.tsv", "{old_approval}\n")
     scene(start_editor(), start_editor())
   })

@@ -6,6 +6,12 @@ import ./trees { Tree }
 import ./word_list
 import ./words { Part, Word }
 
+pub const sample_words: Str = embed "../sample/words.tsv"
+pub const sample_forms: Str = embed "../sample/forms.tsv"
+
+// Approvals that leave barnabókasafn tied.
+pub const two_ways = "barnabók\t[barna bók]\nbókasafn\t[bóka safn]\n"
+
 pub fn tree_of(bracketed: Str) -> Tree {
   trees.parse(bracketed) else panic("not a tree: {bracketed}")
 }

@@ -3,19 +3,11 @@ import io
 import system { FakeDisk }
 import ./approvals
 import ./lexicon
-import ./samples { dictionary_of, tree_of }
+import ./samples { dictionary_of, sample_forms, sample_words, tree_of, two_ways }
+import ./tests/keys { down, enter, escape, left, right, to_approved, to_conflicts, up }
 import ./trees { Tree }
 
 with Fs, Disk, FileInfo, FileControl = FakeDisk.new()
-
-const enter = "\r"
-const escape = "\x1b"
-const up = "\x1b[A"
-const down = "\x1b[B"
-const right = "\x1b[C"
-const left = "\x1b[D"
-const to_conflicts = right + right
-const to_approved = right + right + right
 
 type Desk { list: Text, links: Text, app: App, session: ui.Session }
 
@@ -74,14 +66,12 @@ test "Esc leaves an approved analysis as it was" {
 
 test "an approval that can't be saved is taken back, and can be tried again" {
   var desk = Desk("a+b+c")
-  Fs.free_bytes = 0
+  set_disk(:full)
   expect says_not_saved(desk.press("{enter}12{enter}"))
   expect desk.app.dictionary.lexicon.entries[0].approval is none
-  Fs.free_bytes = 1 << 20
+  set_disk(:working)
   expect desk.press(enter).contains("Approved") and saved() == "abc\t[[a b] c]\n"
 }
-
-const two_ways = "barnabók\t[barna bók]\nbókasafn\t[bóka safn]\n"
 
 test "a leader is shown with its evidence, and one key approves it" {
   var desk = Desk("barna+bóka+safn", approved: "barnabók\t[barna bók]\n")
@@ -226,9 +216,9 @@ test "whichever step of a save fails, the file has what the screen has, and savi
 // A save syncs the new file, renames it, and then syncs the folder.
 test "a change that reached the file before the disk failed is kept, with a warning" {
   var desk = Desk("a+b+c", approved: two_ways)
-  Fs.syncs_before_failure = 1
+  set_disk(:failing_late)
   expect desk.press("{to_approved}w").contains("Withdrew [barna bók]. A power cut could undo this")
-  Fs.syncs_before_failure = none
+  set_disk(:working)
   expect desk.press("u").contains("Undone") and saved() == two_ways
 }
 
@@ -265,9 +255,9 @@ test "whichever calls to the disk fail, what the screen says of a file is true" 
 test "an undo that can't be saved can be tried again" {
   var desk = Desk("a+b", approved: two_ways)
   _ = desk.press("a")
-  Fs.free_bytes = 0
+  set_disk(:full)
   expect says_not_saved(desk.press("u")) and desk.listed().is_empty()
-  Fs.free_bytes = 1 << 20
+  set_disk(:working)
   expect desk.press("u").contains("Undone") and saved() == two_ways
 }
 
@@ -285,7 +275,7 @@ test "the export has the list's words in order, and brackets neither side of a t
 
 test "an export that fails says so" {
   var desk = Desk("a+b")
-  Fs.free_bytes = 0
+  set_disk(:full)
   expect desk.press("e").contains("Couldn't finish the export")
 }
 
@@ -330,7 +320,7 @@ test "the page of keys takes every key until it's closed" {
 
 test "the page of keys lists those that scroll, and fits even with a word unsaved" {
   var desk = Desk("a+b")
-  Fs.free_bytes = 0
+  set_disk(:full)
   screen = desk.press("a?")
   expect shows(screen, "j k Scroll the evidence") and screen.contains("or go back without it")
 }
@@ -396,7 +386,7 @@ test "whatever its evidence, the preview has all of a word's best two groupings,
 test "a failed save is reported in a short window" {
   var desk = Desk("a+b+c+d+e+f+g+h")
   desk.session.resize((80, 12))
-  Fs.free_bytes = 0
+  set_disk(:full)
   screen = desk.press("{enter}{down}{enter}")
   expect says_not_saved(screen) and screen.contains("=1 [[[[[[[a b] c] d] e] f] g] h]")
 }
@@ -506,7 +496,7 @@ test "on a disk that's sometimes full, undo goes back through the saved states i
   var desk = Desk("a+b\nb+c\na+b+c\nab+c\na+b+c+d", approved: at_odds), earlier = List<Text>()
   for (command, is_full) in steps {
     before = saved()
-    Fs.free_bytes = if is_full { 0 } else { 1 << 20 }
+    set_disk(if is_full { :full } else { :working })
     _ = desk.press(keys_for(command))
     if not (desk.app.notice is some(:done(_))) {
       expect saved() == before
@@ -804,9 +794,6 @@ test "scrolling changes only the evidence's position, and a new grouping resets 
   // Scrolling back brings the top.
   expect reader.press("k".repeat(choices.size)) == unscrolled
 }
-
-const sample_words: Str = embed "../sample/words.tsv"
-const sample_forms: Str = embed "../sample/forms.tsv"
 
 // The sample, once its short words are approved.
 fn sample_desk() -> Desk {
