@@ -114,7 +114,7 @@ fn run(edit app: App) -> u8 {
   }
 }
 
-fn main() -> u8 {
+pub fn main() -> u8 {
   options = cli.read<Options>("brackets") catch e { return cli.report(e) }
   var app = load(options) catch e {
     return match e {

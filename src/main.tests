@@ -1,36 +1,13 @@
 // These tests run the real main on a simulated machine.
 import io
 import tasks
-import extra/tui
 import server/scenarios { CommandResult, HostProcess, becomes_true, run_command, start_command }
 import server/scenarios { power_loss, read_file, write_file }
 import ./samples { sample_forms, sample_words, two_ways }
+import ./tests/machine {
+  arguments, last_lines, press, screen, start_editor, two_words, type_slowly, with_files,
+}
 import ./tests/keys { down, enter, escape, right, to_approved }
-
-const two_words = "barna+bók\nbarna+bóka+safn\n"
-const arguments = "words.tsv forms.tsv"
-
-fn with_files(list: Str = two_words, links: Str = "bóka\tbók\n", scene: fn()) {
-  scenarios.run(main, autostart: false, files: [("words.tsv", list), ("forms.tsv", links)], scene)
-}
-
-fn screen(editor: HostProcess) -> Text {
-  var pane = tui.Pane.new(80, 24, 0)
-  _ = pane.push(editor.terminal_output().bytes)
-  pane.frame(0).text()
-}
-
-// Types the keys, and waits for the screen to show the text.
-fn press(editor: HostProcess, keys: Str, expected: Str) {
-  editor.type_text(keys)
-  expect becomes_true(5s, () => screen(editor).contains(expected))
-}
-
-fn start_editor(options: Str = "") -> HostProcess {
-  editor = start_command("{arguments} {options}", has_terminal: true)
-  press(editor, "", "quit")
-  editor
-}
 
 test "q is a success, and Ctrl-C isn't" with scenarios {
   with_files(() => {
@@ -142,14 +119,6 @@ test "the export isn't written over another session's approvals" with scenarios 
 
 const changed_on_disk =
   "brackets: Not saved: the approvals file has changed on disk. Quit and start again to load it."
-
-// Waits for the exit code, and returns the lines that are printed once the terminal is put back.
-fn last_lines(editor: HostProcess, exit_code: Int) -> List<Text> {
-  expect editor.wait_for_exit(5s) == exit_code
-  var pane = tui.Pane.new(200, 50, 0)
-  _ = pane.push(editor.terminal_output().bytes)
-  pane.frame(0).text().trim_end().lines().map(line => copy line)
-}
 
 // Approves the sample's short words, and then adds a line from outside. Returns the file's text.
 fn approve_and_interfere(editor: HostProcess) -> Text {
@@ -270,14 +239,6 @@ test "a key that's refused before any save makes no word unsaved" with scenarios
     editor.type_text("q")
     expect last_lines(editor, 0).is_empty()
   })
-}
-
-// Types each key, and waits a second after it.
-fn type_slowly(editor: HostProcess, keys: [Str]) {
-  for key in keys {
-    editor.type_text(key)
-    _ = tasks.sleep(1s)
-  }
 }
 
 test "Esc, Down and Enter in one write leave an approved analysis as it was" with scenarios {

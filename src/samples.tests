@@ -12,6 +12,11 @@ pub const sample_forms: Str = embed "../sample/forms.tsv"
 // Approvals that leave barnabókasafn tied.
 pub const two_ways = "barnabók\t[barna bók]\nbókasafn\t[bóka safn]\n"
 
+// Approvals that contradict one another.
+pub const at_odds = "abc\t[[a b] c]\nxabc\t[x [a [b c]]]\n"
+
+pub const long_word = "Vaðla+heiðar+vega+vinnu+verk+færa+geymslu+skúrs+úti+dyra+lykla+kippu+hringur"
+
 pub fn tree_of(bracketed: Str) -> Tree {
   trees.parse(bracketed) else panic("not a tree: {bracketed}")
 }
@@ -40,4 +45,19 @@ pub fn all_trees(parts: [Part]) -> List<Tree> {
   }
 
   all
+}
+
+// The approvals file that has these analyses.
+pub fn approving(analyses: [Text]) -> Text {
+  analyses.map(analysis => "{tree_of(analysis).parts().join("")}\t{analysis}\n").join("")
+}
+
+pub fn nested_left(parts: [Str]) -> Text {
+  if parts.size == 1 { return parts[0] }
+  "[{nested_left(parts[..parts.size - 1])} {parts[parts.size - 1]}]"
+}
+
+pub fn nested_right(parts: [Str]) -> Text {
+  if parts.size == 1 { return parts[0] }
+  "[{parts[0]} {nested_right(parts[1..])}]"
 }

@@ -1,43 +1,19 @@
 // A Session runs the view with no terminal, and the files are on a fake disk.
 import io
 import system { FakeDisk }
-import ./approvals
 import ./lexicon
-import ./samples { dictionary_of, sample_forms, sample_words, tree_of, two_ways }
-import ./tests/keys { down, enter, escape, left, right, to_approved, to_conflicts, up }
+import ./samples {
+  approving, at_odds, long_word, nested_left, nested_right, sample_forms, sample_words, tree_of,
+  two_ways,
+}
+import ./tests/desks { Desk, DiskState, cuts_on_screen, has_saved, sample_desk, saved, set_disk }
+import ./tests/keys {
+  Command, down, enter, escape, keys_for, left, right, to_approved, to_conflicts, up,
+}
+import ./tests/screens { says_not_saved, shows, unsaved_count }
 import ./trees { Tree }
 
 with Fs, Disk, FileInfo, FileControl = FakeDisk.new()
-
-type Desk { list: Text, links: Text, app: App, session: ui.Session }
-
-fn Desk.new(list: Str, approved: Str = "", links: Str = "bóka\tbók") -> Desk {
-  io.save("approved.tsv", approved)
-  Desk { list, links, app: start(list, links), session: ui.Session.new((80, 24)) }
-}
-
-fn start(list: Str, links: Str) -> App {
-  (file, entries) = approvals.open("approved.tsv")
-  App(dictionary_of(list, links, entries), file, "bracketed.tsv")
-}
-
-// Types the keys, and returns the text on the screen.
-fn Desk.press(edit self, keys: Str) -> Text {
-  @session.send_keys(keys, uses_alt: false)
-  @session.render((edit provider) => with ui.View = edit provider { show(edit @app) }).text()
-}
-
-fn saved() -> Text { io.read_text("approved.tsv") }
-
-// Whether a notice says "Not saved", apart from the count of unsaved words.
-fn says_not_saved(screen: Str) -> Bool {
-  screen.replace("Not saved: changes to", "").contains("Not saved")
-}
-
-fn Desk.matches_file(self) -> Bool {
-  approvals.open("approved.tsv").1
-    == @app.dictionary.lexicon.entries.filter(entry => entry.approval is not none)
-}
 
 test "a word is nested with the arrows and Space, and saved when it's approved" {
   var desk = Desk("aðal+bóka+safn\nbarna+bóka+safn")
@@ -114,8 +90,6 @@ test "the approve key leaves an approved word alone, even if another grouping le
   var desk = Desk("a+b+c", approved)
   expect desk.press("{to_approved}{down}a").contains("approved already") and saved() == approved
 }
-
-const at_odds = "abc\t[[a b] c]\nxabc\t[x [a [b c]]]\n"
 
 test "a disputed entry shows what contradicts it" {
   var desk = Desk("a+b+c", approved: at_odds)
@@ -352,13 +326,6 @@ test "a tie's preview has the evidence for both sides" {
   expect desk.press(enter).contains("Join two parts, or pick a proposal")
 }
 
-// Whether all of the text is on the screen, on one row or wrapped over several.
-fn shows(screen: Str, text: Str) -> Bool {
-  screen.replace("│", "").replace("┃", "").words().list().join("").contains(text.replace(" ", ""))
-}
-
-const long_word = "Vaðla+heiðar+vega+vinnu+verk+færa+geymslu+skúrs+úti+dyra+lykla+kippu+hringur"
-
 test "a long word's tied groupings are shown to their ends, where they differ" {
   settled = "[[[[[Vaðla heiðar] [vega vinnu]] [[[verk færa] geymslu] skúrs]] [úti dyra]] lykla]"
   var desk =
@@ -428,30 +395,6 @@ const any_keys = [
 
 type Cells = Int where 0 <= it <= 90
 
-fn cuts_on_screen(session: App) -> List<Text> {
-  session.rows.map(at => session.dictionary.lexicon.entries[at].word.cut())
-}
-
-// What's kept up to date key by key has to be what a new session would work out from the files.
-fn Desk.check_queues(self) {
-  var restarted = start(@list, @links)
-  restarted.show_queue(@app.queue)
-  restarted.set_search(@app.search)
-  expect @app.queue_sizes == restarted.queue_sizes
-  expect cuts_on_screen(@app) == cuts_on_screen(restarted)
-
-  fresh = Dictionary(@app.dictionary.lexicon, @app.dictionary.known_forms)
-  expect @app.dictionary.standings == fresh.standings
-  for at in 0..fresh.standings.size { expect @app.dictionary.is_clear(at) == fresh.is_clear(at) }
-  expect @app.rows == queues.Queues(fresh).rows(fresh, @app.queue, @app.search)
-  expect @app.editor?.at == @app.rows.get(@app.selected)
-  if @app.editor is some(open) {
-    expect open.proposals
-      == fresh.for_showing(open.at, fresh.proposals(open.at, open.proposals.size))
-    if @app.mode is not :editing { expect open.by_hand == Editor(fresh, open.at).by_hand }
-  }
-}
-
 test "whatever is typed, only the selected word's approval changes, and the file keeps up" (
   choices: [u8; 40],
   size: (Cells, Cells),
@@ -477,19 +420,6 @@ test "whatever is typed, only the selected word's approval changes, and the file
   expect saved() == at_odds + two_ways
 }
 
-type Command = next_word | next_queue | approve | approve_short | regroup | withdraw | intend | undo
-
-table keys_for(command: Command) -> Text {
-  :next_word     => down
-  :next_queue    => right
-  :approve       => "a"
-  :approve_short => "A"
-  :regroup       => "{enter}{down}{down}{enter}"
-  :withdraw      => "w"
-  :intend        => "i"
-  :undo          => "u"
-}
-
 test "on a disk that's sometimes full, undo goes back through the saved states in turn" (
   steps: [(Command, Bool); 24],
 ) {
@@ -510,14 +440,6 @@ test "on a disk that's sometimes full, undo goes back through the saved states i
     expect desk.matches_file()
     desk.check_queues()
   }
-}
-
-// The count of unsaved words that's on the screen, or 0 if there's none.
-fn unsaved_count(screen: Str) -> Int {
-  rest = screen.cut_text("Not saved: changes to ").1 else return 0
-  count = rest.cut(' ').0.to_int() else panic("the warning has no count")
-  expect count > 0 and rest.starts_with(if count == 1 { "1 word." } else { "{count} words." })
-  count
 }
 
 // A slow model of which words are unsaved and why. `undoable` has the words of each saved command.
@@ -547,14 +469,6 @@ fn Losses.record(edit self, command: Command, words: [Size], notice: app.Notice?
     }
     else => {}
   }
-}
-
-type DiskState = working | full | denied | failing_late
-
-fn set_disk(state: DiskState) {
-  Fs.free_bytes = if state is :full { 0 } else { 1 << 20 }
-  Fs.denied = if state is :denied { ["approved.tsv"] } else { [] }
-  Fs.syncs_before_failure = if state is :failing_late { 1 } else { none }
 }
 
 test "whatever is typed and whichever saves fail, just the unsaved words are reported" (
@@ -644,11 +558,6 @@ fn Desk.read_evidence(edit self) -> Text {
   rows.join("\n")
 }
 
-// The approvals file that has these analyses.
-fn approving(analyses: [Text]) -> Text {
-  analyses.map(analysis => "{tree_of(analysis).parts().join("")}\t{analysis}\n").join("")
-}
-
 test "a disputed word's evidence can be read to its end, and Enter then approves what it had" {
   theirs = "[[há skóla] [[bóka safns] vörður]]"
   approved = approving(["[[[há skóla] [bóka safns]] vörður]", "[aðal {theirs}]", "[yfir {theirs}]"])
@@ -679,16 +588,6 @@ test "each of seven lines of evidence can be read, and the next proposal's start
   }
 
   expect desk.press(down) == next_from_top
-}
-
-fn nested_left(parts: [Str]) -> Text {
-  if parts.size == 1 { return parts[0] }
-  "[{nested_left(parts[..parts.size - 1])} {parts[parts.size - 1]}]"
-}
-
-fn nested_right(parts: [Str]) -> Text {
-  if parts.size == 1 { return parts[0] }
-  "[{parts[0]} {nested_right(parts[1..])}]"
 }
 
 // As in "a, b, c and 2 more".
@@ -795,13 +694,6 @@ test "scrolling changes only the evidence's position, and a new grouping resets 
   expect reader.press("k".repeat(choices.size)) == unscrolled
 }
 
-// The sample, once its short words are approved.
-fn sample_desk() -> Desk {
-  var desk = Desk(sample_words, links: sample_forms)
-  expect desk.press("A").contains("Approved 8 words")
-  desk
-}
-
 // The rows of a sheet that are on the screen, with their tick boxes.
 fn sheet_on(screen: Str) -> List<Text> {
   screen.lines()
@@ -810,9 +702,6 @@ fn sheet_on(screen: Str) -> List<Text> {
 }
 
 fn ticked(groupings: [Text]) -> List<Text> { groupings.map(grouping => "[x] {grouping}") }
-
-// Whether the file has just these lines. Their order is the word list's, and not the sheet's.
-fn has_saved(lines: Str) -> Bool { saved().lines().sorted() == lines.lines().sorted() }
 
 fn Desk.size_of(self, queue: Queue) -> Int { @app.queue_sizes[Int(queue)] }
 
@@ -1086,12 +975,6 @@ test "a sheet works in a window of any size, and from 6 rows up it reports a fai
   screen = desk.press("c {enter}")
   expect desk.app.unsaved.entries.size == 1
   if columns >= 50 and rows >= 6 { expect says_not_saved(screen) and unsaved_count(screen) == 1 }
-}
-
-// Exports the list, and returns its lines.
-fn Desk.export(edit self) -> List<Text> {
-  expect @press("e").contains("Exported")
-  io.read_text("bracketed.tsv").lines().map(line => copy line)
 }
 
 // The sample, once its short words and its first clear words are approved.
