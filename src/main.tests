@@ -1,13 +1,12 @@
 // These tests run the real main on a simulated machine.
 import io
 import tasks
-import server/scenarios { CommandResult, HostProcess, becomes_true, run_command, start_command }
-import server/scenarios { power_loss, read_file, write_file }
+import server/scenarios { CommandResult, HostProcess, read_file, run_command, start_command }
+import server/scenarios { write_file }
 import ./samples { sample_forms, sample_words, two_ways }
-import ./tests/machine {
-  arguments, last_lines, press, screen, start_editor, two_words, type_slowly, with_files,
-}
 import ./tests/keys { down, enter, escape, right, to_approved }
+import ./tests/machine { arguments, last_lines, press, screen, start_editor, two_words }
+import ./tests/machine { type_slowly, with_files }
 
 test "q is a success, and Ctrl-C isn't" with scenarios {
   with_files(() => {
@@ -63,29 +62,6 @@ test "it says so if there's no terminal" with scenarios {
   })
 }
 
-test "an approval outlasts a kill" with scenarios {
-  with_files(() => {
-    editor = start_editor()
-    press(editor, "{down}{enter}12{enter}", "Approved [[barna bóka] safn].")
-    editor.signal(:kill)
-    press(start_editor(), to_approved, "[[barna bóka] safn]")
-  })
-}
-
-test "of two editors that approve at once, one is saved and the other is told" with scenarios {
-  with_files(() => {
-    first = start_editor()
-    second = start_editor()
-    first.type_text("{down}{enter}12{enter}")
-    second.type_text("{down}{enter}21{enter}")
-    expect becomes_true(5s, () => [first, second].any(one => screen(one).contains("has changed")))
-    expect becomes_true(5s, () => [first, second].any(one => screen(one).contains("Approved [")))
-    is_first = screen(first).contains("Approved [")
-    winner = if is_first { "[[barna bóka] safn]" } else { "[barna [bóka safn]]" }
-    expect read_file("approved.tsv") == "barnabókasafn\t{winner}\n"
-  })
-}
-
 test "no output is written over another of the files" with scenarios {
   option = each(
     "--approved ./words.tsv",
@@ -97,14 +73,6 @@ test "no output is written over another of the files" with scenarios {
   with_files(() => {
     outcome = run_command("{arguments} {option}")
     expect outcome.exit_code == 1 and outcome.stderr.contains("a file of its own")
-  })
-}
-
-test "an approval that was reported outlasts a power cut" with scenarios {
-  with_files(() => {
-    press(start_editor(), "a", "Approved [barna bók].")
-    power_loss()
-    expect read_file("approved.tsv") == "barnabók\t[barna bók]\n"
   })
 }
 
@@ -147,33 +115,6 @@ test "failed saves stay on the screen whatever is typed, and q reports them" wit
     editor.type_text("q")
     expect last_lines(editor, 1) == [changed_on_disk, "barnabókahöfundur", "bókasafnsfræði"]
     expect read_file("approved.tsv") == contents and contents.lines().size == 9
-  })
-}
-
-test "of two editors that approve a sheet at once, one saves it all and the other none"
-    with scenarios {
-  with_files(sample_words, sample_forms, () => {
-    first = start_editor()
-    press(first, "A", "Approved 8 words")
-    second = start_editor()
-    press(first, "b", "11 ticked")
-    press(second, "b ", "10 ticked")
-    first.type_text("\r")
-    second.type_text("\r")
-    expect becomes_true(5s, () => [first, second].any(one => screen(one).contains("has changed")))
-    expect becomes_true(
-      5s,
-      () => [first, second].any(one => screen(one).contains("from the sheet")),
-    )
-    (loser, kept, lost) = if screen(first).contains("from the sheet") {
-      (second, 11, 10)
-    } else {
-      (first, 10, 11)
-    }
-
-    expect read_file("approved.tsv")?.lines().size == 8 + kept
-    loser.type_text("q")
-    expect last_lines(loser, 1).size == 1 + lost
   })
 }
 
@@ -418,6 +359,6 @@ test "a signal lets a save finish, and gets the usual report" with scenarios {
   with_files(() => {
     expect report_after_stall("{down}{enter}12{enter}", each(1s, 20s))
       == [changed_on_disk, "barnabók"]
-    expect read_file("approved.tsv") == "{new_approval}\n"
+    expect read_file("approved.tsv") == "barnabókasafn\t[[barna bóka] safn]\n"
   })
 }

@@ -2,16 +2,13 @@
 import io
 import system { FakeDisk }
 import ./lexicon
-import ./samples {
-  approving, at_odds, long_word, nested_left, nested_right, sample_forms, sample_words, tree_of,
-  two_ways,
-}
-import ./tests/desks { Desk, DiskState, cuts_on_screen, has_saved, sample_desk, saved, set_disk }
-import ./tests/keys {
-  Command, down, enter, escape, keys_for, left, right, to_approved, to_conflicts, up,
-}
-import ./tests/screens { says_not_saved, shows, unsaved_count }
+import ./samples { approving, at_odds, long_word, nested_left, nested_right, sample_forms }
+import ./samples { sample_words, tree_of, two_ways }
 import ./trees { Tree }
+import ./tests/desks { Desk, DiskState, cuts_on_screen, has_saved, sample_desk, saved, set_disk }
+import ./tests/keys { Command, down, enter, escape, keys_for, left, right, to_approved }
+import ./tests/keys { to_conflicts, up }
+import ./tests/screens { says_not_saved, shows, unsaved_count }
 
 with Fs, Disk, FileInfo, FileControl = FakeDisk.new()
 
@@ -38,15 +35,6 @@ test "Esc leaves an approved analysis as it was" {
   var desk = Desk("a+b+c", approved: "abc\t[[a b] c]\n")
   expect desk.press("{to_approved}{enter}121").contains("[a [b c]]")
   expect desk.press(escape).contains("[[a b] c]") and saved() == "abc\t[[a b] c]\n"
-}
-
-test "an approval that can't be saved is taken back, and can be tried again" {
-  var desk = Desk("a+b+c")
-  set_disk(:full)
-  expect says_not_saved(desk.press("{enter}12{enter}"))
-  expect desk.app.dictionary.lexicon.entries[0].approval is none
-  set_disk(:working)
-  expect desk.press(enter).contains("Approved") and saved() == "abc\t[[a b] c]\n"
 }
 
 test "a leader is shown with its evidence, and one key approves it" {
@@ -96,10 +84,6 @@ test "a disputed entry shows what contradicts it" {
   screen = desk.press(to_conflicts)
   expect screen.contains("disputed")
     and screen.contains("ab|c is divided otherwise in [x [a [b c]]]")
-}
-
-fn Desk.listed(self) -> List<Text> {
-  @app.rows.map(at => @app.dictionary.lexicon.entries[at].word.spelling)
 }
 
 test "short words come first, and an approval moves words between the queues" {
@@ -170,69 +154,6 @@ test "the mark of intent outlasts approving the same grouping, but not another" 
   expect saved() == "abc\t[[a b] c]\tintended\n"
   _ = desk.press("{enter}121{enter}")
   expect saved() == "abc\t[a [b c]]\n"
-}
-
-test "whichever step of a save fails, the file has what the screen has, and saving goes on" {
-  var desk = Desk("a+b+c", approved: two_ways)
-  if each(false, true) {
-    Fs.failing_changes = [each(0..8)]
-  } else {
-    Fs.syncs_before_failure = each(0..3)
-  }
-
-  screen = desk.press("{to_approved}w")
-  Fs.failing_changes = []
-  Fs.syncs_before_failure = none
-  expect desk.matches_file() and says_not_saved(screen) == (saved() == two_ways)
-  expect desk.press("w").contains("Withdrew") and desk.matches_file()
-}
-
-// A save syncs the new file, renames it, and then syncs the folder.
-test "a change that reached the file before the disk failed is kept, with a warning" {
-  var desk = Desk("a+b+c", approved: two_ways)
-  set_disk(:failing_late)
-  expect desk.press("{to_approved}w").contains("Withdrew [barna bók]. A power cut could undo this")
-  set_disk(:working)
-  expect desk.press("u").contains("Undone") and saved() == two_ways
-}
-
-test "a disk that dies once the file is replaced gets no notice that the save failed" {
-  var desk = Desk("a+b+c", approved: two_ways)
-  Disk.power_loss_after = each(0..8)
-  screen = desk.press("{to_approved}w")
-  if Fs.files["approved.tsv"] != two_ways.bytes {
-    expect screen.contains("may not be saved") or screen.contains("Withdrew")
-    expect not says_not_saved(screen)
-  }
-}
-
-test "whichever calls to the disk fail, what the screen says of a file is true" {
-  (key, name) = each(("e", "bracketed.tsv"), ("w", "approved.tsv"), ("u", "approved.tsv"))
-  var desk = Desk("a+b", approved: two_ways)
-  _ = desk.press("ea{to_approved}")
-  before = copy Fs.files[name]
-
-  // One call fails, and then so do none, some or all of those that follow.
-  Fs.failing_calls = [each(0..40)].list() + List.filled(each(0, 2, 100), 0)
-  screen = desk.press(key)
-  is_changed = Fs.files[name] != before
-  match desk.app.notice {
-    some(:done(_) | :unconfirmed(_)) => expect is_changed
-    some(:refused(reason)) => expect not (is_changed and reason.starts_with("Not "))
-    none => panic("the screen says nothing")
-  }
-
-  is_taken_back = key != "e" and desk.app.notice is some(:refused(_))
-  expect unsaved_count(screen) == if is_taken_back { 1 } else { 0 }
-}
-
-test "an undo that can't be saved can be tried again" {
-  var desk = Desk("a+b", approved: two_ways)
-  _ = desk.press("a")
-  set_disk(:full)
-  expect says_not_saved(desk.press("u")) and desk.listed().is_empty()
-  set_disk(:working)
-  expect desk.press("u").contains("Undone") and saved() == two_ways
 }
 
 test "the export has the list's words in order, and brackets neither side of a tie" {
@@ -418,28 +339,6 @@ test "whatever is typed, only the selected word's approval changes, and the file
   // Every change can be undone.
   for _ in choices { desk.app.undo() }
   expect saved() == at_odds + two_ways
-}
-
-test "on a disk that's sometimes full, undo goes back through the saved states in turn" (
-  steps: [(Command, Bool); 24],
-) {
-  var desk = Desk("a+b\nb+c\na+b+c\nab+c\na+b+c+d", approved: at_odds), earlier = List<Text>()
-  for (command, is_full) in steps {
-    before = saved()
-    set_disk(if is_full { :full } else { :working })
-    _ = desk.press(keys_for(command))
-    if not (desk.app.notice is some(:done(_))) {
-      expect saved() == before
-    } else if command is :undo {
-      expect saved() == earlier.pop()
-    } else {
-      earlier.push(before)
-    }
-
-    if desk.app.mode is :editing { _ = desk.press(escape) }
-    expect desk.matches_file()
-    desk.check_queues()
-  }
 }
 
 // A slow model of which words are unsaved and why. `undoable` has the words of each saved command.

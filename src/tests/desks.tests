@@ -1,5 +1,6 @@
-// A Desk runs the view with no terminal, and has its files on a fake disk. A file that uses one
-// needs the same `with` line as this.
+// A Desk runs the view with no terminal, and has its files on a fake disk. A test that uses one
+// needs the `with` below. In a file that has scenarios too, which bring their own disk, each such
+// test has to say it for itself.
 import io
 import system { FakeDisk }
 import extra/term_ui as ui
@@ -42,6 +43,10 @@ pub fn Desk.press(edit self, keys: Str) -> Text {
 pub fn Desk.export(edit self) -> List<Text> {
   expect @press("e").contains("Exported")
   io.read_text("bracketed.tsv").lines().map(line => copy line)
+}
+
+pub fn Desk.listed(self) -> List<Text> {
+  @app.rows.map(at => @app.dictionary.lexicon.entries[at].word.spelling)
 }
 
 pub fn cuts_on_screen(session: App) -> List<Text> {
