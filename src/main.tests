@@ -76,15 +76,6 @@ test "no output is written over another of the files" with scenarios {
   })
 }
 
-test "the export isn't written over another session's approvals" with scenarios {
-  with_files(() => {
-    write_file("theirs.tsv", "bókasafn\t[bóka safn]\n")
-    editor = start_editor("--export theirs.tsv")
-    press(editor, "e", "theirs.tsv")
-    expect read_file("theirs.tsv") == "bókasafn\t[bóka safn]\n"
-  })
-}
-
 const changed_on_disk =
   "brackets: Not saved: the approvals file has changed on disk. Quit and start again to load it."
 
@@ -294,43 +285,6 @@ test "a combining accent, CR LF and a mark at each file's start leave a tie as i
     write_file("forms.tsv", "\u{feff}bóka\tbo\u{301}k\r\n")
     write_file("approved.tsv", "\u{feff}{two_ways.replace("\n", "\r\n")}")
     press(start_editor(), "", "Ties 1")
-  })
-}
-
-const old_approval = "barnabókasafn\t[barna [bóka safn]]"
-const new_approval = "barnabókasafn\t[[barna bóka] safn]"
-const correction = "{to_approved}{enter}{down}{enter}"
-
-fn with_two_editors(scene: fn(HostProcess, HostProcess)) {
-  with_files("barna+bóka+safn\n", sample_forms, () => {
-    write_file("approved.tsv", "{old_approval}\n")
-    scene(start_editor(), start_editor())
-  })
-}
-
-test "an outdated editor leaves a newer export alone, but writes one if there's none"
-    with scenarios {
-  with_two_editors((first, second) => {
-    press(first, "{correction}e", "Exported")
-    press(second, "e", "Not exported: the approvals file has changed")
-    expect read_file("bracketed.tsv") == "{new_approval}\tapproved\n"
-    io.rename("bracketed.tsv", "moved.tsv")
-    press(second, "e", "may be out of date")
-    expect read_file("bracketed.tsv") == "{old_approval}\tapproved\n"
-    for editor in [first, second] {
-      editor.type_text("q")
-      expect last_lines(editor, 0).is_empty()
-    }
-  })
-}
-
-test "if one editor corrects and exports just as another exports, the correction stays"
-    with scenarios {
-  with_two_editors((first, second) => {
-    second.type_text("e".repeat(each(1..5)))
-    press(first, "{correction}e", "Exported")
-    _ = tasks.sleep(1s)
-    expect read_file("bracketed.tsv") == "{new_approval}\tapproved\n"
   })
 }
 

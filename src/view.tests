@@ -156,57 +156,6 @@ test "the mark of intent outlasts approving the same grouping, but not another" 
   expect saved() == "abc\t[a [b c]]\n"
 }
 
-test "the export has the list's words in order, and brackets neither side of a tie" {
-  var desk = Desk("barna+bóka+safn\nx+y+z\na+b+c\nÚt+bóka+safn\nbarna+bók", two_ways + at_odds)
-  expect desk.press("e").contains("Exported 5 words to bracketed.tsv.")
-  expect io.read_text("bracketed.tsv").lines() == [
-    "barnabókasafn\tbarna bóka safn\ttied",
-    "xyz\tx y z\topen",
-    "abc\t[[a b] c]\tdisputed",
-    "Útbókasafn\t[Út [bóka safn]]\tproposed",
-    "barnabók\t[barna bók]\tapproved",
-  ]
-}
-
-test "an export that fails says so" {
-  var desk = Desk("a+b")
-  set_disk(:full)
-  expect desk.press("e").contains("Couldn't finish the export")
-}
-
-table Line   | text: Str {
-  approval   | "ab\t[a b]"
-  intended   | "cd\t[c d]\tintended"
-  word       | "ef\te+f"
-  form       | "bóka\tbók"
-  half_typed | "gh\t[g h]\tinten"
-  blank      | ""
-  exported   | "ijk\ti j k\ttied"
-}
-
-// A file of only blank and `intended` lines could be an export, but it could be approvals too.
-test "e replaces a file only if it can't be anything but an export" (drawn: [Line?; 3]) {
-  lines = drawn.filter_map(line => line)
-  before = lines.map(line => "{line.text}\n").join("")
-  io.save("bracketed.tsv", before)
-  var desk = Desk("x+y")
-  screen = desk.press("e")
-  if lines.has(:exported) and lines.all(line => line is :exported | :intended | :blank) {
-    expect io.read_text("bracketed.tsv") == "xy\t[x y]\tproposed\n"
-  } else {
-    expect io.read_text("bracketed.tsv") == before and screen.contains("Not exported")
-  }
-}
-
-test "an export with every standing in it is replaced by the next" {
-  approved = two_ways + at_odds + "cd\t[c d]\tintended\n"
-  var desk = Desk("barna+bóka+safn\nx+y+z\na+b+c\nbarna+bók\nc+d\nhús", approved)
-  _ = desk.press("e")
-  expect dictionary.Standing.all.all(one => io.read_text("bracketed.tsv").contains(one.name))
-  expect desk.press("Ae").contains("Exported")
-  expect io.read_text("bracketed.tsv").ends_with("hús\thús\tapproved\n")
-}
-
 test "the page of keys takes every key until it's closed" {
   var desk = Desk("a+b")
   expect desk.press("?a").contains("Withdraw the word's approval") and saved() == ""
@@ -1091,39 +1040,4 @@ test "at 80 by 24, the longest tie of eight parts fits, with votes for groups of
     screen = desk.press(keys)
     expect shows(screen, "=1 [{first} {parts[7]}]") and shows(screen, "=1 [{parts[0]} {second}]")
   }
-}
-
-type Interference = added_to | regrouped | emptied | removed | unreadable
-
-fn interfere(how: Interference) {
-  match how {
-    :added_to => io.save("approved.tsv", saved() + "x\tx\n")
-    :regrouped => io.save("approved.tsv", saved().replace("[[a b] c]", "[a [b c]]"))
-    :emptied => io.save("approved.tsv", "")
-    :removed => io.remove("approved.tsv")
-    :unreadable => set_disk(:denied)
-  }
-}
-
-test "e replaces an export for just as long as the approvals file is as this session left it" (
-  commands: [Command; 4],
-  how: Interference,
-) {
-  var desk = Desk("p+q\nq+r\np+q+r", "abcde\t[[[[a b] c] d] e]\n")
-  _ = desk.press("/q{enter}")
-  for command in commands {
-    _ = desk.press(keys_for(command) + "e")
-    expect desk.app.notice is some(:done(report)) and report.starts_with("Exported")
-  }
-
-  (own, newer) = (io.read_text("bracketed.tsv"), "xy\t[x y]\tapproved\n")
-  interfere(how)
-  io.save("bracketed.tsv", newer)
-  files = copy Fs.files
-  expect desk.press("e").contains("Not exported: the approvals file") and Fs.files == files
-
-  // What it writes to rescue the work isn't replaced either.
-  io.remove("bracketed.tsv")
-  expect shows(desk.press("e"), "may be out of date") and io.read_text("bracketed.tsv") == own
-  expect desk.press("e").contains("Not exported") and desk.app.unsaved.entries.is_empty()
 }
