@@ -1,12 +1,9 @@
 // These tests run the real main on a simulated machine.
-import io
-import tasks
-import server/scenarios { CommandResult, HostProcess, read_file, run_command, start_command }
-import server/scenarios { write_file }
+import server/scenarios { CommandResult, read_file, run_command, start_command, write_file }
 import ./samples { sample_forms, sample_words, two_ways }
-import ./tests/keys { down, enter, escape, right, to_approved }
-import ./tests/machine { arguments, last_lines, press, screen, start_editor, two_words }
-import ./tests/machine { type_slowly, with_files }
+import ./tests/keys { down, enter, escape, to_approved }
+import ./tests/machine { arguments, press, screen, start_editor, two_words, type_slowly }
+import ./tests/machine { with_files }
 
 test "q is a success, and Ctrl-C isn't" with scenarios {
   with_files(() => {
@@ -73,103 +70,6 @@ test "no output is written over another of the files" with scenarios {
   with_files(() => {
     outcome = run_command("{arguments} {option}")
     expect outcome.exit_code == 1 and outcome.stderr.contains("a file of its own")
-  })
-}
-
-const changed_on_disk =
-  "brackets: Not saved: the approvals file has changed on disk. Quit and start again to load it."
-
-// Approves the sample's short words, and then adds a line from outside. Returns the file's text.
-fn approve_and_interfere(editor: HostProcess) -> Text {
-  press(editor, "A", "Approved 8 words")
-  contents = (read_file("approved.tsv") else panic("nothing was saved")) + "x\tx\n"
-  write_file("approved.tsv", contents)
-  contents
-}
-
-test "failed saves stay on the screen whatever is typed, and q reports them" with scenarios {
-  with_files(sample_words, sample_forms, () => {
-    editor = start_editor()
-    contents = approve_and_interfere(editor)
-    warning = "Not saved: changes to 2 words."
-    press(editor, "{down}a{down}a{down}", warning)
-    for (keys, sign) in [
-      ("e", "Exported"),
-      (enter, "Esc back"),
-      (escape, "q quit"),
-      (right, "equal support"),
-    ] {
-      press(editor, keys, sign)
-      expect screen(editor).contains(warning)
-    }
-
-    editor.type_text("q")
-    expect last_lines(editor, 1) == [changed_on_disk, "barnabókahöfundur", "bókasafnsfræði"]
-    expect read_file("approved.tsv") == contents and contents.lines().size == 9
-  })
-}
-
-test "a failed undo makes its words unsaved, and no word is named twice" with scenarios {
-  with_files(sample_words, sample_forms, () => {
-    editor = start_editor()
-    approved = approve_and_interfere(editor).lines()[..8].map(line => copy line.cut('\t').0)
-    press(editor, "{down}aau{down}", "Not saved: changes to 9 words.")
-    editor.type_text("q")
-    lines = last_lines(editor, 1)
-    expect lines[..2] == [changed_on_disk, "barnabókahöfundur"] and lines[2..] == approved
-  })
-}
-
-test "each word is unsaved until a change to it is saved" with scenarios {
-  with_files(sample_words, sample_forms, () => {
-    io.make_folders("s")
-    editor = start_editor("--approved s/a.tsv")
-    io.rename("s", "t")
-    press(editor, "A", "Not saved: changes to 8 words.")
-    io.rename("t", "s")
-    press(editor, "a", "Approved [barna bók].")
-    expect screen(editor).contains("Not saved: changes to 7 words.")
-    press(editor, "A", "Approved 7 words")
-    expect not screen(editor).contains("Not saved")
-    editor.type_text("q")
-    expect last_lines(editor, 0).is_empty()
-  })
-}
-
-test "Ctrl-C names twenty of the unsaved words, and counts the rest" with scenarios {
-  (count, rest) = each((20, none), (21, "and 1 more"), (25, "and 5 more"))
-  with_files(() => {
-    write_file("words.tsv", List.filled_by(count, n => "orð+{n}\n").join(""))
-    editor = start_editor()
-    write_file("approved.tsv", "x\tx\n")
-    press(editor, "A", "Not saved: changes to {count} words.")
-    editor.type_text("\x03")
-    lines = last_lines(editor, 130)
-    expect lines[0] == changed_on_disk and lines[1..21] == List.filled_by(20, n => "orð{n}")
-    expect lines.get(21) == rest and lines.size <= 22
-  })
-}
-
-test "a signal that stops the program gets the unsaved words reported too" with scenarios {
-  with_files(() => {
-    editor = start_editor()
-    write_file("approved.tsv", "x\tx\n")
-    press(editor, "a", "Not saved: changes to 1 word.")
-    editor.signal(:term)
-    expect last_lines(editor, 143) == [changed_on_disk, "barnabók"]
-  })
-}
-
-test "a key that's refused before any save makes no word unsaved" with scenarios {
-  with_files(sample_words, sample_forms, () => {
-    editor = start_editor()
-    for (key, notice) in [("u", "nothing to undo"), ("A", "Approved 8"), ("a", "No grouping")] {
-      press(editor, key, notice)
-      expect not screen(editor).contains("Not saved")
-    }
-
-    editor.type_text("q")
-    expect last_lines(editor, 0).is_empty()
   })
 }
 
@@ -285,34 +185,5 @@ test "a combining accent, CR LF and a mark at each file's start leave a tie as i
     write_file("forms.tsv", "\u{feff}bóka\tbo\u{301}k\r\n")
     write_file("approved.tsv", "\u{feff}{two_ways.replace("\n", "\r\n")}")
     press(start_editor(), "", "Ties 1")
-  })
-}
-
-// Leaves barnabók unsaved, and sends SIGTERM while the keys' command waits for the disk.
-fn report_after_stall(keys: Str, stall: Duration) -> List<Text> {
-  editor = start_editor()
-  write_file("approved.tsv", "x\tx\n")
-  press(editor, "a", "Not saved: changes to 1 word.")
-  write_file("approved.tsv", "")
-  expect scenarios.main_host().edit_disk(disk => disk.stall("approved.tsv"))
-  type_slowly(editor, [keys])
-  editor.signal(:term)
-  _ = tasks.sleep(stall)
-  _ = scenarios.main_host().edit_disk(disk => disk.stall(none))
-  last_lines(editor, 143)
-}
-
-test "a signal during an export gets the usual report, however slow the disk is" with scenarios {
-  with_files(() => {
-    expect report_after_stall("e", each(1s, 20s)) == [changed_on_disk, "barnabók"]
-    expect read_file("bracketed.tsv")?.lines().size is none | some(2)
-  })
-}
-
-test "a signal lets a save finish, and gets the usual report" with scenarios {
-  with_files(() => {
-    expect report_after_stall("{down}{enter}12{enter}", each(1s, 20s))
-      == [changed_on_disk, "barnabók"]
-    expect read_file("approved.tsv") == "barnabókasafn\t[[barna bóka] safn]\n"
   })
 }

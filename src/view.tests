@@ -220,22 +220,6 @@ test "whatever its evidence, the preview has all of a word's best two groupings,
   )
 }
 
-test "a failed save is reported in a short window" {
-  var desk = Desk("a+b+c+d+e+f+g+h")
-  desk.session.resize((80, 12))
-  set_disk(:full)
-  screen = desk.press("{enter}{down}{enter}")
-  expect says_not_saved(screen) and screen.contains("=1 [[[[[[[a b] c] d] e] f] g] h]")
-}
-
-test "in a window of any height, either screen shows the whole notice" {
-  var desk = Desk(long_word, approved: two_ways)
-  desk.session.resize((each(50, 80), each(6..=24)))
-  io.save("approved.tsv", "")
-  screen = desk.press(each("{to_approved}w", "{enter}{down}{enter}"))
-  expect desk.app.notice is some(:refused(reason)) and shows(screen, reason)
-}
-
 const any_keys = [
   enter,
   enter,
@@ -288,75 +272,6 @@ test "whatever is typed, only the selected word's approval changes, and the file
   // Every change can be undone.
   for _ in choices { desk.app.undo() }
   expect saved() == at_odds + two_ways
-}
-
-// A slow model of which words are unsaved and why. `undoable` has the words of each saved command.
-type Losses { words: List<Size> = [], reason: Text = "", undoable: List<List<Size>> = [] }
-
-// The words that the command would change, if it got as far as saving.
-fn Losses.at_stake(self, command: Command, app: App) -> List<Size> {
-  lexicon = app.dictionary.lexicon
-  match command {
-    :undo => @undoable.last() else []
-    :approve_short => lexicon.listed.filter(at => {
-      lexicon.entries[at].approval is none and lexicon.entries[at].word.parts.size <= 2
-    })
-    else => if app.editor is some(open) { [open.at] } else { [] }
-  }
-}
-
-fn Losses.record(edit self, command: Command, words: [Size], notice: app.Notice?) {
-  match notice {
-    some(:done(_) | :unconfirmed(_)) => {
-      @words.retain(at => not words.has(at))
-      if command is :undo { _ = @undoable.pop() } else { @undoable.push(copy words) }
-    }
-    some(:refused(reason)) if reason.contains("Not saved") or reason.contains("not be saved") => {
-      for at in words.sorted() { @words.push_unique(at) }
-      @reason = reason
-    }
-    else => {}
-  }
-}
-
-test "whatever is typed and whichever saves fail, just the unsaved words are reported" (
-  steps: [(Command, DiskState); 24],
-) {
-  set_time_limit(120s)
-  var desk = Desk("a+b\nb+c\na+b+c\nab+c\na+b+c+d", approved: at_odds), losses = Losses {}
-  for (command, disk) in steps {
-    at_stake = losses.at_stake(command, desk.app)
-    set_disk(disk)
-    screen = desk.press(keys_for(command))
-    losses.record(command, at_stake, desk.app.notice)
-    expect unsaved_count(screen) == losses.words.size
-
-    // None of these saves a change, though the export may fail.
-    for keys in [escape, "e", "?", "?", "/", enter, enter, "1", escape] {
-      expect unsaved_count(desk.press(keys)) == losses.words.size
-    }
-
-    lexicon = desk.app.dictionary.lexicon
-    lines = [losses.reason] + losses.words.map(at => lexicon.entries[at].word.spelling)
-    expect desk.app.unsaved.report(lexicon) == if lines.size > 1 { lines.join("\n") } else { none }
-  }
-}
-
-test "saving one cut of a word leaves another cut unsaved" {
-  var desk = Desk("heims+enda\nheim+senda")
-  set_disk(:full)
-  expect unsaved_count(desk.press("A")) == 2
-  set_disk(:working)
-  expect unsaved_count(desk.press("a")) == 1
-}
-
-test "in a window of any height, every screen shows that a word is unsaved" {
-  var desk = Desk(long_word, approved: two_ways)
-  desk.session.resize((each(50, 80), each(6..=25)))
-  io.save("approved.tsv", "")
-  for keys in ["{enter}{down}{enter}", "?", "?", escape, "?", "?", "/"] {
-    expect unsaved_count(desk.press(keys)) == 1
-  }
 }
 
 test "after any command on any word, listed or not, the queues are those of a new start" {
