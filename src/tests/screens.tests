@@ -17,3 +17,9 @@ pub fn unsaved_count(screen: Str) -> Int {
   expect count > 0 and rest.starts_with(if count == 1 { "1 word." } else { "{count} words." })
   count
 }
+
+// The draft by hand, as an open word's screen shows it.
+pub fn by_hand_on(screen: Str) -> Text? {
+  line = try screen.lines().first_where(line => line.contains("  by hand"))
+  line.cut_text("  by hand").0.replace("│", "").trim()
+}
