@@ -11,6 +11,7 @@ import ../editor { Editor }
 import ../queues
 import ../samples { dictionary_of, sample_forms, sample_words }
 import ../view
+import ./screens { evidence_on }
 
 with Fs, Disk, FileInfo, FileControl = FakeDisk.new()
 
@@ -37,6 +38,23 @@ pub fn sample_desk() -> Desk {
 pub fn Desk.press(edit self, keys: Str) -> Text {
   @session.send_keys(keys, uses_alt: false)
   @session.render((edit provider) => with ui.View = edit provider { view.show(edit @app) }).text()
+}
+
+// Scrolls for as long as the screen says there's more, and returns all the rows that came by.
+pub fn Desk.read_evidence(edit self) -> Text {
+  var (title, rows) = evidence_on(@press(""))
+  while title.contains("below (press j)") {
+    (next_title, shown) = evidence_on(@press("j"))
+
+    // The panel can grow as well as scroll, since the key clears any notice.
+    above = if next_title.contains("above") { next_title.words().get(1)?.to_int() } else { 0 }
+    top = above else panic("the title has no count")
+    expect top + shown.size > rows.size and shown.starts_with(rows[top..])
+    rows = rows[..top] + shown
+    title = next_title
+  }
+
+  rows.join("\n")
 }
 
 // Exports the list, and returns its lines.

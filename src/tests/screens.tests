@@ -23,3 +23,10 @@ pub fn by_hand_on(screen: Str) -> Text? {
   line = try screen.lines().first_where(line => line.contains("  by hand"))
   line.cut_text("  by hand").0.replace("│", "").trim()
 }
+
+// The title of an open word's evidence, and the rows below it.
+pub fn evidence_on(screen: Str) -> (Text, List<Text>) {
+  panel = screen.cut_text("╭ Evidence").1 else panic("no evidence is shown")
+  lines = panel.cut_text("\n╰").0.lines()
+  (copy lines[0], lines[1..].map(line => line.replace("│", "")))
+}
