@@ -1,5 +1,8 @@
 // Reads what the text of a screen says.
 
+// A number of columns or rows, for a generated test.
+pub type Cells = Int where 0 <= it <= 90
+
 // Whether all of the text is on the screen, on one row or wrapped over several.
 pub fn shows(screen: Str, text: Str) -> Bool {
   screen.replace("│", "").replace("┃", "").words().list().join("").contains(text.replace(" ", ""))
