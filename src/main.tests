@@ -1,4 +1,4 @@
-// These tests run the real main on a simulated machine.
+// Starting and quitting: the command line, mistakes in the files, and the exit code.
 import server/scenarios { CommandResult, read_file, run_command, write_file }
 import ./samples { sample_forms, sample_words, two_ways }
 import ./tests/machine { arguments, press, start_editor, two_words, with_files }
@@ -10,6 +10,40 @@ test "q is a success, and Ctrl-C isn't" with scenarios {
       editor.type_text(key)
       expect editor.wait_for_exit(5s) == code
     }
+  })
+}
+
+test "it says so if there's no terminal" with scenarios {
+  with_files(() => {
+    outcome = run_command(arguments)
+    expect outcome.exit_code == 1 and outcome.stderr.contains("can't use the terminal")
+  })
+}
+
+test "each option's file gets its own output, and the inputs stay as they were" with scenarios {
+  with_files(() => {
+    editor = start_editor("--approved mine.tsv --export out.tsv")
+    press(editor, "a", "Approved [barna bók].")
+    press(editor, "e", "Exported 2 words")
+    expect read_file("mine.tsv") == "barnabók\t[barna bók]\n"
+    expect read_file("out.tsv")
+      == "barnabók\t[barna bók]\tapproved\nbarnabókasafn\t[[barna bóka] safn]\tproposed\n"
+    expect read_file("words.tsv") == two_words and read_file("forms.tsv") == "bóka\tbók\n"
+    expect read_file("approved.tsv") is none and read_file("bracketed.tsv") is none
+  })
+}
+
+test "no output is written over another of the files" with scenarios {
+  option = each(
+    "--approved ./words.tsv",
+    "--approved forms.tsv",
+    "--export words.tsv",
+    "--export forms.tsv",
+    "--export ./approved.tsv",
+  )
+  with_files(() => {
+    outcome = run_command("{arguments} {option}")
+    expect outcome.exit_code == 1 and outcome.stderr.contains("a file of its own")
   })
 }
 
@@ -34,40 +68,6 @@ test "a mistake in the table or the approvals stops it, and the file is left alo
     expect run_command(arguments)
       == CommandResult { exit_code: 1, stderr: "brackets: {name}, line 2: {reason}\n" }
     expect read_file(name) == contents
-  })
-}
-
-test "each option's file gets its own output, and the inputs stay as they were" with scenarios {
-  with_files(() => {
-    editor = start_editor("--approved mine.tsv --export out.tsv")
-    press(editor, "a", "Approved [barna bók].")
-    press(editor, "e", "Exported 2 words")
-    expect read_file("mine.tsv") == "barnabók\t[barna bók]\n"
-    expect read_file("out.tsv")
-      == "barnabók\t[barna bók]\tapproved\nbarnabókasafn\t[[barna bóka] safn]\tproposed\n"
-    expect read_file("words.tsv") == two_words and read_file("forms.tsv") == "bóka\tbók\n"
-    expect read_file("approved.tsv") is none and read_file("bracketed.tsv") is none
-  })
-}
-
-test "it says so if there's no terminal" with scenarios {
-  with_files(() => {
-    outcome = run_command(arguments)
-    expect outcome.exit_code == 1 and outcome.stderr.contains("can't use the terminal")
-  })
-}
-
-test "no output is written over another of the files" with scenarios {
-  option = each(
-    "--approved ./words.tsv",
-    "--approved forms.tsv",
-    "--export words.tsv",
-    "--export forms.tsv",
-    "--export ./approved.tsv",
-  )
-  with_files(() => {
-    outcome = run_command("{arguments} {option}")
-    expect outcome.exit_code == 1 and outcome.stderr.contains("a file of its own")
   })
 }
 

@@ -5,7 +5,7 @@ import ../app
 import ../lexicon
 import ../queues { Queue }
 import ../samples { approving, at_odds, nested_left, nested_right, sample_forms, sample_words }
-import ../samples { tree_of }
+import ../samples { tree_of, two_ways }
 import ../trees { Tree }
 import ./desks { Desk, DiskState, cuts_on_screen, has_saved, sample_desk, saved, set_disk }
 import ./keys { Command, down, enter, escape, keys_for, left, right, to_approved, to_conflicts, up }
@@ -45,6 +45,13 @@ const next_clear: List<Text> = [
   "[aðal [[járn brautar] stöð]]",
   "[[[há skóla] [bóka safns]] vörður]",
 ]
+
+test "the preview says when a word is clear, and its standing stays proposed" {
+  var desk = Desk("barna+bóka+safn\nbarna+bóka+hilla", approved: two_ways)
+  expect not desk.press("").contains("is clear")
+  screen = desk.press(down)
+  expect screen.contains("This word is clear") and screen.contains("proposed  barna+bóka+hilla")
+}
 
 test "b lists the clear words from any queue, Enter approves them, and one undo takes them back" {
   var desk = Desk(sample_words, links: sample_forms)

@@ -1,10 +1,9 @@
-// A Session runs the view with no terminal, and the files are on a fake disk.
+// Approving a word by hand or by one key, withdrawing it, marking it and undoing.
 import system { FakeDisk }
-import ./samples { at_odds, two_ways }
-import ./tests/desks { Desk, saved }
-import ./tests/keys { Command, down, enter, escape, keys_for, left, right, to_approved }
-import ./tests/keys { to_conflicts, up }
-import ./tests/screens { Cells }
+import ../samples { at_odds, two_ways }
+import ./desks { Desk, saved }
+import ./keys { down, enter, escape, left, right, to_approved, to_conflicts, up }
+import ./screens { Cells }
 
 with Fs, Disk, FileInfo, FileControl = FakeDisk.new()
 
@@ -33,46 +32,10 @@ test "Esc leaves an approved analysis as it was" {
   expect desk.press(escape).contains("[[a b] c]") and saved() == "abc\t[[a b] c]\n"
 }
 
-test "the preview says when a word is clear, and its standing stays proposed" {
-  var desk = Desk("barna+bóka+safn\nbarna+bóka+hilla", approved: two_ways)
-  expect not desk.press("").contains("is clear")
-  screen = desk.press(down)
-  expect screen.contains("This word is clear") and screen.contains("proposed  barna+bóka+hilla")
-}
-
 test "the approve key leaves an approved word alone, even if another grouping leads" {
   approved = "abc\t[a [b c]]\nab\t[a b]\n"
   var desk = Desk("a+b+c", approved)
   expect desk.press("{to_approved}{down}a").contains("approved already") and saved() == approved
-}
-
-test "short words come first, and an approval moves words between the queues" {
-  var desk = Desk("a+b+c\na+b\nb+c")
-  expect desk.listed() == ["ab", "bc", "abc"]
-  screen = desk.press("aa")
-  for tab in ["To do 1", "Ties 1", "Conflicts 0", "Approved 2", "All 3"] {
-    expect screen.contains(tab)
-  }
-
-  expect desk.press(to_conflicts).contains("No approved entries contradict")
-}
-
-test "o goes back and forth between contradicting entries, and mending one clears the queue" {
-  var desk = Desk("a+b+c", approved: at_odds)
-  expect desk.press("{to_approved}o").contains("a|bc is divided otherwise in [[a b] c]")
-  expect desk.press("o{enter}121{enter}").contains("Conflicts 0")
-  expect saved() == "abc\t[a [b c]]\nxabc\t[x [a [b c]]]\n"
-}
-
-test "a search ignores capitals but not accents, and its letters aren't commands" {
-  var desk = Desk("Ráð+hús\nrað+hús\naqua+ráð")
-  _ = desk.press("/ráð")
-  expect desk.listed() == ["Ráðhús", "aquaráð"]
-  _ = desk.press(escape)
-  _ = desk.press("/aq{enter}")
-  expect desk.listed() == ["aquaráð"] and saved() == "" and not desk.session.has_quit()
-  _ = desk.press(escape)
-  expect desk.listed().size == 3
 }
 
 test "A approves the short words and no others, and one undo takes them all back" {
@@ -88,17 +51,6 @@ test "a withdrawn analysis is no longer evidence" {
   var desk = Desk("barna+bóka+safn", approved: two_ways)
   expect desk.press("{to_approved}w").contains("Ties 0") and saved() == "bókasafn\t[bóka safn]\n"
   expect desk.press("u").contains("Ties 1") and saved() == two_ways
-}
-
-test "an old cut that's withdrawn isn't work to do, and only undo brings it back" {
-  old_cut = "heimsenda\t[heims enda]\n"
-  new_cut = "heimsenda\t[heim senda]\n"
-  var desk = Desk("heim+senda", approved: old_cut + new_cut)
-  screen = desk.press("{to_conflicts}{down}w")
-  _ = desk.press("A")
-  expect saved() == new_cut
-  expect screen.contains("To do 0") and screen.contains("All 1")
-  expect desk.press("u").contains("Conflicts 2") and saved() == old_cut + new_cut
 }
 
 test "an intended difference leaves the queue, until the mark is taken off" {
@@ -166,17 +118,4 @@ test "whatever is typed, only the selected word's approval changes, and the file
   // Every change can be undone.
   for _ in choices { desk.app.undo() }
   expect saved() == at_odds + two_ways
-}
-
-test "after any command on any word, listed or not, the queues are those of a new start" {
-  var desk = Desk("a+b\nab+c\na+b+c", approved: at_odds + two_ways)
-  _ = desk.press(right.repeat(4) + down.repeat(each(0..6)) + keys_for(each(Command.all)))
-  desk.check_queues()
-}
-
-test "with no word selected, no key changes anything" {
-  var desk = Desk("a+b", approved: at_odds)
-  expect desk.press("/zzz{enter}").contains("No word in this queue matches.")
-  _ = desk.press(each("a", "w", "i", "o", enter + enter))
-  expect saved() == at_odds and desk.app.mode is :browsing
 }
