@@ -1,7 +1,7 @@
 // Starting and quitting: the command line, mistakes in the files, and the exit code.
 import server/scenarios { CommandResult, read_file, run_command, write_file }
 import ./samples { sample_forms, sample_words, two_ways }
-import ./tests/machine { arguments, press, start_editor, two_words, with_files }
+import ./tests/helpers/machine { arguments, press, start_editor, two_words, with_files }
 
 test "q is a success, and Ctrl-C isn't" with scenarios {
   with_files(() => {

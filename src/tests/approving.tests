@@ -1,9 +1,9 @@
 // Approving a word by hand or by one key, withdrawing it, marking it and undoing.
 import system { FakeDisk }
 import ../samples { at_odds, two_ways }
-import ./desks { Desk, saved }
-import ./keys { down, enter, escape, left, right, to_approved, to_conflicts, up }
-import ./screens { Cells }
+import ./helpers/desks { Desk, saved }
+import ./helpers/keys { down, enter, escape, left, right, to_approved, to_conflicts, up }
+import ./helpers/screens { Cells }
 
 with Fs, Disk, FileInfo, FileControl = FakeDisk.new()
 

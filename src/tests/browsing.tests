@@ -1,8 +1,8 @@
 // The queues, the search, and moving between words.
 import system { FakeDisk }
 import ../samples { at_odds, two_ways }
-import ./desks { Desk, saved }
-import ./keys { Command, down, enter, escape, keys_for, right, to_approved, to_conflicts }
+import ./helpers/desks { Desk, saved }
+import ./helpers/keys { Command, down, enter, escape, keys_for, right, to_approved, to_conflicts }
 
 with Fs, Disk, FileInfo, FileControl = FakeDisk.new()
 

@@ -5,10 +5,10 @@ import tasks
 import server/scenarios { HostProcess, read_file, write_file }
 import ../dictionary
 import ../samples { at_odds, sample_forms, two_ways }
-import ./desks { Desk, saved, set_disk }
-import ./keys { Command, down, enter, keys_for, to_approved }
-import ./machine { last_lines, press, start_editor, with_files }
-import ./screens { shows }
+import ./helpers/desks { Desk, saved, set_disk }
+import ./helpers/keys { Command, down, enter, keys_for, to_approved }
+import ./helpers/machine { last_lines, press, start_editor, with_files }
+import ./helpers/screens { shows }
 
 test "the export has the list's words in order, and brackets neither side of a tie"
     with Fs, Disk, FileInfo, FileControl = FakeDisk.new() {

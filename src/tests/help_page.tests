@@ -1,8 +1,8 @@
 // The page of keys that `?` shows.
 import system { FakeDisk }
-import ./desks { Desk, sample_desk, saved, set_disk }
-import ./keys { enter, escape }
-import ./screens { shows, unsaved_count }
+import ./helpers/desks { Desk, sample_desk, saved, set_disk }
+import ./helpers/keys { enter, escape }
+import ./helpers/screens { shows, unsaved_count }
 
 with Fs, Disk, FileInfo, FileControl = FakeDisk.new()
 

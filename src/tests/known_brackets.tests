@@ -1,9 +1,9 @@
 // A tied word's known brackets, in the export and in the draft that it opens with.
 import system { FakeDisk }
 import ../samples { approving, sample_forms }
-import ./desks { Desk, has_saved, sample_desk, saved }
-import ./keys { down, enter, escape, right, to_approved }
-import ./screens { by_hand_on, shows }
+import ./helpers/desks { Desk, has_saved, sample_desk, saved }
+import ./helpers/keys { down, enter, escape, right, to_approved }
+import ./helpers/screens { by_hand_on, shows }
 
 with Fs, Disk, FileInfo, FileControl = FakeDisk.new()
 

@@ -2,9 +2,9 @@
 import io
 import system { FakeDisk }
 import ../samples { approving, at_odds, long_word, nested_left, nested_right }
-import ./desks { Desk, saved }
-import ./keys { down, enter, left, right, to_conflicts, up }
-import ./screens { Cells, evidence_on, shows }
+import ./helpers/desks { Desk, saved }
+import ./helpers/keys { down, enter, left, right, to_conflicts, up }
+import ./helpers/screens { Cells, evidence_on, shows }
 
 with Fs, Disk, FileInfo, FileControl = FakeDisk.new()
 

@@ -2,10 +2,10 @@
 import system { FakeDisk }
 import server/scenarios { becomes_true, power_loss, read_file }
 import ../samples { at_odds, sample_forms, sample_words, two_ways }
-import ./desks { Desk, saved, set_disk }
-import ./keys { Command, down, enter, escape, keys_for, to_approved }
-import ./machine { last_lines, press, screen, start_editor, with_files }
-import ./screens { says_not_saved, unsaved_count }
+import ./helpers/desks { Desk, saved, set_disk }
+import ./helpers/keys { Command, down, enter, escape, keys_for, to_approved }
+import ./helpers/machine { last_lines, press, screen, start_editor, with_files }
+import ./helpers/screens { says_not_saved, unsaved_count }
 
 test "an approval that can't be saved is taken back, and can be tried again"
     with Fs, Disk, FileInfo, FileControl = FakeDisk.new() {

@@ -7,9 +7,11 @@ import ../queues { Queue }
 import ../samples { approving, at_odds, nested_left, nested_right, sample_forms, sample_words }
 import ../samples { tree_of, two_ways }
 import ../trees { Tree }
-import ./desks { Desk, DiskState, cuts_on_screen, has_saved, sample_desk, saved, set_disk }
-import ./keys { Command, down, enter, escape, keys_for, left, right, to_approved, to_conflicts, up }
-import ./screens { says_not_saved, shows, unsaved_count }
+import ./helpers/desks { Desk, DiskState, cuts_on_screen, has_saved, sample_desk, saved, set_disk }
+import ./helpers/keys {
+  Command, down, enter, escape, keys_for, left, right, to_approved, to_conflicts, up,
+}
+import ./helpers/screens { says_not_saved, shows, unsaved_count }
 
 with Fs, Disk, FileInfo, FileControl = FakeDisk.new()
 

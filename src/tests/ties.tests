@@ -3,9 +3,9 @@ import system { FakeDisk }
 import ../app
 import ../samples { approving, long_word, nested_left, nested_right, sample_forms, two_ways }
 import ../trees { Tree }
-import ./desks { Desk, sample_desk, saved, set_disk }
-import ./keys { down, enter, escape, left, to_approved }
-import ./screens { by_hand_on, shows }
+import ./helpers/desks { Desk, sample_desk, saved, set_disk }
+import ./helpers/keys { down, enter, escape, left, to_approved }
+import ./helpers/screens { by_hand_on, shows }
 
 with Fs, Disk, FileInfo, FileControl = FakeDisk.new()
 

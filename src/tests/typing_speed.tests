@@ -1,8 +1,8 @@
 // Keys do the same however fast they're typed, and Esc always acts.
 import server/scenarios { read_file, start_command, write_file }
 import ../samples { sample_forms, sample_words }
-import ./keys { down, enter, escape, to_approved }
-import ./machine { arguments, press, screen, start_editor, type_slowly, with_files }
+import ./helpers/keys { down, enter, escape, to_approved }
+import ./helpers/machine { arguments, press, screen, start_editor, type_slowly, with_files }
 
 test "Esc, Down and Enter in one write leave an approved analysis as it was" with scenarios {
   with_files("barna+bóka+safn\nflug+völlur\n", sample_forms, () => {

@@ -5,10 +5,10 @@ import tasks
 import server/scenarios { HostProcess, read_file, write_file }
 import ../app { App }
 import ../samples { at_odds, long_word, sample_forms, sample_words, two_ways }
-import ./desks { Desk, DiskState, set_disk }
-import ./keys { Command, down, enter, escape, keys_for, right, to_approved }
-import ./machine { last_lines, press, screen, start_editor, type_slowly, with_files }
-import ./screens { says_not_saved, shows, unsaved_count }
+import ./helpers/desks { Desk, DiskState, set_disk }
+import ./helpers/keys { Command, down, enter, escape, keys_for, right, to_approved }
+import ./helpers/machine { last_lines, press, screen, start_editor, type_slowly, with_files }
+import ./helpers/screens { says_not_saved, shows, unsaved_count }
 
 test "saving one cut of a word leaves another cut unsaved"
     with Fs, Disk, FileInfo, FileControl = FakeDisk.new() {

@@ -4,13 +4,13 @@
 import io
 import system { FakeDisk }
 import extra/term_ui as ui
-import ../app { App }
-import ../approvals
-import ../dictionary { Dictionary }
-import ../editor { Editor }
-import ../queues
-import ../samples { dictionary_of, sample_forms, sample_words }
-import ../view
+import ../../app { App }
+import ../../approvals
+import ../../dictionary { Dictionary }
+import ../../editor { Editor }
+import ../../queues
+import ../../samples { dictionary_of, sample_forms, sample_words }
+import ../../view
 import ./screens { evidence_on }
 
 with Fs, Disk, FileInfo, FileControl = FakeDisk.new()

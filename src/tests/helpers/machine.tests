@@ -2,7 +2,7 @@
 import tasks
 import extra/tui
 import server/scenarios { HostProcess, becomes_true, start_command }
-import ../main
+import ../../main
 
 pub const two_words = "barna+bók\nbarna+bóka+safn\n"
 pub const arguments = "words.tsv forms.tsv"
