@@ -5,15 +5,10 @@ It also checks what it reports when a change to very many words can't be saved, 
 with a row for nearly every word are quick enough, as is an export whose words are all tied.
 """
 import collections
-import fcntl
 import os
-import pty
 import random
-import select
-import struct
-import subprocess
-import termios
-import time
+
+from terminal import Editor
 
 WORDS = 200_000
 STEMS = 20_000
@@ -42,69 +37,48 @@ def write_inputs():
     return list(cuts)
 
 
-def press(terminal, keys, expected):
-    """Types the keys, and returns how many seconds it took for the text to be drawn."""
-    started, output = time.monotonic(), b""
-    os.write(terminal, keys.encode())
-    while expected.encode() not in output:
-        assert select.select([terminal], [], [], 120)[0], f"it didn't show {expected}"
-        output += os.read(terminal, 1 << 16)
-    seconds = time.monotonic() - started
-    print(f"{keys!r}: {seconds:.2f} s")
-    return seconds
-
-
 def run_session(work):
-    """Starts the editor, calls `work` with its terminal, and quits. Returns (exit code, stderr)."""
-    terminal, child_end = pty.openpty()
-    fcntl.ioctl(child_end, termios.TIOCSWINSZ, struct.pack("HHHH", 24, 80, 0, 0))
-    command = [os.environ["PROGRAM"], "words.tsv", "forms.tsv"]
-    editor = subprocess.Popen(command, stdin=child_end, stdout=child_end, stderr=subprocess.PIPE)
-    try:
-        press(terminal, "", "quit")
-        work(terminal)
-        os.write(terminal, b"q")
-        while editor.poll() is None:
-            if select.select([terminal], [], [], 0.1)[0]:
-                os.read(terminal, 1 << 16)
-        return editor.returncode, editor.stderr.read().decode()
-    finally:
-        editor.kill()
+    """Starts the editor, calls `work` with it, and quits. Returns how it ended."""
+    with Editor() as editor:
+        editor.wait_for_start()
+        work(editor)
+        editor.type("q")
+        return editor.ending()
 
 
-def fail_to_save(terminal):
+def fail_to_save(editor):
     with open("approved.tsv", "a", encoding="utf-8") as file:
         file.write("x\tx\n")
-    press(terminal, "A", "Not saved: changes to")
-    press(terminal, "\r", "Proposals")
+    editor.press("A", "Not saved: changes to")
+    editor.press("\r", "Proposals")
 
 
-def approve_and_export(terminal):
-    press(terminal, "A", "two parts.")
-    assert press(terminal, "b", "Clear words") < SHEET_SECONDS
-    assert press(terminal, "\r", "from the sheet.") < SHEET_SECONDS
-    press(terminal, "u", "Undone")
-    press(terminal, "\r\x1b[B\r", "Approved [")
-    press(terminal, "u", "Undone")
-    press(terminal, "\x1b[F\r", "Proposals")
-    press(terminal, "\x1b[B\r", "Approved [")
-    export(terminal)
+def approve_and_export(editor):
+    editor.press("A", "two parts.")
+    assert editor.press("b", "Clear words") < SHEET_SECONDS
+    assert editor.press("\r", "from the sheet.") < SHEET_SECONDS
+    editor.press("u", "Undone")
+    editor.press("\r\x1b[B\r", "Approved [")
+    editor.press("u", "Undone")
+    editor.press("\x1b[F\r", "Proposals")
+    editor.press("\x1b[B\r", "Approved [")
+    export(editor)
 
 
-def export(terminal):
-    assert press(terminal, "e", "Exported") < EXPORT_SECONDS
+def export(editor):
+    assert editor.press("e", "Exported") < EXPORT_SECONDS
 
 
-def settle_and_correct(terminal):
-    press(terminal, "\r12\r", "Approved [")
-    assert press(terminal, "b", "Clear words") < SHEET_SECONDS
-    assert press(terminal, "\x1b[F", f"orð{WORDS - 1}]") < 1
-    assert press(terminal, "\r", "from the sheet.") < SHEET_SECONDS
-    press(terminal, "\x1b[C" * 3 + "\r", "Proposals")
-    press(terminal, "121\r", "Approved [")
-    assert press(terminal, "c", "Regrouped") < SHEET_SECONDS
-    assert press(terminal, "\x1b[F", f"orð{WORDS - 1}]") < 1
-    assert press(terminal, "a\r", "from the sheet.") < SHEET_SECONDS
+def settle_and_correct(editor):
+    editor.press("\r12\r", "Approved [")
+    assert editor.press("b", "Clear words") < SHEET_SECONDS
+    assert editor.press("\x1b[F", f"orð{WORDS - 1}]") < 1
+    assert editor.press("\r", "from the sheet.") < SHEET_SECONDS
+    editor.press("\x1b[C" * 3 + "\r", "Proposals")
+    editor.press("121\r", "Approved [")
+    assert editor.press("c", "Regrouped") < SHEET_SECONDS
+    assert editor.press("\x1b[F", f"orð{WORDS - 1}]") < 1
+    assert editor.press("a\r", "from the sheet.") < SHEET_SECONDS
 
 
 def check_largest_sheets():
@@ -114,7 +88,7 @@ def check_largest_sheets():
         file.write("barna+bóka+safn\n")
         file.writelines(f"barna+bóka+safn+orð{n}\n" for n in numbers)
     os.remove("approved.tsv")
-    assert run_session(settle_and_correct) == (0, "")
+    assert run_session(settle_and_correct) == (0, [])
     with open("approved.tsv", encoding="utf-8") as file:
         groupings = [line.rstrip("\n").split("\t")[1] for line in file]
     corrected = "[barna [bóka safn]]"
@@ -127,7 +101,7 @@ def check_tied_export():
         file.writelines(f"vara+há+skóla+bóka+safns+flug+völlur+orð{n}\n" for n in range(WORDS))
     with open("approved.tsv", "w", encoding="utf-8") as file:
         file.write("háskólabókasafns\t[[há skóla] [bóka safns]]\nflugvöllur\t[flug völlur]\n")
-    assert run_session(export) == (0, "")
+    assert run_session(export) == (0, [])
     with open("bracketed.tsv", encoding="utf-8") as file:
         cells = [line.rstrip("\n").split("\t")[1:] for line in file]
     known = "vara [[há skóla] [bóka safns]] [flug völlur]"
@@ -178,13 +152,12 @@ def known_pairs(cut, votes):
 def main():
     cuts = write_inputs()
     short = ["".join(cut) for cut in cuts if len(cut) == 2]
-    exit_code, report = run_session(fail_to_save)
-    reason, *unsaved = report.splitlines()
+    exit_code, (reason, *unsaved) = run_session(fail_to_save)
     assert exit_code == 1 and "has changed on disk" in reason
     assert unsaved == short[:20] + [f"and {len(short) - 20} more"]
 
     os.remove("approved.tsv")
-    assert run_session(approve_and_export) == (0, "")
+    assert run_session(approve_and_export) == (0, [])
     with open("bracketed.tsv", encoding="utf-8") as file:
         rows = [line.rstrip("\n").split("\t") for line in file]
     assert len(rows) == len(cuts)
