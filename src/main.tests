@@ -57,6 +57,23 @@ test "a mistake in the word list is reported with its line" with scenarios {
   })
 }
 
+test "an empty part, word or form is reported as that" with scenarios {
+  (name, contents, reason) = each(
+    (
+      "words.tsv",
+      "a+b\n\na++b\n",
+      "line 3: a part is empty, or has a space, a bracket or a control character",
+    ),
+    ("words.tsv", "\ta+b\n", "line 1: the word has no visible letters"),
+    ("forms.tsv", "\tbók\n", "line 1: the form is missing"),
+  )
+  with_files(() => {
+    write_file(name, contents)
+    expect run_command(arguments)
+      == CommandResult { exit_code: 1, stderr: "brackets: {name}, {reason}\n" }
+  })
+}
+
 test "a mistake in the table or the approvals stops it, and the file is left alone" with scenarios {
   (name, contents, reason) = each(
     ("forms.tsv", "a\tb\nbóka\n", "expected a form, a tab, and its base word"),

@@ -1,9 +1,9 @@
 // Approving a word by hand or by one key, withdrawing it, marking it and undoing.
 import system { FakeDisk }
 import ../samples { at_odds, two_ways }
-import ./helpers/desks { Desk, saved }
+import ./helpers/desks { Desk, sample_desk, saved }
 import ./helpers/keys { down, enter, escape, left, right, to_approved, to_conflicts, up }
-import ./helpers/screens { Cells }
+import ./helpers/screens { Cells, by_hand_on }
 
 with Fs, Disk, FileInfo, FileControl = FakeDisk.new()
 
@@ -18,6 +18,12 @@ test "a digit joins the parts at its gap" {
   var desk = Desk("hús\nbarna+bóka+safn")
   _ = desk.press("{down}{enter}192{enter}")
   expect saved() == "barnabókasafn\t[[barna bóka] safn]\n"
+}
+
+test "a gap past the ninth has no digit, and is joined at the cursor" {
+  var desk = Desk("a+b+c+d+e+f+g+h+i+j+k")
+  expect desk.press(enter).lines()[1].replace("│", "").trim().ends_with("i 9 j · k")
+  expect by_hand_on(desk.press("9{right}{right} ")) == "a b c d e f g h [[i j] k]"
 }
 
 test "a draft that isn't finished can't be approved" {
@@ -45,6 +51,12 @@ test "A approves the short words and no others, and one undo takes them all back
   expect saved() == before + "ab\t[a b]\nhús\thús\n"
   expect desk.press("u").contains("Undone: Approved 2 words") and saved() == before
   expect desk.press("u").contains("nothing to undo")
+}
+
+test "a second A finds nothing to approve, and isn't a change for u to undo" {
+  var desk = sample_desk()
+  expect desk.press("A").contains("No word of one or two parts remains.")
+  expect desk.press("u").contains("Undone: Approved 8 words of one or two parts.") and saved() == ""
 }
 
 test "a withdrawn analysis is no longer evidence" {

@@ -1,7 +1,7 @@
 // The queues, the search, and moving between words.
 import system { FakeDisk }
-import ../samples { at_odds, two_ways }
-import ./helpers/desks { Desk, saved }
+import ../samples { at_odds, sample_forms, sample_words, two_ways }
+import ./helpers/desks { Desk, cuts_on_screen, saved }
 import ./helpers/keys { Command, down, enter, escape, keys_for, right, to_approved, to_conflicts }
 
 with Fs, Disk, FileInfo, FileControl = FakeDisk.new()
@@ -33,6 +33,12 @@ test "a search ignores capitals but not accents, and its letters aren't commands
   expect desk.listed() == ["aquaráð"] and saved() == "" and not desk.session.has_quit()
   _ = desk.press(escape)
   expect desk.listed().size == 3
+}
+
+test "a search may have a + between parts, and the tabs still count every word" {
+  var desk = Desk(sample_words, links: sample_forms)
+  expect desk.press("/FLUG+völlur{enter}").contains("To do 28")
+  expect cuts_on_screen(desk.app) == ["flug+völlur", "Kefla+víkur+flug+völlur"]
 }
 
 test "an old cut that's withdrawn isn't work to do, and only undo brings it back" {

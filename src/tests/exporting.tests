@@ -64,6 +64,13 @@ test "e replaces a file only if it can't be anything but an export" (drawn: [Lin
   }
 }
 
+test "an earlier export is replaced even if it has a mark, an invisible character and CR LF"
+    with Fs, Disk, FileInfo, FileControl = FakeDisk.new() {
+  io.save("bracketed.tsv", "\u{feff}a\u{ad}b\t[a\u{ad} b]\tproposed\r\n")
+  var desk = Desk("x+y")
+  expect desk.export() == ["xy\t[x y]\tproposed"]
+}
+
 test "the export isn't written over another session's approvals" with scenarios {
   with_files(() => {
     write_file("theirs.tsv", "bókasafn\t[bóka safn]\n")
@@ -108,10 +115,21 @@ test "e replaces an export for just as long as the approvals file is as this ses
   expect desk.press("e").contains("Not exported") and desk.app.unsaved.entries.is_empty()
 }
 
+test "once the approvals file is put back byte for byte, e replaces the export with no warning"
+    with Fs, Disk, FileInfo, FileControl = FakeDisk.new() {
+  var desk = Desk("x+y")
+  _ = desk.press("ea")
+  before = saved()
+  io.save("approved.tsv", before + "z\tz\n")
+  expect desk.press("e").contains("Not exported")
+  expect io.read_text("bracketed.tsv") == "xy\t[x y]\tproposed\n"
+  io.save("approved.tsv", before)
+  expect desk.export() == ["xy\t[x y]\tapproved"]
+  expect desk.app.notice == :done("Exported 1 word to bracketed.tsv.")
+}
+
 const old_approval = "barnabókasafn\t[barna [bóka safn]]"
-
 const new_approval = "barnabókasafn\t[[barna bóka] safn]"
-
 const correction = "{to_approved}{enter}{down}{enter}"
 
 fn with_two_editors(scene: fn(HostProcess, HostProcess)) {

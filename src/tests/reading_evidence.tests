@@ -1,7 +1,7 @@
 // The evidence in the preview, and scrolling through it in an open word.
 import io
 import system { FakeDisk }
-import ../samples { approving, at_odds, long_word, nested_left, nested_right }
+import ../samples { approving, at_odds, long_word, nested_left, nested_right, sample_forms }
 import ./helpers/desks { Desk, saved }
 import ./helpers/keys { down, enter, left, right, to_conflicts, up }
 import ./helpers/screens { Cells, evidence_on, shows }
@@ -17,6 +17,13 @@ test "a leader is shown with its evidence, and one key approves it" {
   expect screen.contains("barna|bóka as in [barna bók]")
   _ = desk.press("a")
   expect saved().ends_with("barnabókasafn\t[[barna bóka] safn]\n")
+}
+
+test "the preview has each part's base words, and only the first three groupings" {
+  var desk = Desk("Reykja+víkur+borgar+barna+bóka+safn", links: sample_forms)
+  screen = desk.press("")
+  expect screen.contains("Base words: Reykja + vík/víkja + borgar + barn + bók + safn")
+  expect screen.count("=1 [") == 3 and screen.contains("Enter lists the rest.")
 }
 
 test "a disputed entry shows what contradicts it" {

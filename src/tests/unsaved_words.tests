@@ -172,6 +172,20 @@ test "a key that's refused before any save makes no word unsaved" with scenarios
   })
 }
 
+test "w, i and o are refused on an unapproved word, and q is then a success" with scenarios {
+  (key, notice) = each(
+    ("w", "This word isn't approved."),
+    ("i", "This word isn't approved."),
+    ("o", "Nothing contradicts this word."),
+  )
+  with_files(sample_words, sample_forms, () => {
+    editor = start_editor()
+    press(editor, key, notice)
+    editor.type_text("q")
+    expect last_lines(editor, 0).is_empty() and read_file("approved.tsv") == ""
+  })
+}
+
 test "Ctrl-C names twenty of the unsaved words, and counts the rest" with scenarios {
   (count, rest) = each((20, none), (21, "and 1 more"), (25, "and 5 more"))
   with_files(() => {
