@@ -6,7 +6,7 @@ import file_changes { Snapshot }
 import io
 import ./invisible { is_all_visible, visible_texts_join }
 import ./lexicon { Approval, Entry, approved_among, has_no_repeats }
-import ./rows { BadLine, BadRow }
+import ./rows { BadRow }
 import ./trees { Tree, written }
 import ./word_list
 import ./words { Part, letters }
@@ -132,65 +132,20 @@ fn format(entries: [Entry]) -> Text {
   text
 }
 
-// This has a loop of its own in place of `rows.each_row`, so that the proof can follow the lines.
 fn parse(contents: [u8]) -> List<Entry> {
   claim if succeeds { can_be_saved(result) }
   claim every saved: List<Entry> {
     if can_be_saved(saved) and contents == file_text(saved) { succeeds and result == saved }
   }
 
-  lines = rows.without_byte_order_mark(contents).split('\n').list()
   prove every saved: List<Entry> {
-    if can_be_saved(saved) and contents == file_text(saved) { lines == saved.map(line_of) + [[]] }
+    if can_be_saved(saved) and contents == file_text(saved) {
+      not contents.starts_with("\u{feff}".bytes)
+        and contents.parts('\n') == saved.map(line_of) + [[]]
+    }
   } by {
     has_no_byte_order_mark(saved)
     splits_into_lines(saved)
-  }
-
-  var entries = List<Entry>(), seen = Set<Text>()
-  for at, line in lines {
-    invariant every entry in entries {
-      any cut in seen { cut.bytes == words.cut_of(entry.word) }
-    }
-
-    invariant every cut in seen {
-      any entry in entries { cut.bytes == words.cut_of(entry.word) }
-    }
-
-    invariant every saved: List<Entry> {
-      if can_be_saved(saved) and contents == file_text(saved) {
-        entries == saved[..min(at, saved.size)]
-      }
-    }
-
-    prove every saved: List<Entry> {
-      if can_be_saved(saved) and contents == file_text(saved) {
-        if at < saved.size {
-          line == line_of(saved[at]) and saved[at].approval is not none
-        } else {
-          line.is_empty()
-        }
-      }
-    }
-
-    number = at + 1
-    entry = parse_line(line, number) else continue
-    if not seen.add(entry.word.cut()) {
-      fail BadLine { number, reason: "{entry.word.cut()} is approved on an earlier line too" }
-    }
-
-    entries.push(entry)
-  }
-
-  entries
-}
-
-// Returns none for a blank line.
-fn parse_line(line: [u8], number: Int) -> Entry? {
-  claim if succeeds and result is some(entry) { entry.approval is not none }
-  claim if line.is_empty() { succeeds and result is none }
-  claim every entry: Entry {
-    if entry.approval is not none and line == line_of(entry) { succeeds and result == entry }
   }
 
   prove every entry: Entry {
@@ -204,9 +159,32 @@ fn parse_line(line: [u8], number: Int) -> Entry? {
     line_is_visible(entry)
   }
 
-  rows.require_visible(line, number)
-  cells = try rows.cells(line, number)
-  parse_row(cells) catch problem { fail BadLine { number, reason: problem.reason } }
+  var entries = List<Entry>(), seen = Set<Text>()
+  rows.each_row(contents, (_number, cells) => {
+    invariant can_be_saved(entries)
+    invariant every entry in entries {
+      any cut in seen { cut.bytes == words.cut_of(entry.word) }
+    }
+
+    invariant every cut in seen {
+      any entry in entries { cut.bytes == words.cut_of(entry.word) }
+    }
+
+    invariant every saved: List<Entry> {
+      if can_be_saved(saved) and contents == file_text(saved) {
+        _number >= 1 and entries == saved[..min(_number - 1, saved.size)]
+      }
+    }
+
+    entry = parse_row(cells)
+    if not seen.add(entry.word.cut()) {
+      fail BadRow { reason: "{entry.word.cut()} is approved on an earlier line too" }
+    }
+
+    entries.push(entry)
+  })
+
+  entries
 }
 
 fn parse_row(cells: [Str]) -> Entry {

@@ -1,4 +1,5 @@
 import system { FakeDisk }
+import ./rows { BadLine }
 import ./samples { word_of }
 
 with Fs, Disk, FileInfo, FileControl = FakeDisk.new()

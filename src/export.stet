@@ -4,7 +4,7 @@ import tasks
 import ./dictionary { Dictionary, Standing }
 import ./drafts { Draft, all_written }
 import ./ranking { Ranked }
-import ./rows
+import ./rows { BadRow }
 import ./trees { Tree, unmarked, written }
 
 // Whether an export to this path would destroy nothing but an earlier export.
@@ -14,15 +14,15 @@ pub fn may_replace(path: Path) -> Bool {
 }
 
 // A file that's empty, or has only `intended` lines, doesn't count, since it could be approvals.
-// This isn't `rows.each_row`, since an export is one even if its words have invisible characters.
+// An earlier version could export words with invisible characters, so those don't matter here.
 fn is_export(contents: [u8]) -> Bool {
   var is_certain = false
-  for at, line in rows.without_byte_order_mark(contents).split('\n').list() {
-    row = rows.cells(line, at + 1) catch _ { return false }
-    cells = row else continue
-    [_, _, name] = cells else return false
-    standing = Standing.from_name(name) else return false
+  rows.each_row(contents, on_invisible: :allow, (_, cells) => {
+    [_, _, name] = cells else fail BadRow { reason: "expected three cells" }
+    standing = Standing.from_name(name) else fail BadRow { reason: "expected a standing" }
     if standing is not :intended { is_certain = true }
+  }) catch _ {
+    return false
   }
 
   is_certain

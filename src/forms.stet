@@ -13,7 +13,7 @@ pub fn key(text: Str) -> Text { unicode.name_key(text) }
 pub fn parse(contents: [u8], parts: [Part]) -> Forms {
   var bases_by_key = Map<Text, List<Text>>()
   for part in parts { bases_by_key[key(part)] = [] }
-  rows.each_row(contents, cells => {
+  rows.each_row(contents, (_, cells) => {
     [form, base] = cells else fail BadRow { reason: "expected a form, a tab, and its base word" }
     if form.is_empty() { fail BadRow { reason: "the form is missing" } }
     if edit bases_by_key.get(key(form)) is some(bases) { bases.push_unique(base) }

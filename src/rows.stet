@@ -5,30 +5,30 @@ import ./invisible { is_all_visible }
 pub data BadRow { reason: Text }
 pub data BadLine { number: Int, reason: Text }
 
-// Calls `handle` with the cells of each line that isn't blank.
-pub fn each_row(contents: [u8], handle: fn([Str]) fails BadRow) {
-  var number = 0
-  for line in without_byte_order_mark(contents).split('\n') {
+// What to do about a line with an invisible character, even a line that looks blank.
+pub type OnInvisible = refuse | allow
+
+// Calls `handle` with the number and the cells of each line that isn't blank. The number lets a
+// proof follow the lines, as the one in approvals.stet does.
+pub fn each_row(
+  contents: [u8],
+  on_invisible: OnInvisible = :refuse,
+  handle: fn(Int, [Str]) fails BadRow,
+) {
+  unmarked = contents.strip_prefix("\u{feff}") else contents
+  var number = 1
+  for line in unmarked.split('\n') {
+    invariant 1 <= number <= unmarked.parts('\n').size + 1
+      and _rest.remaining() == unmarked.parts('\n')[number - 1..]
+
+    {
+      if cells(line, on_invisible) is some(row) { handle(number, row) }
+    } catch problem {
+      fail BadLine { number, reason: problem.reason }
+    }
+
     number += 1
-    require_visible(line, number)
-    row = cells(line, number) else continue
-    handle(row) catch problem { fail BadLine { number, reason: problem.reason } }
   }
-}
-
-pub fn without_byte_order_mark(contents: [u8]) -> [u8] {
-  contents.strip_prefix("\u{feff}") else contents
-}
-
-// This goes for a line that looks blank too. Bytes that aren't UTF-8 are left for `cells` to
-// report.
-pub fn require_visible(line: [u8], number: Int) {
-  claim if is_utf8(line) { succeeds == is_all_visible(line.trim_end()) }
-
-  text = line.utf8() else return
-  char = invisible.first_in(text.trim_end()) else return
-  code = Int(char).hex(4).upper_ascii()
-  fail BadLine { number, reason: "there's an invisible character, U+{code}" }
 }
 
 // Whether the text has no tab or line ending, and nothing to trim.
@@ -46,13 +46,21 @@ pub spec fn is_row(line: [u8]) -> Bool {
 }
 
 // Returns none for a blank line.
-pub fn cells(line: [u8], number: Int) -> List<Str>? {
+fn cells(line: [u8], on_invisible: OnInvisible) -> List<Str>? {
   claim if line.is_empty() { succeeds and result is none }
-  claim if is_row(line) {
-    succeeds and result is some(found) and found.map(cell => cell.bytes) == line.parts('\t')
+  claim if is_utf8(line) {
+    succeeds == (on_invisible is :allow or is_all_visible(line.trim_end()))
   }
 
-  text = line.utf8() else fail BadLine { number, reason: "this isn't UTF-8 text" }
+  claim if is_row(line) and succeeds {
+    result is some(found) and found.map(cell => cell.bytes) == line.parts('\t')
+  }
+
+  text = line.utf8()?.trim_end() else fail BadRow { reason: "this isn't UTF-8 text" }
+  if on_invisible is :refuse and invisible.first_in(text) is some(char) {
+    fail BadRow { reason: "there's an invisible character, U+{Int(char).hex(4).upper_ascii()}" }
+  }
+
   if text.is_blank() { return none }
-  text.trim_end().split('\t').map(cell => cell.trim())
+  text.split('\t').map(cell => cell.trim())
 }

@@ -8,7 +8,7 @@ pub fn parse(contents: [u8]) -> List<Word> {
   claim if succeeds { result.all_distinct(word => words.cut_of(word)) }
 
   var list = List<Word>(), seen = Set<Text>()
-  rows.each_row(contents, cells => {
+  rows.each_row(contents, (_, cells) => {
     // No word is listed twice, since `seen` has the cuts of all that are listed.
     invariant list.all_distinct(listed => words.cut_of(listed))
     invariant every listed in list {
