@@ -1,5 +1,7 @@
 // Characters that can't be seen. One of them would keep two forms that look alike from matching,
 // and the vote that's lost could settle a tie.
+part proofs/invisible
+
 import unicode
 
 // Whether it's drawn as nothing, or as a space without being the ordinary one or a tab.
@@ -28,14 +30,4 @@ pub fn first_in(text: Str) -> Char? {
   }
 
   none
-}
-
-pub proof fn visible_texts_join(first: [u8], second: [u8]) {
-  require is_all_visible(first), is_all_visible(second)
-  claim is_all_visible(first + second)
-}
-
-pub proof fn ascii_is_visible(text: [u8]) {
-  require text.all(byte => byte is ' '..='~' | '\t')
-  claim is_all_visible(text)
 }

@@ -50,6 +50,10 @@ test "a part can't begin or end with a no-break space" {
   expect parse(each("a\u{a0}+b", "a+\u{a0}b")) fails BadLine { number: 1, .. }
 }
 
+test "a part can't hold a character that stands in for a bad byte" {
+  expect parse("a\u{10fe80}+b") fails BadLine { number: 1, .. }
+}
+
 test "Latin-1 is refused" {
   expect parse([98, 0xf3, 107]) fails BadLine { number: 1, reason: "this isn't UTF-8 text" }
 }

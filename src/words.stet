@@ -4,21 +4,26 @@ import ./invisible
 // The characters that are put around and between parts when a word is written with its brackets.
 pub fn is_mark(byte: u8) -> Bool { byte is '[' | ']' | ' ' }
 
-// A part holds no mark, tab or line ending, so those can always be told from the word's own
-// letters, and any part can be saved and read back.
+// A part holds nothing that the files use to set parts, cells or lines apart, so any part can be
+// saved and read back. And all of it can be seen on the screen.
 pub type Part = Text
   where not it.is_empty()
-    and it.bytes.all(byte => byte > ' ' and not is_mark(byte))
-    and not it.contains("\u{feff}")
-    and is_plain(it)
+    and it.bytes.all(byte => not is_separator(byte))
+    and invisible.first_in(it) is none
+    and is_safe_to_print(it)
 
-// Whether the text has no `+`, and nothing that's invisible or unsafe to print.
-fn is_plain(text: Str) -> Bool {
-  for char in text.chars {
-    if char == '+' or char.is_unsafe_to_print() { return false }
-  }
+// The end of a line needn't be here, since it's invisible.
+fn is_separator(byte: u8) -> Bool { is_mark(byte) or byte is '+' | '\t' }
 
-  invisible.first_in(text) is none
+// Beyond what's invisible, this rules out only the private characters that stand in for bad bytes.
+fn is_safe_to_print(text: Str) -> Bool { not text.chars.any(char => char.is_unsafe_to_print()) }
+
+// So neither splitting a text at white space nor trimming it can cut into a part.
+pub proof fn part_has_no_white_space(part: Part) {
+  claim part.bytes.all(byte => byte > ' ') and not part.is_blank()
+
+  invisible.has_no_control(part.bytes)
+  invisible.blank_is_invisible(utf8_chars(part.bytes)[0])
 }
 
 // What the parts spell when they're read from left to right.
@@ -27,16 +32,17 @@ pub spec fn letters(parts: [Part]) -> [u8] { parts.flat_map(part => part.bytes) 
 pub type Word { pub readonly spelling: Text, pub readonly parts: List<Part> }
   claim @parts.size >= 1
   claim letters(@parts) == @spelling.bytes
-  claim not @spelling.is_blank()
+  claim not @spelling.is_blank()  // or its line in a file would be skipped
 
-// Returns none unless the parts spell the word, byte for byte. A word that's all invisible
-// characters is refused too, since its line in a file could be skipped as a blank one.
+// Returns none unless the parts spell the word, byte for byte.
 pub fn Word.new(spelling: Str, parts: [Part]) -> Word? {
-  claim (result is not none)
-    == (parts.size >= 1 and letters(parts) == spelling.bytes and not spelling.is_blank())
+  claim (result is not none) == (parts.size >= 1 and letters(parts) == spelling.bytes)
   claim if result is some(word) { word.spelling == spelling and word.parts == parts }
 
-  if parts.is_empty() or spell(parts) != spelling or spelling.is_blank() { return none }
+  if parts.is_empty() or spell(parts) != spelling { return none }
+  proof part_has_no_white_space(parts[0])
+  prove spelling.bytes == parts[0].bytes + letters(parts[1..])
+  proof utf8_chars_join(parts[0].bytes, letters(parts[1..]))
   Word { spelling, parts }
 }
 

@@ -7,15 +7,19 @@ spec fn cells_of(entry: Entry) -> [[u8]] {
   if approval.is_intended { named + ["intended".bytes] } else { named }
 }
 
-proof fn letters_are_visible(parts: [Part]) {
+proof fn letters_fit_a_cell(parts: [Part]) {
   require parts.size > 0
   claim letters(parts).size > 0 and letters(parts).all(byte => byte > ' ')
   claim letters(parts) == parts[0].bytes + letters(parts[1..])
+
+  words.part_has_no_white_space(parts[0])
+  if parts.size > 1 { letters_fit_a_cell(parts[1..]) }
 }
 
 proof fn brackets_fit_a_cell(tree: Tree) {
   claim rows.is_cell(written(tree)) and is_utf8(written(tree))
 
+  if tree is :part(part) { words.part_has_no_white_space(part) }
   if tree is :pair(left, right) {
     brackets_fit_a_cell(left)
     brackets_fit_a_cell(right)
@@ -31,7 +35,7 @@ proof fn line_is_a_row(entry: Entry) {
   if entry.approval is some(approval) {
     spelling = entry.word.spelling.bytes
     bracketed = written(approval.tree)
-    letters_are_visible(entry.word.parts)
+    letters_fit_a_cell(entry.word.parts)
     brackets_fit_a_cell(approval.tree)
     parts_join(spelling, '\t', bracketed)
     parts_join(spelling + ['\t'] + bracketed, '\t', "intended".bytes)
@@ -82,9 +86,9 @@ proof fn has_no_byte_order_mark(saved: [Entry]) {
 
   if saved.size > 0 {
     first = saved[0].word.parts[0]
-    letters_are_visible(saved[0].word.parts)
+    letters_fit_a_cell(saved[0].word.parts)
     prove file_text(saved) == line_of(saved[0]) + ['\n'] + file_text(saved[1..])
     prove file_text(saved).starts_with(first.bytes)
-    prove not first.bytes.starts_with("\u{feff}".bytes)
+    invisible.has_no_byte_order_mark(first.bytes)
   }
 }

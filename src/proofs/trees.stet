@@ -116,7 +116,10 @@ proof fn splits_into_tokens(tree: Tree, rest: [u8]) {
   claim (spaced(tree) + rest).word_list() == tokens(tree).map(text_of) + rest.word_list()
 
   match tree {
-    :part(part) => reads_a_word(part.bytes, rest)
+    :part(part) => {
+      words.part_has_no_white_space(part)
+      reads_a_word(part.bytes, rest)
+    }
     :pair(left, right) => {
       after_right = [' '] + ([']'] + ([' '] + rest))
       after_left = [' '] + (spaced(right) + after_right)
