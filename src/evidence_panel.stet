@@ -5,10 +5,7 @@ import extra/tui { Run }
 import ./details { muted }
 import ./dictionary { Dictionary }
 import ./editor { Editor }
-
-// The panel's border, and its padding at the sides.
-const frame_columns = 4
-const frame_rows = 2
+import ./panels
 
 // `columns` is the panel's whole width, and `max_rows` is how much evidence it shows at once.
 pub fn show(dictionary: Dictionary, edit open: Editor, columns: Size, max_rows: Size) {
@@ -16,11 +13,12 @@ pub fn show(dictionary: Dictionary, edit open: Editor, columns: Size, max_rows: 
   claim open.draft() == (old open).draft() and open.at == (old open).at
   claim open.row == (old open).row and open.gap == (old open).gap
 
-  rows = lines(dictionary, open).flat_map(line => tui.wrap(line, max(columns - frame_columns, 1)))
+  width = max(panels.inner_width(columns), 1)
+  rows = lines(dictionary, open).flat_map(line => tui.wrap(line, width))
   hidden = max(rows.size - max_rows, 0)
   above = min(open.evidence_top, hidden)  // The window may have grown since it was scrolled.
   below = hidden - above
-  ui.panel(title(above, below), height: :at_most(max_rows + frame_rows), padding: (1, 0), () => {
+  panels.padded(title(above, below), height: :at_most(max_rows + panels.border), () => {
     for row in rows[above..rows.size - below] { show_row(row) }
   })
 

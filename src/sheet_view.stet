@@ -4,6 +4,7 @@ import extra/tui { Style }
 import ./app { App }
 import ./details { muted }
 import ./lexicon { Lexicon }
+import ./panels
 import ./sheets { Row, Sheet }
 
 pub fn show(edit app: App) {
@@ -38,7 +39,7 @@ fn short_row(row: Row) {
 // This takes as many rows as its groupings need, and the list gets the rest.
 fn whole_row(lexicon: Lexicon, row: Row) {
   entry = lexicon.entries[row.at]
-  ui.panel(entry.word.spelling, height: :fit, padding: (1, 0), () => {
+  panels.padded(entry.word.spelling, height: :fit, () => {
     if entry.bracketed() is some(replaced) { grouping("Has", replaced) }
     grouping("Gets", row.tree.bracketed())
   })

@@ -9,6 +9,7 @@ import ./dictionary { Dictionary }
 import ./editor { Editor }
 import ./evidence_panel
 import ./help
+import ./panels { border }
 import ./queues { Queue }
 import ./ranking { Proposal }
 import ./sheet_view
@@ -28,8 +29,7 @@ const preview_percent = 55
 // It always leaves these, for the tabs, the line below them and the selected word.
 const rows_above_preview = 3
 
-// The rows, or the columns, that a panel's border takes.
-const border = 2
+const base_words_rows = 1
 
 const by_hand_remark = "by hand"
 
@@ -165,15 +165,14 @@ fn preview_height(dictionary: Dictionary, open: Editor, columns: Size, rows: Siz
   usual: ui.Length = :percent(preview_percent)
   if dictionary.lexicon.entries[open.at].approval is not none { return usual }
 
-  // The sides have a column of padding to the left and right, and the base words above them.
-  sides = details.tie_height(open.proposals, columns - border - 2) else return usual
-  needed = min(sides + border + 1, rows - rows_above_preview)
+  sides = details.tie_height(open.proposals, panels.inner_width(columns)) else return usual
+  needed = min(border + base_words_rows + sides, rows - rows_above_preview)
   if needed > rows * preview_percent / 100 { :fixed(needed) } else { usual }
 }
 
 fn preview(dictionary: Dictionary, open: Editor, height: ui.Length) {
   entry = dictionary.lexicon.entries[open.at]
-  ui.panel(entry.word.spelling, height: height, padding: (1, 0), () => {
+  panels.padded(entry.word.spelling, height, () => {
     details.base_words(dictionary, open.at)
     if entry.approval is some(approval) {
       details.ranked_row("✓", approval.tree.bracketed(), dictionary.standings[open.at].name)
@@ -229,10 +228,10 @@ fn edit_screen(edit app: App, columns: Size, rows: Size) {
   has_border = diagram_rows + border < spare_rows
   if has_border {
     spare_rows -= border
-    ui.panel(word.spelling, padding: (1, 0), () => draft_diagram(open, diagram_rows))
+    panels.padded(word.spelling, () => draft_diagram(open, diagram_rows))
   } else {
     diagram_rows = (spare_rows - 1).clamp(1, diagram_rows)
-    ui.column(padding: (2, 0), () => draft_diagram(open, diagram_rows))
+    panels.unframed(() => draft_diagram(open, diagram_rows))
   }
 
   evidence_rows = (spare_rows - diagram_rows).clamp(1, max(rows / 4, usual_evidence_rows))
