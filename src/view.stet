@@ -4,10 +4,9 @@ import extra/term_ui as ui
 import extra/tui { Style }
 import ./app { App, Mode }
 import ./details { muted }
-import ./diagram
 import ./dictionary { Dictionary }
 import ./editor { Editor }
-import ./evidence_panel
+import ./editor_view
 import ./help
 import ./panels { border }
 import ./queues { Queue }
@@ -17,12 +16,6 @@ import ./sheet_view
 // How many proposals are shown below the list of words.
 const previewed_proposals = 3
 
-// A deeper diagram is cut off, to leave room for the proposals, which show the whole grouping.
-const max_diagram_rows = 7
-
-// An open word's evidence gets a quarter of the rows if it needs them, or this many if that's more.
-const usual_evidence_rows = 5
-
 // The preview gets this share of the rows, unless a tie needs more.
 const preview_percent = 55
 
@@ -30,8 +23,6 @@ const preview_percent = 55
 const rows_above_preview = 3
 
 const base_words_rows = 1
-
-const by_hand_remark = "by hand"
 
 const alarming = Style { color: :red, bold: true }
 
@@ -54,7 +45,7 @@ pub fn show(edit app: App) {
   ui.with_size((columns, rows) => {
     match app.mode {
       :browsing | :searching => browse_screen(edit app, columns, rows)
-      :editing => edit_screen(edit app, columns, rows)
+      :editing => editor_view.show(edit app, columns, rows)
       :checking_sheet => {
         _ = queue_tabs(app)  // Their counts stay in sight, but the queue can't be changed.
         sheet_view.show(edit app)
@@ -216,66 +207,6 @@ fn best_evidence(dictionary: Dictionary, at: Size, shown: [Proposal]) {
 
   pairs = Set.of(best.flat_map(proposal => proposal.tree.pairs()))
   details.evidence_rows(dictionary, at, pairs.keys())
-}
-
-fn edit_screen(edit app: App, columns: Size, rows: Size) {
-  edit open = app.editor else panic("only a selected word can be edited")
-  word = app.dictionary.lexicon.entries[open.at].word
-
-  // The diagram and the evidence share what the proposals leave, and get at least a row each.
-  var spare_rows = rows - least_list_height(open, columns) - 2 * border
-  var diagram_rows = min(word.parts.size, (rows / 3).clamp(1, max_diagram_rows))
-  has_border = diagram_rows + border < spare_rows
-  if has_border {
-    spare_rows -= border
-    panels.padded(word.spelling, () => draft_diagram(open, diagram_rows))
-  } else {
-    diagram_rows = (spare_rows - 1).clamp(1, diagram_rows)
-    panels.unframed(() => draft_diagram(open, diagram_rows))
-  }
-
-  evidence_rows = (spare_rows - diagram_rows).clamp(1, max(rows / 4, usual_evidence_rows))
-
-  // Without its border the diagram has no title, so the proposals name the word.
-  proposal_list(app.dictionary, edit open, if has_border { "" } else { " for {word.spelling}" })
-  evidence_panel.show(app.dictionary, edit open, columns, evidence_rows)
-  draft_keys(edit open)
-  if ui.is_pressed(:enter) { app.approve_draft() }
-}
-
-// One row for the selection, or in a tie, enough for the draft by hand and both sides.
-fn least_list_height(open: Editor, columns: Size) -> Int {
-  width = columns - border - 1  // A long list has a scroll bar.
-  sides = details.tie_height(open.proposals, width) else return 1
-  details.ranked_height(open.by_hand.bracketed(), by_hand_remark, width) + sides
-}
-
-fn draft_diagram(open: Editor, rows: Size) {
-  ui.canvas(height: :fixed(rows), (edit frame) => diagram.draw(edit frame, open.draft(), open.gap))
-}
-
-fn proposal_list(dictionary: Dictionary, edit open: Editor, after_title: Str) {
-  title = if open.may_have_more() { "Proposals" } else { "Proposals ({open.proposals.size})" }
-  ui.panel(title + after_title, () => {
-    row = ui.list("proposals", open.proposals.size + 1, open.row, row => {
-      if row == 0 {
-        details.ranked_row("", open.by_hand.bracketed(), by_hand_remark)
-      } else {
-        details.proposal_row(open.proposals, row - 1)
-      }
-    })
-
-    open.select(row, dictionary)
-  })
-}
-
-fn draft_keys(edit open: Editor) {
-  if ui.is_pressed(:left) { open.move_cursor(-1) }
-  if ui.is_pressed(:right) { open.move_cursor(1) }
-  if ui.is_pressed(:char(' ')) { open.toggle(open.gap) }
-  for index, digit in "123456789".char_list() {
-    if ui.is_pressed(:char(digit)) { open.toggle(index + 1) }
-  }
 }
 
 fn footer(app: App) {
