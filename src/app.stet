@@ -15,7 +15,7 @@ const not_approved = "This word isn't approved."
 // What the last command has to say.
 pub type Notice = done(Text) | unconfirmed(Text) | refused(Text)
 
-pub type Mode = browsing | searching | editing | checking_sheet
+pub type Mode = browsing | searching | editing | checking_sheet(Sheet)
 
 // The decisions that undo one command, and what that command reported.
 data Undoing { decisions: List<Decision>, report: Text }
@@ -35,8 +35,7 @@ pub type App {
 
   // For the selected word, if there is one. It's previewed below the list until it's opened.
   pub editor: Editor? = none,
-  pub sheet: Sheet? = none,  // for as long as one is being checked
-  pub readonly mode: Mode = :browsing,
+  pub mode: Mode = :browsing,
   pub shows_help: Bool = false,
   pub notice: Notice? = none,
 }
@@ -179,12 +178,12 @@ pub fn App.open_correction(edit self) {
 
 fn App.open_sheet(edit self, take sheet: Sheet, when_empty: Str) {
   if sheet.rows.is_empty() { return @refuse(when_empty) }
-  (@sheet, @mode) = (sheet, :checking_sheet)
+  @mode = :checking_sheet(sheet)
 }
 
 // Goes back to the list, and discards any draft or sheet.
 pub fn App.browse(edit self) {
-  (@sheet, @mode) = (none, :browsing)
+  @mode = :browsing
   @reset_editor()
 }
 
@@ -257,7 +256,7 @@ pub fn App.approve_short_words(edit self) {
 
 pub fn App.approve_sheet(edit self) {
   // Just the ticked words change, each to its row's grouping, or else none does.
-  claim if (old @sheet) is some(sheet) and @notice is some(:done(_) | :unconfirmed(_)) {
+  claim if (old @mode) is :checking_sheet(sheet) and @notice is some(:done(_) | :unconfirmed(_)) {
     @dictionary.lexicon.entries.size == (old @dictionary).lexicon.entries.size
       and every at, entry in (old @dictionary).lexicon.entries {
         @dictionary.lexicon.entries[at].word == entry.word
@@ -267,7 +266,8 @@ pub fn App.approve_sheet(edit self) {
     @dictionary.lexicon == (old @dictionary).lexicon
   }
 
-  decisions = @sheet?.decisions() else return
+  :checking_sheet(sheet) = @mode else return
+  decisions = sheet.decisions()
   if decisions.is_empty() {
     return @refuse("Nothing is ticked. Space ticks a row, and Esc leaves.")
   }
@@ -388,7 +388,7 @@ fn App.commit(edit self, decisions: [Decision], report: Str) -> List<Decision>? 
   }
 
   // A sheet never outlasts a change, so its rows are always about the approvals as they stand.
-  claim result is none or @sheet is none
+  claim result is none or @mode is :browsing
 
   // These words are now unsaved just if the change was taken back. No other word's state changes.
   claim every at: Size {
@@ -423,8 +423,8 @@ fn App.commit(edit self, decisions: [Decision], report: Str) -> List<Decision>? 
   }
 
   // A sheet goes back to the word that it was opened from.
-  wanted = if @sheet is none { decisions.first()?.at } else { @editor?.at }
-  (@sheet, @mode) = (none, :browsing)
+  wanted = if @mode is :checking_sheet(_) { @editor?.at } else { decisions.first()?.at }
+  @mode = :browsing
   @refresh(wanted)
   undoing
 }

@@ -8,7 +8,7 @@ import ./panels
 import ./sheets { Row, Sheet }
 
 pub fn show(edit app: App) {
-  edit sheet = app.sheet else panic("only an open sheet can be checked")
+  :checking_sheet(sheet) = edit app.mode else panic("only an open sheet can be checked")
   heading(sheet)
   sheet.selected = ui.list("sheet", sheet.rows.size, sheet.selected, takes_focus: false, index => {
     short_row(sheet.rows[index])

@@ -12,10 +12,10 @@ import ./sheet_view
 const alarming = Style { color: :red, bold: true }
 
 table hints(mode: Mode) -> Str {
-  :browsing       => "↑↓ word  ←→ queue  Enter edit  a approve  e export  ? all keys  q quit"
-  :searching      => "Type a part of a word.  Enter keep  Esc clear"
-  :editing        => "←→ gap  Space or 1-9 join/part  ↑↓ proposal  Enter approve  Esc back  ? keys"
-  :checking_sheet => "↑↓ row  Space tick  a all/none  Enter approve ticked  Esc back  ? keys"
+  :browsing          => "↑↓ word  ←→ queue  Enter edit  a approve  e export  ? all keys  q quit"
+  :searching         => "Type a part of a word.  Enter keep  Esc clear"
+  :editing           => "←→ gap  Space or 1-9 join/part  ↑↓ proposal  Enter approve  Esc back  ? keys"
+  :checking_sheet(_) => "↑↓ row  Space tick  a all/none  Enter approve ticked  Esc back  ? keys"
 }
 
 pub fn show(edit app: App) {
@@ -31,7 +31,7 @@ pub fn show(edit app: App) {
     match app.mode {
       :browsing | :searching => list_view.show(edit app, columns, rows)
       :editing => editor_view.show(edit app, columns, rows)
-      :checking_sheet => {
+      :checking_sheet(_) => {
         // Their counts stay in sight, but the queue can't be changed.
         _ = list_view.queue_tabs(app)
         sheet_view.show(edit app)
