@@ -5,15 +5,13 @@ import ./dictionary { Dictionary }
 import ./editor { Editor }
 import ./export
 import ./lexicon { Approval, Decision, Lexicon, approved_among, is_decided }
+import ./notices { Notice, says_kept }
 import ./queues { Queue, Queues }
 import ./sheets { Sheet, is_outcome }
 import ./trees { Tree }
 import ./unsaved { Unsaved }
 
 const not_approved = "This word isn't approved."
-
-// What the last command has to say.
-pub type Notice = done(Text) | unconfirmed(Text) | refused(Text)
 
 pub type Mode = browsing | searching | editing | checking_sheet(Sheet)
 
@@ -229,7 +227,7 @@ pub fn App.approve_leader(edit self) {
 // A mark of intent is about one grouping, so it lasts only while that stays the same.
 fn App.approve(edit self, at: Size, tree: Tree) {
   claim changes_only((old @dictionary).lexicon, @dictionary.lexicon, at)
-  claim if @notice is some(:done(_) | :unconfirmed(_)) {
+  claim if says_kept(@notice) {
     @dictionary.lexicon.entries.get(at)?.approval?.tree == tree
   } else {
     @dictionary.lexicon == (old @dictionary).lexicon
@@ -256,7 +254,7 @@ pub fn App.approve_short_words(edit self) {
 
 pub fn App.approve_sheet(edit self) {
   // Just the ticked words change, each to its row's grouping, or else none does.
-  claim if (old @mode) is :checking_sheet(sheet) and @notice is some(:done(_) | :unconfirmed(_)) {
+  claim if (old @mode) is :checking_sheet(sheet) and says_kept(@notice) {
     @dictionary.lexicon.entries.size == (old @dictionary).lexicon.entries.size
       and every at, entry in (old @dictionary).lexicon.entries {
         @dictionary.lexicon.entries[at].word == entry.word
@@ -299,7 +297,7 @@ pub fn App.toggle_intended(edit self) {
 }
 
 pub fn App.undo(edit self) {
-  claim if @notice is some(:done(_) | :unconfirmed(_)) {
+  claim if says_kept(@notice) {
     (old @history).last() is some(undone)
       and old @history == @history + [undone]
       and is_decided((old @dictionary).lexicon, undone.decisions, @dictionary.lexicon)
@@ -352,7 +350,7 @@ fn App.export_outdated(edit self, text: Str, problem: io.Error) {
     return @refuse("Not exported: {why}. To export anyway, move {@export_path.display()} first.")
   }
 
-  @notice = :unconfirmed("{@export_report()} Its approvals may be out of date: {why}.")
+  @notice = :outdated_export("{@export_report()} Its approvals may be out of date: {why}.")
 }
 
 fn App.export_report(self) -> Text {
@@ -363,7 +361,7 @@ fn App.export_report(self) -> Text {
 fn export_failure(problem: io.Error) -> Text { "Couldn't finish the export: {problem}" }
 
 fn App.decide(edit self, decisions: [Decision], report: Str) {
-  claim if @notice is some(:done(_) | :unconfirmed(_)) {
+  claim if says_kept(@notice) {
     is_decided((old @dictionary).lexicon, decisions, @dictionary.lexicon)
   } else {
     @dictionary.lexicon == (old @dictionary).lexicon
@@ -379,7 +377,7 @@ fn App.decide(edit self, decisions: [Decision], report: Str) {
 fn App.commit(edit self, decisions: [Decision], report: Str) -> List<Decision>? {
   require not decisions.is_empty()  // or a failure would have no word to be reported by
   claim @history == old @history
-  claim (result is not none) == (@notice is some(:done(_) | :unconfirmed(_)))
+  claim (result is not none) == says_kept(@notice)
   claim if result is some(undoing) {
     is_decided((old @dictionary).lexicon, decisions, @dictionary.lexicon)
       and is_decided(@dictionary.lexicon, undoing, (old @dictionary).lexicon)
@@ -417,7 +415,7 @@ fn App.commit(edit self, decisions: [Decision], report: Str) -> List<Decision>? 
 
   @unsaved.remove(decisions)
   @notice = if late_error is some(problem) {
-    :unconfirmed("{report} A power cut could undo this: {problem}")
+    :unconfirmed_save("{report} A power cut could undo this: {problem}")
   } else {
     :done(report)
   }

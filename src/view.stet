@@ -73,7 +73,9 @@ fn help_dialog(edit app: App) {
 fn footer(app: App) {
   match app.notice {
     some(:done(message)) => ui.text(message, style: Style { color: :green })
-    some(:unconfirmed(warning)) => ui.text(warning, style: Style { color: :yellow, bold: true })
+    some(:unconfirmed_save(warning) | :outdated_export(warning)) => {
+      ui.text(warning, style: Style { color: :yellow, bold: true })
+    }
     some(:refused(reason)) => ui.text(reason, style: alarming)
     none => if app.unsaved.entries.is_empty() { ui.label("") }
   }

@@ -98,7 +98,7 @@ test "whichever calls to the disk fail, what the screen says of a file is true"
   screen = desk.press(key)
   is_changed = Fs.files[name] != before
   match desk.app.notice {
-    some(:done(_) | :unconfirmed(_)) => expect is_changed
+    some(:done(_) | :unconfirmed_save(_) | :outdated_export(_)) => expect is_changed
     some(:refused(reason)) => expect not (is_changed and reason.starts_with("Not "))
     none => panic("the screen says nothing")
   }

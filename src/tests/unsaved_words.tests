@@ -4,6 +4,7 @@ import system { FakeDisk }
 import tasks
 import server/scenarios { HostProcess, read_file, write_file }
 import ../app { App }
+import ../notices { Notice }
 import ../samples { at_odds, long_word, sample_forms, sample_words, two_ways }
 import ./helpers/desks { Desk, DiskState, set_disk }
 import ./helpers/keys { Command, down, enter, escape, keys_for, right, to_approved }
@@ -62,9 +63,9 @@ fn Losses.at_stake(self, command: Command, app: App) -> List<Size> {
   }
 }
 
-fn Losses.record(edit self, command: Command, words: [Size], notice: app.Notice?) {
+fn Losses.record(edit self, command: Command, words: [Size], notice: Notice?) {
   match notice {
-    some(:done(_) | :unconfirmed(_)) => {
+    some(:done(_) | :unconfirmed_save(_)) => {
       @words.retain(at => not words.has(at))
       if command is :undo { _ = @undoable.pop() } else { @undoable.push(copy words) }
     }
