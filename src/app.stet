@@ -310,55 +310,17 @@ pub fn App.undo(edit self) {
 }
 
 pub fn App.export_list(edit self) {
-  claim never uses files except [files.read, io.save, io.save_new]
-  claim before io.save(path, bytes, _) {
-    identical(path, old @export_path)
-      and export.may_replace(path) returned true
-      and bytes == export.all_lines(old @dictionary)
-  }
-
-  // Outdated approvals replace nothing, since `io.save_new` can't.
-  claim before io.save(_, _, _) { last ApprovalsFile.require_unchanged returned _ }
-  claim before io.save_new(path, bytes, _) {
-    identical(path, old @export_path) and bytes == export.all_lines(old @dictionary)
+  claim never uses files except [export.write]
+  claim before export.write(dictionary, file, path) {
+    identical(dictionary, old @dictionary)
+      and identical(file, old @file)
+      and identical(path, old @export_path)
   }
 
   claim if @notice is some(:done(_)) { io.save returned _ }
 
-  // Another editor could save and export while this is worked out, so the files are checked after.
-  text = export.bracketed_list(@dictionary) else return @refuse("Not exported: it was stopped.")
-  @file.require_unchanged() catch e { return @export_outdated(text, e) }
-  may_replace = export.may_replace(@export_path) catch e { return @refuse("Not exported: {e}") }
-  if not may_replace {
-    return @refuse("Not exported: {@export_path.display()} may not be an export. Move it first.")
-  }
-
-  io.save(@export_path, text) catch e { return @refuse(export_failure(e)) }
-  @notice = :done(@export_report())
+  @notice = export.write(@dictionary, @file, @export_path)
 }
-
-// This session may have the only copy of its approvals, so it still gets an export if there's none.
-fn App.export_outdated(edit self, text: Str, problem: io.Error) {
-  why = if problem.reason is :changed {
-    "the approvals file has changed on disk"
-  } else {
-    "the approvals file can't be read ({problem})"
-  }
-
-  io.save_new(@export_path, text) catch e {
-    if e.reason is not :exists { return @refuse(export_failure(e)) }
-    return @refuse("Not exported: {why}. To export anyway, move {@export_path.display()} first.")
-  }
-
-  @notice = :outdated_export("{@export_report()} Its approvals may be out of date: {why}.")
-}
-
-fn App.export_report(self) -> Text {
-  "Exported {@dictionary.lexicon.listed.size.with_noun("word", "words")} to {@export_path.display()}."
-}
-
-// A save can fail even after it has replaced the file.
-fn export_failure(problem: io.Error) -> Text { "Couldn't finish the export: {problem}" }
 
 fn App.decide(edit self, decisions: [Decision], report: Str) {
   claim if says_kept(@notice) {
