@@ -6,7 +6,7 @@ import ./evidence { Evidence }
 import ./forms { Forms }
 import ./lexicon { Decision, Lexicon, first_decision, is_decided }
 import ./phrases { PhraseId, Phrases }
-import ./ranking { Proposal, Ranked, Votes, starts_with_tie }
+import ./ranking { Proposal, Ranking, Votes }
 import ./trees { Pair, Tree }
 
 // Where a word stands.
@@ -104,21 +104,6 @@ pub spec fn Dictionary.has_leader(self, at: Size) -> Bool {
   any tree: Tree { @leads(at, tree) }
 }
 
-// The best `limit` groupings of an entry's word, by the other entries' votes.
-pub fn Dictionary.proposals(self, at: Size, limit: Size) -> List<Proposal> {
-  require at < @lexicon.entries.size
-  claim ranking.are_best(result, @lexicon.entries[at].word.parts, limit, @poll(at))
-  claim if starts_with_tie(result) { @lexicon.entries[at].word.parts.size > 1 }
-  claim if starts_with_tie(result) { not @has_leader(at) }
-  claim if limit >= 2 and not starts_with_tie(result) { @leads(at, result[0].tree) }
-
-  parts = @lexicon.entries[at].word.parts
-  best = ranking.rank(parts, limit, @poll(at))
-
-  proof ranking.best_two_decide(best, parts, limit, @poll(at))
-  best
-}
-
 // Whether the draft has an entry's parts, in groups that have votes and are in all of its best
 // groupings.
 pub spec fn Dictionary.is_known(self, at: Size, draft: Draft) -> Bool {
@@ -130,35 +115,16 @@ pub spec fn Dictionary.has_evidence(self, at: Size) -> Bool {
   at < @lexicon.entries.size and ranking.has_evidence(@lexicon.entries[at].word.parts, @poll(at))
 }
 
-// The same proposals, along with the word's known brackets.
-pub fn Dictionary.ranked(self, at: Size, limit: Size) -> Ranked {
-  require at < @lexicon.entries.size
-  claim ranking.are_best(result.proposals, @lexicon.entries[at].word.parts, limit, @poll(at))
-  claim if starts_with_tie(result.proposals) {
-    not @has_leader(at) and result.known.groups.size > 1
-  } else {
-    @leads(at, result.proposals[0].tree)
-  }
-
-  claim @is_known(at, result.known)
-  claim @has_evidence(at) or result.known.groups.all(group => group is :part(_))
-
-  parts = @lexicon.entries[at].word.parts
-  ranked = ranking.rank_with_brackets(parts, limit, @poll(at))
-
-  proof ranking.best_two_decide(ranked.proposals, parts, limit, @poll(at))
-  ranked
-}
-
-// Puts an entry's proposals in the order for the screen, where a tie begins with two of its sides.
-pub fn Dictionary.for_showing(self, at: Size, proposals: [Proposal]) -> List<Proposal> {
-  ranking.with_rival_second(proposals, @lexicon.entries[at].word.parts, @poll(at))
+// The best `limit` groupings of an entry's word, by the other entries' votes. Two are enough to
+// tell whether one leads.
+pub fn Dictionary.rank(self, at: Size, limit: Size = 2) -> Ranking<Poll> {
+  ranking.rank(@lexicon.entries[at].word.parts, limit, @poll(at))
 }
 
 pub fn Dictionary.leader(self, at: Size) -> Proposal? {
   claim if result is some(chosen) { @leads(at, chosen.tree) } else { not @has_leader(at) }
 
-  ranking.leader(@proposals(at, 2))
+  @rank(at).leader()
 }
 
 // The entries with this one's spelling, however their accents are encoded, including itself.
@@ -229,7 +195,7 @@ fn Dictionary.work_out_standing(self, at: Size) -> (Standing, Tree?) {
     return (if is_disputed { :disputed } else { :approved }, none)
   }
 
-  best = @proposals(at, 2)
-  if ranking.leader(best) is some(leader) { return (:proposed, take leader.tree) }
-  (if best[0].support.is_empty() { :open } else { :tied }, none)
+  ranked = @rank(at)
+  if ranked.leader() is some(leader) { return (:proposed, take leader.tree) }
+  (if ranked.is_tied() { :tied } else { :open }, none)
 }

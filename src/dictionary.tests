@@ -154,7 +154,7 @@ test "a withdrawn word that has left the list isn't clear, and doesn't stand in 
 fn known_brackets(cut: Str, analyses: [Str]) -> Text {
   dictionary = dictionary_for(cut, analyses)
   expect dictionary.standings[0] == :tied
-  dictionary.ranked(0, 2).known.bracketed()
+  dictionary.rank(0).known_brackets().bracketed()
 }
 
 test "groups that overlap with equal support both stay loose, and others are still known" {

@@ -2,7 +2,7 @@
 // approved.
 import ./dictionary { Dictionary }
 import ./drafts { Draft }
-import ./ranking { Proposal, Ranked }
+import ./ranking { Proposal }
 
 // A long word has too many groupings to list at once, so they're worked out in batches, as the
 // selection nears the last.
@@ -52,9 +52,14 @@ pub fn Editor.new(dictionary: Dictionary, at: Size) -> Editor {
   }
 
   entry = dictionary.lexicon.entries[at]
-  Ranked { proposals: best, known } = dictionary.ranked(at, batch_size)
-  proposals = dictionary.for_showing(at, best)
-  by_hand = if entry.approval is some(approval) { Draft.of(approval.tree) } else { known }
+  ranked = dictionary.rank(at, batch_size)
+  proposals = ranked.proposals()
+  by_hand = if entry.approval is some(approval) {
+    Draft.of(approval.tree)
+  } else {
+    ranked.known_brackets()
+  }
+
   row = if entry.approval is none and ranking.leader(proposals) is not none { 1 } else { 0 }
   Editor { at, proposals, row, by_hand, last_gap: entry.word.parts.size - 1 }
 }
@@ -71,7 +76,7 @@ pub fn Editor.select(edit self, row: Size, dictionary: Dictionary) {
   @row = row
   if @may_have_more() and row > @limit - batch_size / 2 {
     @limit += batch_size
-    @proposals = dictionary.for_showing(@at, dictionary.proposals(@at, @limit))
+    @proposals = dictionary.rank(@at, @limit).proposals()
   }
 }
 

@@ -5,7 +5,6 @@ import ./approvals { ApprovalsFile }
 import ./dictionary { Dictionary, Standing }
 import ./drafts { Draft, all_written }
 import ./notices { Notice }
-import ./ranking { Ranked }
 import ./rows { BadRow }
 import ./trees { Tree, unmarked, written }
 
@@ -132,7 +131,7 @@ fn grouping(dictionary: Dictionary, at: Size) -> Text {
 
   entry = dictionary.lexicon.entries[at]
   if entry.bracketed() is some(approved) { return approved }
-  Ranked { proposals, known } = dictionary.ranked(at, 2)
-  if ranking.leader(proposals) is some(leader) { return leader.tree.bracketed() }
-  known.bracketed()
+  ranked = dictionary.rank(at)
+  if ranked.leader() is some(leader) { return leader.tree.bracketed() }
+  ranked.known_brackets().bracketed()
 }

@@ -5,9 +5,6 @@
 // the gap between those, then all of them join the two.
 part of ranking
 
-// `known` is the word's parts in their known brackets. They're all loose unless it's tied.
-pub data Ranked { proposals: List<Proposal>, known: Draft }
-
 // Whether no grouping of the parts has more support than this one.
 pub spec fn is_best(tree: Tree, parts: [Part], votes: any Votes) -> Bool {
   leaves(tree) == parts and every other: Tree {
@@ -57,34 +54,29 @@ pub spec fn has_evidence(parts: [Part], votes: any Votes) -> Bool {
   }
 }
 
-// The known brackets come with the proposals, so that a word is ranked only once.
-pub fn rank_with_brackets(parts: [Part], limit: Size, votes: any Votes) -> Ranked {
-  require parts.size > 0 and limit >= 2
-  claim are_best(result.proposals, parts, limit, votes)
-  claim all_leaves(result.known.groups) == parts
-  claim are_known(result.known.groups, 0, parts, votes)
-  claim has_evidence(parts, votes) or result.known.groups.all(group => group is :part(_))
+// The word's parts in their known brackets. They're all loose unless it's tied.
+pub fn Ranking.known_brackets(self) -> Draft {
+  require @limit >= 2
+  claim all_leaves(result.groups) == @parts
+  claim are_known(result.groups, 0, @parts, @votes)
+  claim has_evidence(@parts, @votes) or result.groups.all(group => group is :part(_))
 
   // They never make a whole grouping, which Enter could approve.
-  claim if starts_with_tie(result.proposals) { result.known.groups.size > 1 }
+  claim has_leader(@parts, @votes) or result.groups.size > 1
 
-  chart = Chart(parts, limit, votes)
-  proposals = chart.proposals(parts)
-  proof whole_word_is_ranked(chart.cells, parts, proposals, limit, votes)
-  known = if leader(proposals) is none and not proposals[0].support.is_empty() {
-    survey = chart.survey(parts.size, votes)
-    proof every_best_grouping_fits(chart.cells, parts, survey, limit, votes)
-    groups = shared_groups(proposals[0].tree, 0, survey.longest, votes)
-    proof shared_groups_are_known(proposals[0].tree, 0, survey.longest, parts, votes)
-    proof a_tie_is_unfinished(proposals, groups, parts, limit, votes)
-    Draft.of_groups(groups)
-  } else {
-    loose = Draft.flat(parts)
-    proof loose_parts_are_known(loose.groups, 0, parts, votes)
-    loose
+  proof best_two_decide(@best, @parts, @limit, @votes)
+  if not @is_tied() {
+    loose = Draft.flat(@parts)
+    proof loose_parts_are_known(loose.groups, 0, @parts, @votes)
+    return loose
   }
 
-  Ranked { proposals, known }
+  survey = @chart.survey(@parts.size, @votes)
+  proof every_best_grouping_fits(@chart.cells, @parts, survey, @limit, @votes)
+  groups = shared_groups(@best[0].tree, 0, survey.longest, @votes)
+  proof shared_groups_are_known(@best[0].tree, 0, survey.longest, @parts, @votes)
+  proof a_tie_is_unfinished(@best, groups, @parts, @limit, @votes)
+  Draft.of_groups(groups)
 }
 
 // What the pairs that have been found in the best groupings come to.

@@ -169,9 +169,9 @@ fn check_entry(real: Dictionary, at: Size) {
 
   expect real.standings[at] == expected and real.opponents(at) == opponents
   expect real.leader(at)?.tree == if best.size == 1 { best[0] } else { none }
-  expect real.proposals(at, best.size).all(proposal => best.has(proposal.tree))
+  expect real.rank(at, best.size).proposals().all(proposal => best.has(proposal.tree))
   if expected is :tied {
-    expect real.ranked(at, 2).known.groups == plain_known(entries, at, best)
+    expect real.rank(at).known_brackets().groups == plain_known(entries, at, best)
   }
 }
 

@@ -104,18 +104,58 @@ type Candidate { split: Size, left_rank: Size, right_rank: Size, support: Suppor
 // `cells[size - 1][start]` has the best groupings of the run of `size` parts from `start`.
 type Chart { cells: List<List<List<Candidate>>> }
 
-// Returns the best `limit` groupings, or all if there are fewer. A higher limit only adds to the
-// end.
-pub fn rank(parts: [Part], limit: Size, votes: any Votes) -> List<Proposal> {
+// A word's best `limit` groupings, or all if there are fewer. A higher limit only adds to the end.
+//
+// Its leader, its proposals and its known brackets all come from the one chart. Each is worked out
+// only if it's asked for, since the start asks about every word, and needs just its leader.
+pub type Ranking<V: Votes> {
+  pub readonly parts: [Part],
+  pub readonly limit: Size,
+  pub readonly votes: V,
+  chart: Chart,
+  best: List<Proposal>,
+}
+  claim @parts.size > 0 and is_complete(@chart.cells, @parts, @limit, @votes)
+  claim are_best(@best, @parts, @limit, @votes)
+
+pub fn rank<V: Votes>(parts: [Part], limit: Size, take votes: V) -> Ranking<V> {
   require parts.size > 0 and limit > 0
-  claim every proposal in result { leaves(proposal.tree) == parts }
-  claim are_best(result, parts, limit, votes)
+  claim result.parts == parts and result.limit == limit and identical(result.votes, votes)
 
   chart = Chart(parts, limit, votes)
-  proposals = chart.proposals(parts)
+  best = chart.proposals(parts)
 
-  proof whole_word_is_ranked(chart.cells, parts, proposals, limit, votes)
-  proposals
+  proof whole_word_is_ranked(chart.cells, parts, best, limit, votes)
+  Ranking { parts, limit, votes, chart, best }
+}
+
+// The grouping with more support than every other, if there is one.
+pub fn Ranking.leader(self) -> Proposal? {
+  require @limit >= 2
+  claim if result is some(chosen) {
+    leads(chosen.tree, @parts, @votes)
+  } else {
+    not has_leader(@parts, @votes)
+  }
+
+  proof best_two_decide(@best, @parts, @limit, @votes)
+  leader(@best)
+}
+
+// Whether the best two have votes, and equal support. A word with no votes at all isn't tied.
+pub fn Ranking.is_tied(self) -> Bool {
+  @best is [first, second, ..] and first.support == second.support and not first.support.is_empty()
+}
+
+// The groupings as they're listed on the screen, where a tie begins with two of its sides.
+pub fn Ranking.proposals(self) -> List<Proposal> {
+  claim are_best(result, @parts, @limit, @votes)
+  claim if starts_with_tie(result) { @parts.size > 1 and not has_leader(@parts, @votes) }
+  claim if @limit >= 2 and not starts_with_tie(result) { leads(result[0].tree, @parts, @votes) }
+
+  shown = @with_rival_second()
+  proof best_two_decide(shown, @parts, @limit, @votes)
+  shown
 }
 
 // Keeps the best `limit` groupings of each run.
@@ -160,6 +200,10 @@ pub spec fn leads(tree: Tree, parts: [Part], votes: any Votes) -> Bool {
   }
 }
 
+pub spec fn has_leader(parts: [Part], votes: any Votes) -> Bool {
+  any tree: Tree { leads(tree, parts, votes) }
+}
+
 // Whether the first two proposals are different groupings with equal support.
 pub spec fn starts_with_tie(proposals: [Proposal]) -> Bool {
   proposals.size >= 2
@@ -169,7 +213,7 @@ pub spec fn starts_with_tie(proposals: [Proposal]) -> Bool {
 
 // The best two are enough to judge a word by. Either the first leads all of the word's groupings,
 // or the two tie and no grouping leads.
-pub proof fn best_two_decide(proposals: [Proposal], parts: [Part], limit: Int, votes: any Votes) {
+proof fn best_two_decide(proposals: [Proposal], parts: [Part], limit: Int, votes: any Votes) {
   require are_best(proposals, parts, limit, votes)
   claim starts_with_tie(proposals)
     == not every at in 1..proposals.size { proposals[at].support < proposals[0].support }

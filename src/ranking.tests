@@ -7,7 +7,7 @@ Voted is Votes {
 }
 
 fn ranked(cut: Str, voted: [Pair]) -> List<Proposal> {
-  rank(word_of(cut).parts, 100, Voted { pairs: voted })
+  rank(word_of(cut).parts, 100, Voted { pairs: voted }).proposals()
 }
 
 const first_two = Pair { start: 0, split: 1, end: 2 }
@@ -54,13 +54,13 @@ test "the chart agrees with sorting every grouping" (
 ) {
   parts = word_of("a+b+c+d+e+f+g").parts[..count]
   votes = SomeVotes { seeds }
-  proposals = rank(parts, limit, votes)
+  proposals = rank(parts, limit, votes).best
   every_support = all_trees(parts).map(tree => plain_support(tree, votes))
   expect proposals.map(proposal => plain_support(proposal.tree, votes))
     == every_support.sorted().reversed().first_items(limit)
   expect proposals.all(proposal => proposal.tree.parts() == parts)
   expect Set.of(proposals.map(proposal => proposal.tree.bracketed())).size == proposals.size
-  expect rank(parts, limit * 2, votes).starts_with(proposals)
+  expect rank(parts, limit * 2, votes).best.starts_with(proposals)
 }
 
 // Each pick is an approved group of two to four parts.
@@ -92,10 +92,9 @@ test "known brackets are the voted groups that all the best groupings have, what
   })
 
   for limit in [2, 32] {
-    Ranked { proposals, known } = rank_with_brackets(parts, limit, votes)
+    known = rank(parts, limit, votes).known_brackets()
     expect known.pairs() == if best.size > 1 { settled } else { [] }
     expect known.groups.flat_map(group => group.parts()) == parts
-    expect proposals == rank(parts, limit, votes)
   }
 }
 
@@ -107,11 +106,11 @@ test "if a tie has another side it comes second, and the ranks stay, whatever th
   parts = word_of("a+b+c+d+e+f+g").parts[..count]
   voted = pairs_of_picks(parts, picks)
   votes = Voted { pairs: voted }
-  all = rank(parts, 132, votes)
-  shown = with_rival_second(all, parts, votes)
+  whole = rank(parts, 132, votes)
+  (all, shown) = (whole.best, whole.proposals())
   expect shown.map(one => one.support) == all.map(one => one.support)
   expect all.all(one => shown.has(one))
-  expect with_rival_second(rank(parts, limit, votes), parts, votes) == shown.first_items(limit)
+  expect rank(parts, limit, votes).proposals() == shown.first_items(limit)
 
   best = shown.filter(one => one.support == all[0].support)
   sides = best.map(one => one.tree.pairs().filter(pair => voted.has(pair)))
@@ -122,6 +121,6 @@ test "where a word has two ties, the second proposal takes the other side of bot
   parts = word_of("a+b+c+d+e+f").parts
   voted = [0, 1, 3, 4].map(start => Pair { start, split: start + 1, end: start + 2 })
   votes = Voted { pairs: voted }
-  expect with_rival_second(rank(parts, 2, votes), parts, votes).map(one => one.tree.bracketed())
+  expect rank(parts, 2, votes).proposals().map(one => one.tree.bracketed())
     == ["[[[[a b] c] [d e]] f]", "[[[a [b c]] d] [e f]]"]
 }

@@ -8,47 +8,38 @@ data Departure { split: Size = 0, new_pairs: Size = 0 }
 // For each run, by its start and its end.
 type Departures = List<List<Departure>>
 
-pub spec fn has_same_ranks(shown: [Proposal], ranked: [Proposal]) -> Bool {
+spec fn has_same_ranks(shown: [Proposal], ranked: [Proposal]) -> Bool {
   shown.size == ranked.size
     and shown.first() == ranked.first()
     and every at, proposal in shown { proposal.support == ranked[at].support }
 }
 
 // Only equal proposals change places. If the rival wasn't among them, the last makes room for it.
-pub fn with_rival_second(proposals: [Proposal], parts: [Part], votes: any Votes) -> List<Proposal> {
-  claim every limit: Int {
-    if are_best(proposals, parts, limit, votes) {
-      are_best(result, parts, limit, votes) and has_same_ranks(result, proposals)
-    }
-  }
+fn Ranking.with_rival_second(self) -> List<Proposal> {
+  claim are_best(result, @parts, @limit, @votes) and has_same_ranks(result, @best)
 
-  [first, second, ..] = proposals else return proposals
-  if second.support != first.support or first.support.is_empty() { return proposals }
-  chart = Chart(parts, 1, votes)
-  departures = chart.departures(parts.size, first.tree.pairs(), votes)
+  if not @is_tied() { return @best }
+  first = @best[0]
+  departures = @chart.departures(@parts.size, first.tree.pairs(), @votes)
   rival = Proposal {
-    tree: departing_tree(departures, parts, 0, parts.size),
+    tree: departing_tree(departures, @parts, 0, @parts.size),
     support: first.support,
   }
 
-  at = proposals.find(rival) else (proposals.size - 1)
-  if at == 0 { return proposals }  // All of the best have their votes from the same groups.
+  at = @best.find(rival) else (@best.size - 1)
+  if at == 0 { return @best }  // All of the best have their votes from the same groups.
 
-  spec shown = [first, rival] + proposals[1..at] + proposals[at + 1..]
-  prove every limit: Int {
-    if are_best(proposals, parts, limit, votes) {
-      are_best(shown, parts, limit, votes) and has_same_ranks(shown, proposals)
-    }
-  } by {
-    departing_tree_is_best(chart.cells, departures, parts, rival.tree, 0, votes)
-    none_beats_the_first(chart.cells, parts, 0, parts.size, first.tree, 1, votes)
-    prove is_listed_or_beaten(rival.tree, proposals, limit, votes)
-    prove support_of(rival.tree, 0, votes) == best_support(chart.cells, 0, parts.size)
-    prove support_of(rival.tree, 0, votes) <= first.support
-    rival_takes_its_place(proposals, shown, rival, at, parts, limit, votes)
+  spec shown = [first, rival] + @best[1..at] + @best[at + 1..]
+  prove are_best(shown, @parts, @limit, @votes) and has_same_ranks(shown, @best) by {
+    departing_tree_is_best(@chart.cells, departures, @parts, rival.tree, 0, @limit, @votes)
+    none_beats_the_first(@chart.cells, @parts, 0, @parts.size, first.tree, @limit, @votes)
+    prove is_listed_or_beaten(rival.tree, @best, @limit, @votes)
+    prove support_of(rival.tree, 0, @votes) == best_support(@chart.cells, 0, @parts.size)
+    prove support_of(rival.tree, 0, @votes) <= first.support
+    rival_takes_its_place(@best, shown, rival, at, @parts, @limit, @votes)
   }
 
-  [first, rival].list() + proposals[1..at] + proposals[at + 1..]
+  [first, rival].list() + @best[1..at] + @best[at + 1..]
 }
 
 // Among the best groupings of each run, finds the one with the most voted pairs outside `usual`.

@@ -32,15 +32,17 @@ proof fn departing_tree_is_best(
   parts: [Part],
   tree: Tree,
   start: Int,
+  limit: Int,
   votes: any Votes,
 ) {
-  require is_complete(rows, parts, 1, votes), are_best_splits(rows, departures, votes)
+  require is_complete(rows, parts, limit, votes), are_best_splits(rows, departures, votes)
   require follows(tree, start, departures), 0 <= start <= parts.size - leaves(tree).size
   claim support_of(tree, start, votes) == best_support(rows, start, start + leaves(tree).size)
 
+  cell_is_ranked(rows, parts.size, start, start + 1, limit, votes)
   if tree is :pair(left, right) {
-    departing_tree_is_best(rows, departures, parts, left, start, votes)
-    departing_tree_is_best(rows, departures, parts, right, start + leaves(left).size, votes)
+    departing_tree_is_best(rows, departures, parts, left, start, limit, votes)
+    departing_tree_is_best(rows, departures, parts, right, start + leaves(left).size, limit, votes)
   }
 }
 

@@ -51,7 +51,7 @@ test "whatever its evidence, the preview has all of a word's best two groupings,
   var desk = Desk(parts.join("+"), approved: "{parts[..parts.size - 2].join("")}\t{settled}")
   desk.session.resize((each(50, 80), 24))
   screen = desk.press("")
-  best = desk.app.dictionary.proposals(1, 2)
+  best = desk.app.dictionary.rank(1).proposals()
   expect best.size == 2 and best.all(proposal => shows(screen, proposal.tree.bracketed()))
   expect shows(
     desk.press("{enter}{down}{enter}{to_approved}{down}"),
@@ -136,7 +136,7 @@ test "at 80 by 24, whatever is tied, two of its sides are in the preview and in 
   }
 
   at = approved.size
-  all = desk.app.dictionary.proposals(at, 429)
+  all = desk.app.dictionary.rank(at, 429).proposals()
   best = all.filter(one => one.support == all[0].support).map(one => one.tree)
   if best.size == 1 { return }
   for keys in ["", "a", enter, enter] {

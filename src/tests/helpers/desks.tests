@@ -85,8 +85,7 @@ pub fn Desk.check_queues(self) {
   expect @app.rows == queues.Queues(fresh).rows(fresh, @app.queue, @app.search)
   expect @app.editor?.at == @app.rows.get(@app.selected)
   if @app.editor is some(open) {
-    expect open.proposals
-      == fresh.for_showing(open.at, fresh.proposals(open.at, open.proposals.size))
+    expect open.proposals == fresh.rank(open.at, open.proposals.size).proposals()
     if @app.mode is not :editing { expect open.by_hand == Editor(fresh, open.at).by_hand }
   }
 }
