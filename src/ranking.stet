@@ -2,7 +2,7 @@
 //
 // A word of 13 parts has 208,012 groupings, so they aren't all tried. The best groupings of a run
 // of parts are made from the best of its shorter runs, which a chart keeps.
-part known_brackets, rivals, proofs/known_brackets, proofs/ranking, proofs/rivals
+part known_brackets, other_side, proofs/known_brackets, proofs/ranking, proofs/other_side
 
 import ./drafts { Draft, all_leaves }
 import ./support { Support, Tally, is_tidy, plus }
@@ -16,12 +16,12 @@ pub data Proposal { tree: Tree, support: Support }
 pub trait Votes { for_pair(self, pair: Pair) -> Int }
 
 // To a proof this is none if the call doesn't return, as for a pair that's outside the word.
-pub fn known_votes(pair: Pair, votes: any Votes) -> Int? { votes.for_pair(pair) }
+pub fn counted_votes(pair: Pair, votes: any Votes) -> Int? { votes.for_pair(pair) }
 
 // The votes for one pair. No word is so long that its places don't fit in a Pair.
 pub spec fn own_votes(start: Int, split: Int, end: Int, votes: any Votes) -> Int {
   if 0 <= start < split < end <= 1 << 56 {
-    max(known_votes(Pair { start, split, end }, votes) else 0, 0)
+    max(counted_votes(Pair { start, split, end }, votes) else 0, 0)
   } else {
     0
   }
@@ -153,7 +153,7 @@ pub fn Ranking.proposals(self) -> List<Proposal> {
   claim if starts_with_tie(result) { @parts.size > 1 and not has_leader(@parts, @votes) }
   claim if @limit >= 2 and not starts_with_tie(result) { leads(result[0].tree, @parts, @votes) }
 
-  shown = @with_rival_second()
+  shown = @with_other_side_second()
   proof best_two_decide(shown, @parts, @limit, @votes)
   shown
 }

@@ -109,19 +109,19 @@ type UpToEight = Int where 3 <= it <= 8
 type UpToTwenty = Int where 1 <= it <= 20
 
 // Two groups of one size and shape, which are tied if they overlap.
-data Rivals { size: u8, shape: u8, starts: [u8; 2] }
+data Overlap { size: u8, shape: u8, starts: [u8; 2] }
 
 test "at 80 by 24, whatever is tied, two of its sides are in the preview and in the open word" (
   count: UpToEight,
   lengths: [UpToTwenty; 8],
-  rivals: [Rivals; 2],
+  overlaps: [Overlap; 2],
   has_unsaved_word: Bool,
 ) {
   set_time_limit(120s)
   cut = List.filled_by(count, n => "{"ð".repeat(lengths[n] - 1)}{n}").join("+")
   parts = samples.word_of(cut).parts
   var approved = List<Text>()
-  for pair in rivals {
+  for pair in overlaps {
     size = 2 + Int(pair.size) % (count - 2)
     for start in pair.starts {
       shapes = samples.all_trees(parts[Int(start) % (count - size + 1)..][..size])
