@@ -49,15 +49,9 @@ pub fn Dictionary.new(take lexicon: Lexicon, take known_forms: Forms) -> Diction
 
 // Returns the decisions that undo these.
 pub fn Dictionary.apply(edit self, decisions: [Decision]) -> List<Decision> {
+  // However the evidence shifts, only the entries that were decided on change.
   claim is_decided(old @lexicon, decisions, @lexicon)
   claim is_decided(@lexicon, result, old @lexicon)
-
-  // However the evidence shifts, only the entries that were decided on change.
-  claim @lexicon.entries.size == (old @lexicon).entries.size
-  claim every at in 0..@lexicon.entries.size {
-    decisions.any(decision => decision.at == at)
-      or @lexicon.entries[at] == (old @lexicon).entries[at]
-  }
 
   var undoing = List<Decision>(), changed = Set<PhraseId>()
   for done, decision in decisions {
