@@ -1,6 +1,6 @@
 // The lexicon, with all that follows from its approvals kept up to date.
 import unicode { nfc }
-import ./contenders { Contenders, has_all_evidence }
+import ./ballots { Ballots }
 import ./drafts { Draft, all_leaves }
 import ./evidence { Evidence }
 import ./forms { Forms }
@@ -25,7 +25,11 @@ pub type Dictionary {
   by_spelling: Map<Text, List<Size>>,      // the entries that spell each word, by its NFC
   is_listed: List<Bool>,                   // for each entry
   pub readonly standings: List<Standing>,  // one for each entry
-  contenders: Contenders = Contenders(),
+
+  // The votes that the contenders' leaders would cast, which aren't evidence. A contender is a
+  // listed, unapproved word whose leader has all of the evidence. It's clear unless it would
+  // contradict something.
+  contenders: Ballots,
 }
 
 pub fn Dictionary.new(take lexicon: Lexicon, take known_forms: Forms) -> Dictionary {
@@ -42,7 +46,17 @@ pub fn Dictionary.new(take lexicon: Lexicon, take known_forms: Forms) -> Diction
   var is_listed = List.filled(count, false)
   for at in lexicon.listed { is_listed[at] = true }
   standings = List.filled(count, Standing.open)
-  var dictionary = Dictionary { lexicon, known_forms, evidence, by_spelling, is_listed, standings }
+  contenders = Ballots(evidence.index, count)
+  var dictionary = Dictionary {
+    lexicon,
+    known_forms,
+    evidence,
+    by_spelling,
+    is_listed,
+    standings,
+    contenders,
+  }
+
   for at in 0..count { dictionary.reassess(at) }
   dictionary
 }
@@ -145,7 +159,7 @@ pub fn Dictionary.is_clear(self, at: Size) -> Bool {
   // No contender is approved, but this way the proof of that needn't rely on what's cached.
   @lexicon.entries[at].approval is none
     and @contenders.has(at)
-    and not @contenders.is_contradicted(at, @evidence.index)
+    and not @contenders.is_contradicted(@evidence.index, at)
     and @cut_otherwise(at, other => @lexicon.entries[other].must_agree() or @contenders.has(other))
       .is_empty()
 }
@@ -173,8 +187,27 @@ fn Dictionary.reassess(edit self, at: Size) {
   @standings[at] = standing
   @contenders.remove(at)
   if leader is some(tree) and @is_listed[at] and has_all_evidence(tree, @poll(at)) {
-    @contenders.add(at, tree, @evidence.index)
+    @contenders.add(@evidence.index, at, tree)
   }
+}
+
+// Whether each of the leader's inner pairs has a vote, and no pair outside the leader has one. A
+// word of one or two parts has no inner pair, and is left to the key for short words.
+fn has_all_evidence(leader: Tree, votes: any Votes) -> Bool {
+  pairs = leader.pairs()
+  if pairs.size < 2 { return false }
+  if pairs[..pairs.size - 1].any(inner => votes.for_pair(inner) == 0) { return false }
+  part_count = pairs.size + 1
+  for end in 2..=part_count {
+    for split in 1..end {
+      for start in 0..split {
+        pair = Pair { start, split, end }
+        if votes.for_pair(pair) > 0 and not pairs.has(pair) { return false }
+      }
+    }
+  }
+
+  true
 }
 
 // A proposed word's leader comes with its standing, so that it's ranked only once.
