@@ -23,7 +23,7 @@ pub type Dictionary {
   pub readonly known_forms: Forms,
   pub readonly evidence: Evidence,
   by_spelling: Map<Text, List<Size>>,      // the entries that spell each word, by its NFC
-  is_listed: List<Bool>,                   // for each entry
+  pub readonly is_listed: List<Bool>,      // for each entry
   pub readonly standings: List<Standing>,  // one for each entry
 
   // The votes that the contenders' leaders would cast, which aren't evidence. A contender is a

@@ -71,7 +71,7 @@ pub fn Draft.toggle(edit self, gap: Size) {
 fn Draft.group_before(self, gap: Size) -> Size? {
   var end = 0
   for at in 1..@groups.size {
-    end += @groups[at - 1].parts().size
+    end += @groups[at - 1].part_count()
     if end == gap { return at - 1 }
   }
 
@@ -82,7 +82,7 @@ fn Draft.group_before(self, gap: Size) -> Size? {
 fn Draft.group_around(self, gap: Size) -> Size? {
   var start = 0
   for at, group in @groups {
-    end = start + group.parts().size
+    end = start + group.part_count()
     if start < gap < end { return at }
     start = end
   }

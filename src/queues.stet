@@ -23,12 +23,12 @@ pub table holds(queue: Queue, standing: Standing) -> Bool {
 claim every standing: Standing { holds(:to_do, standing) != holds(:approved, standing) }
 
 // `key` is what a search looks in.
-data Item { at: Size, key: Text, is_listed: Bool }
+data Item { at: Size, key: Text }
 
 // A word that has left the list is shown only while it's approved. Its entry stays, for undo.
 fn Item.is_in(self, queue: Queue, dictionary: Dictionary) -> Bool {
   standing = dictionary.standings[@at]
-  holds(queue, standing) and (@is_listed or holds(:approved, standing))
+  holds(queue, standing) and (dictionary.is_listed[@at] or holds(:approved, standing))
 }
 
 // Every entry, with the fewest parts first, since short words are evidence for the long ones.
@@ -37,11 +37,9 @@ pub type Queues { items: List<Item> }
 
 pub fn Queues.new(dictionary: Dictionary) -> Queues {
   entries = dictionary.lexicon.entries
-  listed = Set.of(dictionary.lexicon.listed)
-  var order = copy listed
+  var order = Set.of(dictionary.lexicon.listed)
   for at in 0..entries.size { order.add(at) }
-  var items = order.keys()
-    .map(at => Item { at, key: forms.key(entries[at].word.spelling), is_listed: listed.has(at) })
+  var items = order.keys().map(at => Item { at, key: forms.key(entries[at].word.spelling) })
 
   items.sort_by_int(item => entries[item.at].word.parts.size)
   Queues { items }
