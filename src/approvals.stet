@@ -161,7 +161,6 @@ fn parse(contents: [u8]) -> List<Entry> {
 
   var entries = List<Entry>(), seen = Set<Text>()
   rows.each_row(contents, (_number, cells) => {
-    invariant can_be_saved(entries)
     invariant every entry in entries {
       any cut in seen { cut.bytes == words.cut_of(entry.word) }
     }

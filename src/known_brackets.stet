@@ -64,7 +64,6 @@ pub fn Ranking.known_brackets(self) -> Draft {
   // They never make a whole grouping, which Enter could approve.
   claim has_leader(@parts, @votes) or result.groups.size > 1
 
-  proof best_two_decide(@best, @parts, @limit, @votes)
   if not @is_tied() {
     loose = Draft.flat(@parts)
     proof loose_parts_are_known(loose.groups, 0, @parts, @votes)

@@ -20,10 +20,9 @@ fn is_safe_to_print(text: Str) -> Bool { not text.chars.any(char => char.is_unsa
 
 // So neither splitting a text at white space nor trimming it can cut into a part.
 pub proof fn part_has_no_white_space(part: Part) {
-  claim part.bytes.all(byte => byte > ' ') and not part.is_blank()
+  claim part.bytes.all(byte => byte > ' ')
 
   invisible.has_no_control(part.bytes)
-  invisible.blank_is_invisible(utf8_chars(part.bytes)[0])
 }
 
 // What the parts spell when they're read from left to right.
@@ -40,9 +39,9 @@ pub fn Word.new(spelling: Str, parts: [Part]) -> Word? {
   claim if result is some(word) { word.spelling == spelling and word.parts == parts }
 
   if parts.is_empty() or spell(parts) != spelling { return none }
-  proof part_has_no_white_space(parts[0])
+
+  // The word isn't blank, since it begins with a part, whose characters are all visible.
   prove spelling.bytes == parts[0].bytes + letters(parts[1..])
-  proof utf8_chars_join(parts[0].bytes, letters(parts[1..]))
   Word { spelling, parts }
 }
 

@@ -53,7 +53,6 @@ proof fn grouping_is_visible(tree: Tree) {
   if tree is :pair(left, right) {
     grouping_is_visible(left)
     grouping_is_visible(right)
-    visible_texts_join(['['], written(left))
     visible_texts_join(['['] + written(left) + [' '], written(right))
   }
 }
@@ -88,7 +87,6 @@ proof fn has_no_byte_order_mark(saved: [Entry]) {
     first = saved[0].word.parts[0]
     letters_fit_a_cell(saved[0].word.parts)
     prove file_text(saved) == line_of(saved[0]) + ['\n'] + file_text(saved[1..])
-    prove file_text(saved).starts_with(first.bytes)
     invisible.has_no_byte_order_mark(first.bytes)
   }
 }

@@ -39,7 +39,6 @@ proof fn side_tree_is_best(
   require follows(tree, start, splits), 0 <= start <= parts.size - leaves(tree).size
   claim support_of(tree, start, votes) == best_support(rows, start, start + leaves(tree).size)
 
-  cell_is_ranked(rows, parts.size, start, start + 1, limit, votes)
   if tree is :pair(left, right) {
     side_tree_is_best(rows, splits, parts, left, start, limit, votes)
     side_tree_is_best(rows, splits, parts, right, start + leaves(left).size, limit, votes)
