@@ -28,7 +28,7 @@
 - An accent that's typed as a combining character matches the composed letter, as evidence and in contradictions. The spelling keeps the bytes that it came with, so a word and its parts have to encode it the same way.
 - Groups that fit together add up their votes. So in *a+b+c+d+e*, `[a b]` and `[c d]` with 2 votes each beat `[b c]` with 3.
 - A group whose nesting is tied gets no known bracket, and nor does any group around it, so a tied word may have none. A pair inside a group that lost or tied is still known if all the best groupings have it.
-- A contradiction is one group that's divided in two places, or one word that's approved with two cuts. A word that holds a group's parts without grouping them contradicts nothing. Nor do cuts of words that differ by a capital, such as *Heim+senda* and *heims+enda*.
+- A word that holds a group's parts without grouping them contradicts nothing. Nor do cuts of words that differ by a capital, such as *Heim+senda* and *heims+enda*.
 - Disputed and intended entries vote like any others, also for and against a word's being clear. An intended one contradicts nothing, and loses its mark if its grouping is changed.
 - Whether a word is clear doesn't depend on the queue or the search. Neither an intended cut of the same word nor an unapproved one of one or two parts keeps it from being clear.
 
@@ -39,14 +39,13 @@
 - If the selected word itself divides one group in two ways, an entry with that group can't agree with it, and `c` leaves it off.
 
 ### Saving and exporting
-- Undo goes back to the start of the session. A draft that isn't approved is discarded.
+- Undo goes back to the start of the session.
 - What a failed save does depends on the file, whichever command made the change. If the change reached the file before the disk reported an error, it's kept and counts as saved, with a warning that a power cut could undo it. Otherwise it's taken back, and its words are unsaved. That also happens if the file can't be read to find out, and the screen then says that only a new start will show whether it was saved.
 - Each cut of a word is unsaved on its own, so quitting can name one spelling twice. Approving the same grouping again saves it. The words of one command are named in the order in which they were loaded: the approvals file's, and then the list's. Ctrl-C and a broken terminal get that report too.
 - The approvals file has changed if its bytes aren't those that this session last read or wrote. While that's so, nothing is saved, and the screen says to start again. `e` treats a file that can't be read as changed, and then doesn't replace even its own earlier export.
 - The export replaces a file only if each of its lines has an export's three cells, which may hold invisible characters. One that's empty or has only `intended` lines is left alone, since it could be someone's approvals.
 
 ### The screen
-- The queues list the words with the fewest parts first.
 - In a window of 80 by 24 or more, I can read all of `?` and all of an open word's evidence. For words of up to ten parts, I can also read a sheet's selected row and the grouping that it would replace.
 - A line of evidence names three entries and counts the rest. Moving the cursor doesn't scroll the evidence back to its top.
 - A tie's first two groupings get their rows first. The preview takes them from the list of words. An open word takes them from its evidence, then its diagram's border, and then the diagram, but leaves a row of each for the evidence and the parts.

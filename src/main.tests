@@ -1,7 +1,23 @@
 // Starting and quitting: the command line, mistakes in the files, and the exit code.
 import server/scenarios { CommandResult, read_file, run_command, write_file }
 import ./samples { sample_forms, sample_words, two_ways }
+import ./tests/helpers/keys { down, enter }
 import ./tests/helpers/machine { arguments, press, start_editor, two_words, with_files }
+
+test "README.md's first session gives the export that it shows" with scenarios {
+  with_files(sample_words, sample_forms, () => {
+    editor = start_editor()
+    editor.type_text("A{enter}{down}{enter}eq")
+    expect editor.wait_for_exit(5s) == 0
+    exported = read_file("bracketed.tsv") else panic("nothing was exported")
+    expect exported.lines()[..4] == [
+      "barnabók\t[barna bók]\tapproved",
+      "bókasafn\t[bóka safn]\tapproved",
+      "barnabókasafn\t[[barna bóka] safn]\tapproved",
+      "barnabókahöfundur\t[[barna bóka] höfundur]\tproposed",
+    ]
+  })
+}
 
 test "q is a success, and Ctrl-C isn't" with scenarios {
   with_files(() => {
