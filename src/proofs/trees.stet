@@ -50,6 +50,10 @@ spec fn can_take(levels: [[Tree]], token: [u8]) -> Bool {
 proof fn next_token_fits(levels: [[Tree]], rest: [Token]) {
   require built(levels, rest) is not none, rest.size > 0
   claim can_take(levels, text_of(rest[0]))
+
+  // No part can be taken for a bracket.
+  claim (text_of(rest[0]) == "[".bytes) == (rest[0] is :open)
+  claim (text_of(rest[0]) == "]".bytes) == (rest[0] is :close)
 }
 
 proof fn tokens_build(below: [[Tree]], top: [Tree], tree: Tree, rest: [Token]) {
